@@ -1,0 +1,30 @@
+test "a place can be wrong in three ways at once, and going hungry comes first" {
+  place = Place { animal: :stork, seat: :lantern, food: :corn_chowder, vessel: :plate }
+  expect place.troubles() == [:too_shallow(:plate), :distaste(:corn), :discomfort(:lantern)]
+  expect Place { ..place, seat: :fire, food: :minnows }.troubles() == []
+}
+
+test "the jug warns of the jar, but not the other way round" {
+  expect Trouble.out_of_reach(:jug).warns_of(:out_of_reach(:jar))
+  expect not Trouble.out_of_reach(:jar).warns_of(:out_of_reach(:jug))
+}
+
+test "the cup says nothing about the crock, which is deeper but wider" {
+  expect not Trouble.out_of_reach(:cup).warns_of(:out_of_reach(:crock))
+  expect not Trouble.out_of_reach(:crock).warns_of(:out_of_reach(:cup))
+}
+
+test "after the plate, the bowl is still worth a try" {
+  expect not Trouble.too_shallow(:plate).warns_of(:too_shallow(:bowl))
+  expect Trouble.too_shallow(:bowl).warns_of(:too_shallow(:plate))
+}
+
+test "what an animal says about itself is true" {
+  animal = each(Animal.all)
+  for need in needs(animal) {
+    food = Food.all.first_where(it => it.is_liquid and it.flavor == animal.hates) else panic("none")
+    expect Vessel.all.any(
+      vessel => Place { animal, seat: animal.bad_seat, food, vessel }.suffers(need)
+    )
+  }
+}
