@@ -1,0 +1,37 @@
+// The year's five dinners: who comes, and what the host has to work with.
+import ./animals { Animal }
+import ./things { Food, Vessel }
+
+// `invited` has the guests' positions among the host's five neighbors.
+pub table Occasion | title: Str         | short_title: Str | invited: [Int; 3] {
+  housewarming     | "Housewarming"     | "Housewarming"   | [0, 1, 2]
+  may_day          | "May Day Supper"   | "May Day"        | [3, 4, 0]
+  midsummer        | "Midsummer Dinner" | "Midsummer"      | [1, 2, 3]
+  harvest          | "Harvest Supper"   | "Harvest"        | [4, 0, 1]
+  midwinter        | "Midwinter Feast"  | "Midwinter"      | [2, 3, 4]
+}
+
+pub fn neighbors(hero: Animal) -> List<Animal> { Animal.all.filter(it => it != hero) }
+
+pub fn Occasion.guests(self, hero: Animal) -> List<Animal> {
+  all = neighbors(hero)
+  @invited.map(position => all[position])
+}
+
+// There's always one food of each flavor, so some pot will suit any three guests.
+pub table larder(occasion: Occasion) -> [Food; 4] {
+  :housewarming => [:fish_broth, :grape_juice, :pea_soup, :corn_chowder]
+  :may_day      => [:minnows, :grape_juice, :pea_soup, :corn_chowder]
+  :midsummer    => [:fish_broth, :grape_juice, :peas, :corn_chowder]
+  :harvest      => [:fish_broth, :grapes, :pea_soup, :sweetcorn]
+  :midwinter    => [:fish_broth, :grape_juice, :pea_soup, :corn_chowder]
+}
+
+// The host owns one of each vessel, but something is always happening to them.
+pub table is_in_cupboard(occasion: Occasion, vessel: Vessel) -> Bool {
+  :may_day   | :bowl          => false
+  :midsummer | :plate or :jug => false
+  :harvest   | :bowl or :jar  => false
+  :midwinter | :plate or :jar => false
+  _          | _              => true
+}
