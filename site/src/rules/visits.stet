@@ -1,0 +1,74 @@
+// After each of the player's dinners, a neighbor returns the invitation.
+import ./animals { Animal }
+import ./hosting { kindly_place, own_place, spiteful_place }
+import ./judging { Helping }
+import ./occasions { Occasion, neighbors }
+import ./things { Seat }
+import ./troubles { Place, Trouble }
+
+// `place` is the player's. The witness is a second guest, who remembers how the player fared.
+// `repays` is the helping that the host is getting even for, which says at which dinner it was
+// served.
+pub data Visit { occasion: Occasion, host: Animal, witness: Animal, place: Place, repays: Helping? }
+
+// A guest comes to a dinner only once, so the dinner and the guest identify a grievance.
+pub fn Visit.settles(self, grievance: Helping) -> Bool {
+  repaid = @repays else return false
+  repaid.occasion == grievance.occasion and repaid.place.animal == grievance.place.animal
+}
+
+// A guest who's delighted at a later dinner lets the matter drop.
+pub fn is_made_up(grievance: Helping, helpings: [Helping]) -> Bool {
+  helpings.any(
+    it => it.place.animal == grievance.place.animal
+      and it.reaction is :delighted
+      and Int(it.occasion) > Int(grievance.occasion)
+  )
+}
+
+pub fn is_owed(helping: Helping, helpings: [Helping], visits: [Visit]) -> Bool {
+  helping.is_grievance()
+    and not visits.any(it => it.settles(helping))
+    and not is_made_up(helping, helpings)
+}
+
+// Whoever has nursed a grievance the longest is the next host. If nobody has one, they take turns.
+pub fn next_visit(hero: Animal, occasion: Occasion, helpings: [Helping], visits: [Visit]) -> Visit {
+  claim result.occasion == occasion and result.place.animal == hero
+  claim (result.repays is none) == helpings.all(it => not is_owed(it, helpings, visits))
+  claim if result.repays is some(grievance) {
+    helpings.has(grievance)
+      and is_owed(grievance, helpings, visits)
+      and grievance.place.animal == result.host
+  }
+
+  repays = helpings.first_where(it => is_owed(it, helpings, visits))
+  host = repays?.place.animal else next_in_turn(neighbors(hero), visits)
+  place = match repays?.reaction {
+    some(:offended(trouble, _)) => spiteful_place(host, hero, trouble)
+    else => kindly_place(host, hero, seen_by(host, visits))
+  }
+
+  // Two who dislike different seats can always share the two seats that are left.
+  company = neighbors(hero).filter(it => it.bad_seat != host.bad_seat)
+  Visit { occasion, host, witness: next_in_turn(company, visits), place, repays }
+}
+
+fn next_in_turn(animals: [Animal], visits: [Visit]) -> Animal {
+  animals.min_by(animal => visits.count(it => it.host == animal))
+    else panic("there's nobody to ask")
+}
+
+// The player's troubles that this neighbor has watched.
+pub fn seen_by(animal: Animal, visits: [Visit]) -> List<Trouble> {
+  visits.filter(it => it.host == animal or it.witness == animal).flat_map(it => it.place.troubles())
+}
+
+// The whole table, in the order of its seats. The two old neighbors know how to suit each other.
+pub fn Visit.places(self) -> List<Place> {
+  var free = Seat.all.filter(it => it != @place.seat)
+  if free[0] == @host.bad_seat or free[1] == @witness.bad_seat { free.reverse() }
+  hosts = Place { ..own_place(@host), seat: free[0] }
+  witnesses = Place { ..own_place(@witness), seat: free[1] }
+  [@place, hosts, witnesses].sorted_by(it => Int(it.seat))
+}

@@ -1,0 +1,58 @@
+import ./judging { Memory }
+
+fn slight(animal: Animal, occasion: Occasion) -> Helping {
+  trouble = Trouble.discomfort(animal.bad_seat)
+  Helping {
+    occasion,
+    place: Place { ..own_place(animal), seat: animal.bad_seat },
+    reaction: :offended(trouble, Memory { animal, trouble, source: :letter, occasion }),
+    host_knew: true,
+  }
+}
+
+fn treat(animal: Animal, occasion: Occasion) -> Helping {
+  Helping { occasion, place: own_place(animal), reaction: :delighted, host_knew: false }
+}
+
+fn visits_after(hero: Animal, helpings: [Helping]) -> List<Visit> {
+  var visits = List<Visit>()
+  for occasion in Occasion.all { visits.push(next_visit(hero, occasion, helpings, visits)) }
+  visits
+}
+
+test "with no grievances, each neighbor is the host once" {
+  expect visits_after(:hare, []).map(it => it.host) == [:fox, :stork, :bear, :crow, :tortoise]
+}
+
+test "grievances are repaid oldest first, and once each" {
+  helpings = [slight(:crow, :may_day), slight(:bear, :midsummer), slight(:crow, :harvest)]
+  visits = visits_after(:fox, helpings)
+  expect visits.map(it => it.host) == [:crow, :bear, :crow, :stork, :hare]
+  expect visits.map(it => it.repays?.occasion)
+    == [some(:may_day), some(:midsummer), some(:harvest), none, none]
+}
+
+test "a treat makes up for an earlier slight to the same guest, and for no other" {
+  grievance = slight(:crow, :midsummer)
+  expect is_made_up(grievance, [treat(:crow, :harvest)])
+  expect not is_made_up(grievance, [treat(:crow, :may_day), treat(:bear, :harvest)])
+}
+
+test "a witness remembers, and does better when it's their turn" {
+  visits = visits_after(:bear, [])
+  expect visits[1].place.troubles() == [:out_of_reach(:jar)]
+  expect visits[1].witness == :crow
+  expect seen_by(:crow, visits[..2]) == [:out_of_reach(:jar)]
+  expect seen_by(:tortoise, visits[..2]) == []
+}
+
+test "every table has three different diners, and only the player is ever in trouble" {
+  hero = each(Animal.all)
+  for visit in visits_after(hero, neighbors(hero).map(it => slight(it, :may_day)))
+      + visits_after(hero, []) {
+    places = visit.places()
+    expect places.map(it => it.seat) == Seat.all
+    expect Set.of(places.map(it => it.animal)).size == 3
+    expect places.all(it => it.animal == hero or it.troubles().is_empty())
+  }
+}
