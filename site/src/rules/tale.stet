@@ -1,0 +1,186 @@
+// The whole tale so far. The claims on `Tale` are the brief's rules, and no move can break them.
+import ./animals { Animal }
+import ./judging { Helping, Memory, is_grounds, judge }
+import ./news { fresh_news, news_before }
+import ./occasions { Occasion }
+import ./setting { Setting }
+import ./troubles { Place }
+import ./visits { Visit, next_visit }
+
+// Each occasion goes through the first four of these.
+pub type Stage = laying | dining | visiting | parting | over
+
+// What the player says at a neighbor's table. Thanks are for when nothing was wrong.
+pub type Answer = accident | insult | thanks
+
+pub type Move = open_letter(Occasion) | serve(Setting) | go_visiting | answer(Answer) | go_home
+
+pub type Tale {
+  pub readonly hero: Animal,
+  pub readonly occasion: Occasion = :housewarming,
+  pub readonly stage: Stage = :laying,
+  pub readonly memories: List<Memory> = [],
+  pub readonly opened_letters: List<Occasion> = [],
+  pub readonly helpings: List<Helping> = [],
+  pub readonly visits: List<Visit> = [],
+  pub readonly answers: List<Answer> = [],  // These are in the order of the visits.
+}
+  // A guest takes offense only at a real difficulty, and only if they remember that the player was
+  // warned of it before that dinner was served.
+  claim every helping in @helpings {
+    if helping.reaction is :offended(trouble, warning) {
+      @memories.has(warning)
+        and is_grounds(warning, helping.place, trouble)
+        and came_before(warning, helping.occasion)
+    }
+  }
+  // A guest remembers being watched only in a struggle that really happened at that dinner.
+  claim every memory in @memories {
+    if memory.source == :watched { @helpings.any(it => was_seen_at(memory, it)) }
+  }
+  // A repayment is for the host's own grievance, and names a dinner at which it really arose.
+  claim every visit in @visits {
+    if visit.repays is some(grievance) {
+      @helpings.has(grievance) and grievance.is_grievance() and grievance.place.animal == visit.host
+    }
+  }
+  // No grievance is repaid twice.
+  claim every later in 0..@visits.size {
+    every earlier in 0..later {
+      if @visits[later].repays is some(grievance) { not @visits[earlier].settles(grievance) }
+    }
+  }
+  // Nobody remembers the future.
+  claim every memory in @memories {
+    Int(memory.occasion) <= Int(@occasion) and (@stage != :laying or came_before(memory, @occasion))
+  }
+
+// Letters and gossip arrive ahead of their occasion's dinner, and the rest comes during or after
+// it.
+spec fn came_before(memory: Memory, dinner: Occasion) -> Bool {
+  Int(memory.occasion) < Int(dinner)
+    or (memory.occasion == dinner and memory.source is :letter | :gossip)
+}
+
+spec fn was_seen_at(memory: Memory, helping: Helping) -> Bool {
+  helping.occasion == memory.occasion
+    and helping.place.animal == memory.animal
+    and helping.place.suffers(memory.trouble)
+}
+
+pub fn Tale.new(hero: Animal) -> Tale { Tale { hero } }
+
+pub fn Tale.replay(hero: Animal, moves: [Move]) -> Tale {
+  var tale = Tale(hero)
+  for move in moves { _ = tale.play(move) }
+  tale
+}
+
+// Returns false for a move that's out of turn or against the rules.
+pub fn Tale.play(edit self, move: Move) -> Bool {
+  claim result == (old self).allows(move)
+  claim result or identical(self, old self)
+
+  if not @allows(move) { return false }
+  match move {
+    :open_letter(occasion) => @opened_letters.push(occasion)
+    :serve(setting) => @serve(setting.places())
+    :go_visiting => @go_visiting()
+    :answer(answer) => @answer(answer)
+    :go_home => @go_home()
+  }
+
+  true
+}
+
+pub fn Tale.allows(self, move: Move) -> Bool {
+  match move {
+    :open_letter(occasion) => @memories.any(it => it.occasion == occasion and not @has_learned(it))
+    :serve(setting) => @stage == :laying and setting.is_allowed(@hero, @occasion)
+    :go_visiting => @stage == :dining
+    :answer(answer) => {
+      visit = @visits.last() else return false
+      @stage == :visiting and (answer == :thanks) == visit.place.troubles().is_empty()
+    }
+    :go_home => @stage == :parting
+  }
+}
+
+// The player has learned all that they've seen or heard, but not what's in a sealed letter.
+pub fn Tale.has_learned(self, memory: Memory) -> Bool {
+  memory.source != :letter or @opened_letters.has(memory.occasion)
+}
+
+pub fn Tale.dinner(self, occasion: Occasion) -> List<Helping> {
+  @helpings.filter(it => it.occasion == occasion)
+}
+
+fn Tale.serve(edit self, places: [Place]) {
+  proved require @stage == :laying
+
+  // Every guest is judged by what they remembered as they sat down, and every struggle is
+  // remembered.
+  claim every place in places {
+    @helpings.any(
+      it => it.occasion == @occasion
+        and it.place == place
+        and it.reaction == judge(place, old @memories)
+    )
+  }
+
+  claim every place in places {
+    every trouble in place.troubles() {
+      @memories.has(Memory { animal: place.animal, trouble, source: :watched, occasion: @occasion })
+    }
+  }
+
+  beforehand = copy @memories
+  learned = beforehand.filter(it => @has_learned(it))
+  @stage = :dining
+  for place in places {
+    troubles = place.troubles()
+    host_knew = troubles.any(trouble => learned.any(it => it.foretells(place.animal, trouble)))
+    @helpings.push(Helping {
+      occasion: @occasion,
+      place,
+      reaction: judge(place, beforehand),
+      host_knew,
+    })
+
+    for trouble in troubles {
+      @memories.push(Memory {
+        animal: place.animal,
+        trouble,
+        source: :watched,
+        occasion: @occasion,
+      })
+    }
+  }
+}
+
+fn Tale.go_visiting(edit self) {
+  @visits.push(next_visit(@hero, @occasion, @helpings, @visits))
+  @stage = :visiting
+}
+
+// A host who meant well, and wasn't accused, tells the player something about themselves.
+fn Tale.answer(edit self, answer: Answer) {
+  @answers.push(answer)
+  @stage = :parting
+  visit = @visits.last() else return
+  if visit.repays is not none or answer == :insult { return }
+  if fresh_news([visit.host], :confided, @occasion, @memories) is some(news) {
+    @memories.push(news)
+  }
+}
+
+fn Tale.go_home(edit self) {
+  next = Occasion.all.get(Int(@occasion) + 1) else {
+    @stage = :over
+    return
+  }
+
+  @memories.append(news_before(@hero, next, @memories))
+  @occasion = next
+  @stage = :laying
+}

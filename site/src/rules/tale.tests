@@ -1,0 +1,128 @@
+import random
+import ./occasions { is_in_cupboard, larder }
+import ./things { Food, Vessel }
+import ./visits { is_owed }
+
+pub fn serving(food: Food, guests: [Animal], vessels: [Vessel]) -> Move {
+  :serve(Setting { food, guests, vessels })
+}
+
+// Calls on the next host, takes whatever happens kindly, and goes home.
+pub fn visit_politely(edit tale: Tale) {
+  expect tale.play(:go_visiting)
+  expect tale.play(:answer(:accident)) or tale.play(:answer(:thanks))
+  expect tale.play(:go_home)
+}
+
+// The fox has given the stork soup on a plate, and it's now May Day.
+fn after_the_plate() -> Tale {
+  var tale = Tale(:fox)
+  expect tale.play(serving(:pea_soup, [:stork, :bear, :hare], [:plate, :bowl, :cup]))
+  visit_politely(edit tale)
+  tale
+}
+
+fn helping_of(tale: Tale, animal: Animal) -> Helping {
+  tale.helpings.last_where(it => it.place.animal == animal) else panic("they haven't dined")
+}
+
+test "the first plate is an accident, and the second is an insult that's repaid with a jar" {
+  var tale = after_the_plate()
+  expect helping_of(tale, :stork).reaction == :forgiving(:too_shallow(:plate))
+  expect tale.visits[0].repays is none
+
+  expect tale.play(serving(:pea_soup, [:stork, :crow, :tortoise], [:plate, :jug, :cup]))
+  grievance = helping_of(tale, :stork)
+  expect grievance.reaction
+    is :offended(:too_shallow(:plate), Memory { occasion: :housewarming, .. })
+  expect grievance.host_knew
+
+  expect tale.play(:go_visiting)
+  visit = tale.visits[1]
+  expect visit.host == :stork and visit.place.vessel == :jar and visit.repays == grievance
+  expect not is_owed(grievance, tale.helpings, tale.visits)
+}
+
+test "a guest goes by the letter that they sent, whether or not it was opened" {
+  is_opened = each(false, true)
+  var tale = after_the_plate()
+  letter = Memory {
+    animal: :tortoise,
+    trouble: :out_of_reach(:cup),
+    source: :letter,
+    occasion: :may_day,
+  }
+
+  expect tale.memories.last() == letter
+  if is_opened { expect tale.play(:open_letter(:may_day)) }
+
+  expect tale.play(serving(:pea_soup, [:stork, :tortoise, :crow], [:jar, :cup, :jug]))
+  helping = helping_of(tale, :tortoise)
+  expect helping.reaction == :offended(:out_of_reach(:cup), letter)
+  expect helping.host_knew == is_opened
+}
+
+test "a host confides in a guest who doesn't accuse them" {
+  answer = each(Answer.accident, Answer.insult)
+  var tale = Tale(:fox)
+  for move in [
+    serving(:pea_soup, [:stork, :bear, :hare], [:jar, :bowl, :cup]),
+    :go_visiting,
+    :answer(answer),
+  ] {
+    expect tale.play(move)
+  }
+
+  expect tale.memories.any(it => it.source == :confided and it.animal == :stork)
+    == (answer == :accident)
+}
+
+test "a move that's out of turn, or made twice, is refused" {
+  var tale = Tale(:fox)
+  dinner = serving(:pea_soup, [:stork, :bear, :hare], [:jar, :bowl, :cup])
+  expect not tale.play(:go_visiting) and not tale.play(:open_letter(:may_day))
+  for move in [dinner, :go_visiting, :answer(:accident), :go_home, :open_letter(:may_day)] {
+    expect tale.play(move)
+    expect not tale.play(move)
+  }
+}
+
+// Any three numbers choose an allowed table, so that generated tales get somewhere.
+fn setting_from(tale: Tale, choice: (u8, u8, u8)) -> Setting {
+  var guests = tale.occasion.guests(tale.hero)
+  var vessels = Vessel.all.filter(it => is_in_cupboard(tale.occasion, it))
+  var rng = random.new(Int(choice.1) * 256 + Int(choice.2))
+  rng.shuffle(edit guests)
+  rng.shuffle(edit vessels)
+  Setting { food: larder(tale.occasion)[choice.0 % 4], guests, vessels: vessels[..3] }
+}
+
+pub fn any_tale(hero: Animal, choices: [(u8, u8, u8); 5], opens_letters: Bool) -> Tale {
+  var tale = Tale(hero)
+  for choice in choices {
+    if opens_letters { _ = tale.play(:open_letter(tale.occasion)) }
+    expect tale.play(:serve(setting_from(tale, choice)))
+    visit_politely(edit tale)
+  }
+
+  tale
+}
+
+test "every tale ends after five dinners and five visits" (
+  hero: Animal,
+  choices: [(u8, u8, u8); 5],
+  opens_letters: Bool,
+) {
+  tale = any_tale(hero, choices, opens_letters)
+  expect tale.stage == :over and tale.helpings.size == 15 and tale.visits.size == 5
+  expect tale.visits.all(
+    it => it.host != hero and it.places().count(place => place.animal == hero) == 1
+  )
+}
+
+test "a player who reads their letters never gives offense unknowingly" (
+  hero: Animal,
+  choices: [(u8, u8, u8); 5],
+) {
+  expect any_tale(hero, choices, true).helpings.all(it => it.host_knew or not it.is_grievance())
+}
