@@ -1,0 +1,28 @@
+.picker { display: grid; grid-auto-flow: column; grid-auto-columns: minmax(0, 1fr); gap: 3px }
+
+.picker button {
+  display: flex;
+  flex-direction: column;
+  align-items: center;
+  justify-content: end;
+  gap: 0;
+  min-width: 0;
+  padding: 4px 1px 2px;
+  border: 2px solid transparent;
+  border-radius: 10px;
+  font-size: .85rem;
+  line-height: 1.3;
+  text-align: center;
+  cursor: pointer;
+}
+
+.picker button:hover { background: #f6e8cb }
+.picker button[aria-pressed=true] { border-color: var(--ink); background: #ffe9ad; font-weight: 700 }
+.picker svg { width: 100%; height: auto; max-width: 4.5rem }
+.picker.animals button { font-size: 1rem }
+
+.fitting-room { display: grid; grid-template-columns: repeat(auto-fit, minmax(min(18rem, 100%), 1fr)); gap: 1.5rem; align-items: center }
+.fitting-room figure { margin: 0; text-align: center }
+.fitting-room figure svg { display: block; width: 100%; border: 2px solid var(--ink); border-radius: 14px; background: #f3dfb4 }
+.fitting-room figcaption { min-height: 3em; margin-top: .5rem; color: inherit; font-size: 1.05rem }
+.fitting-room .segmented { align-self: center; justify-self: center }
