@@ -6,6 +6,7 @@ fn open_fitting_room() -> BrowserTab {
   tab = open_blank_tab()
   tab.set_reduced_motion(true)
   tab.visit("/")
+  tab.click("Begin as Fox")
   tab
 }
 
