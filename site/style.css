@@ -3,6 +3,7 @@
 @import "./styles/room.css";
 @import "./styles/pickers.css";
 @import "./styles/cover.css";
+@import "./styles/evening.css";
 
 @palette { color: #a8432a; gray: warm }
 

@@ -1,18 +1,21 @@
+import widgets/tooltips
 import ./art/dishes { Morsels }
 import ./game
 import ./screens/cover { Cover }
 import ./screens/fitting_room { FittingRoom }
+import ./screens/laying { Laying }
 
 view Page() {
   <div class="book light">
     <Morsels/>
     if game.tale is some(tale) {
-      <main>
-        <h1>"{tale.hero.title}’s {tale.occasion.title}"</h1>
-        <FittingRoom/>
-      </main>
+      match tale.stage {
+        :laying => <Laying key={(tale.hero, tale.occasion)} tale={tale} on.play={game.play(value)}/>
+        else => <FittingRoom/>
+      }
     } else {
       <Cover on.begin={game.begin(value)}/>
     }
+    <tooltips.Tooltips/>
   </div>
 }

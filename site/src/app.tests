@@ -7,5 +7,6 @@ test "the player chooses who to be, and is still that animal after a reload" {
   tab.click("Tortoise")
   tab.click("Begin as Tortoise")
   tab.reload()
-  expect tab.texts(css("h1")) == ["Tortoise’s Housewarming"]
+  expect tab.texts(css("h1")) == ["Your Housewarming"]
+  expect tab.count(css(".room.home-tortoise")) == 3
 }

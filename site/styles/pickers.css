@@ -26,3 +26,12 @@
 .fitting-room figure svg { display: block; width: 100%; border: 2px solid var(--ink); border-radius: 14px; background: #f3dfb4 }
 .fitting-room figcaption { min-height: 3em; margin-top: .5rem; color: inherit; font-size: 1.05rem }
 .fitting-room .segmented { align-self: center; justify-self: center }
+
+.picker.foods { grid-auto-flow: row; grid-template-columns: repeat(auto-fit, minmax(5.2rem, 1fr)) }
+.picker.foods button { font-size: .92rem }
+.steam { fill: none; stroke: #b5a48c; stroke-width: 2; stroke-linecap: round }
+.saucepan { fill: #6d6a70 }
+
+.picker.seats { grid-auto-columns: 2rem; gap: 0 }
+.picker.seats button { justify-content: center; height: 2rem; padding: 0 }
+.picker.seats svg { width: 1.1rem }

@@ -28,3 +28,19 @@ pub view VesselThumbnail(vessel: Vessel, food: Food? = none) {
     </g>
   </svg>
 }
+
+pub view FoodThumbnail(food: Food) {
+  <svg class="thumbnail" viewBox="0 0 80 50" aria-hidden="true">
+    if food.is_liquid {
+      <path class="steam" d="M 28 12 q -5 -4 0 -9 M 40 11 q -5 -4 0 -9 M 52 12 q -5 -4 0 -9"/>
+      <path
+        class="saucepan edged"
+        d="M 12 23 H 5 M 68 23 H 75 M 12 22 C 10 42 20 48 40 48 C 60 48 70 42 68 22"
+      />
+      <ellipse class="edged {food.name}" cx="40" cy="22" rx="28" ry="8"/>
+    } else {
+      <path class="edged {food.name}" d="M 12 42 C 18 4 62 4 68 42 Z"/>
+      <rect class="beam" x="5" y="41" width="70" height="6" rx="3"/>
+    }
+  </svg>
+}

@@ -47,6 +47,11 @@ pub fn Draft.give(edit self, animal: Animal, vessel: Vessel) {
   @cards[receiver].vessel = vessel
 }
 
+// The guest changes places with whoever has this seat.
+pub fn Draft.reseat(edit self, animal: Animal, seat: Seat) {
+  @cards.swap(@cards.find_where(it => it.animal == animal) else return, Int(seat))
+}
+
 // Returns none until there's food, and a vessel for everyone.
 pub fn Draft.finished(self) -> Setting? {
   vessels = @cards.filter_map(it => it.vessel)

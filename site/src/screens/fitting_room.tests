@@ -1,4 +1,5 @@
 import test_tabs { BoundingBox, BrowserTab, css, open_blank_tab }
+import ../playing { serve }
 
 with test_tabs
 
@@ -7,6 +8,7 @@ fn open_fitting_room() -> BrowserTab {
   tab.set_reduced_motion(true)
   tab.visit("/")
   tab.click("Begin as Fox")
+  serve(tab, "pea soup", [("Stork", "jar"), ("Bear", "bowl"), ("Hare", "cup")])
   tab
 }
 

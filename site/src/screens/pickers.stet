@@ -1,6 +1,7 @@
-import ../art/thumbnails { Portrait, VesselThumbnail }
+import icons { Icon }
+import ../art/thumbnails { FoodThumbnail, Portrait, VesselThumbnail }
 import ../rules/animals { Animal }
-import ../rules/things { Food, Vessel }
+import ../rules/things { Food, Seat, Vessel }
 
 pub view AnimalPicker(label: Str, chosen: Animal, on.choose: Animal) {
   <div class="picker animals" role="group" aria-label={label}>
@@ -30,6 +31,38 @@ pub view VesselPicker(
       >
         <VesselThumbnail vessel={vessel} food={food}/>
         {vessel.name}
+      </button>
+    }
+  </div>
+}
+
+pub view FoodPicker(foods: [Food], chosen: Food?, on.choose: Food) {
+  <div class="picker foods" role="group" aria-label="Food">
+    for food in foods {
+      <button class="plain" aria-pressed={chosen == food} on.click={on.choose(food)}>
+        <FoodThumbnail food={food}/>
+        {food.label}
+      </button>
+    }
+  </div>
+}
+
+pub view SeatPicker(diner: Animal, chosen: Seat, on.choose: Seat) {
+  <div class="picker seats" role="group" aria-label="Seat for {diner.title}">
+    for seat in Seat.all {
+      label = "Seat {diner.title} {seat.label}"
+      <button
+        class="plain"
+        aria-label={label}
+        data-tip={label}
+        aria-pressed={chosen == seat}
+        on.click={on.choose(seat)}
+      >
+        match seat {
+          :fire => <Icon name={icons.flame}/>
+          :lantern => <Icon name={icons.lamp_ceiling}/>
+          :window => <Icon name={icons.wind}/>
+        }
       </button>
     }
   </div>

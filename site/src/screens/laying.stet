@@ -1,0 +1,102 @@
+// The player chooses the food, and a seat and a vessel for each guest.
+import icons { Icon }
+import extra/sortable
+import ../art/diner { Diner }
+import ../art/room { Room }
+import ../rules/occasions { is_in_cupboard, larder }
+import ../rules/setting { Draft, PlaceCard }
+import ../rules/tale { Move, Tale }
+import ../rules/things { Seat, Vessel }
+import ../words/narration { listed, opening }
+import ./pickers { FoodPicker, SeatPicker, VesselPicker }
+
+pub view Laying(tale: Tale, on.play: Move) {
+  var draft = Draft(tale.occasion.guests(tale.hero))
+  live board = sortable.board(
+    [@draft.cards],
+    card => card.animal,
+    card => card.animal.title,
+    flow: :across,
+    on.move: value.apply(edit @draft.cards, card => card.animal),
+  )
+  live cupboard = Vessel.all.filter(it => is_in_cupboard(tale.occasion, it))
+
+  // While a guest is being dragged, the room stays put and the others make way.
+  fn seat_of(card: PlaceCard) -> Seat {
+    var cards = copy @draft.cards
+    if @board.planned is some(move) { move.apply(edit cards, it => it.animal) }
+    Seat.all[cards.find_where(it => it.animal == card.animal) else panic("the guest has no seat")]
+  }
+
+  <main class="evening laying">
+    <hgroup>
+      <h1 id="scene-title" tabindex="-1">"Your {tale.occasion.title}"</h1>
+      <p>{opening(tale.occasion)}</p>
+    </hgroup>
+    <aside>
+      <section>
+        <h2>"One pot for everyone"</h2>
+        <FoodPicker
+          foods={larder(tale.occasion)}
+          chosen={@draft.food}
+          on.choose={@draft.food = value}
+        />
+      </section>
+    </aside>
+    <sortable.Column
+      class="places"
+      board={@board}
+      index={0}
+      label="Guests, in the order of their seats"
+    >
+      view row(card) {
+        <div class="place">
+          <Room host={tale.hero} occasion={tale.occasion} seat={seat_of(card)}>
+            <Diner
+              animal={card.animal}
+              vessel={card.vessel}
+              food={@draft.food}
+              mood={:calm}
+              is_eating={false}
+            />
+          </Room>
+          <div class="place-card">
+            <header>
+              <h2>{card.animal.title} " " <small>{seat_of(card).label}</small></h2>
+              <SeatPicker
+                diner={card.animal}
+                chosen={seat_of(card)}
+                on.choose={@draft.reseat(card.animal, value)}
+              />
+            </header>
+            <VesselPicker
+              diner={card.animal}
+              vessels={@cupboard}
+              food={@draft.food}
+              chosen={card.vessel}
+              on.choose={@draft.give(card.animal, value)}
+            />
+          </div>
+        </div>
+      }
+    </sortable.Column>
+    <footer>
+      <button
+        class="primary large"
+        disabled={@draft.finished() is none}
+        on.click={if @draft.finished() is some(setting) { on.play(:serve(setting)) }}
+      >
+        <Icon name={icons.concierge_bell}/>
+        "Serve dinner"
+      </button>
+      <p class="muted" role="status">{still_to_do(@draft)}</p>
+    </footer>
+  </main>
+}
+
+fn still_to_do(draft: Draft) -> Text {
+  waiting = draft.cards.filter(it => it.vessel is none).map(it => Text(it.animal.title))
+  if draft.food is none { return "Choose what to cook." }
+  if not waiting.is_empty() { return "Choose a vessel for {listed(waiting)}." }
+  "Is everyone in the right seat?"
+}

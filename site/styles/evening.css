@@ -1,0 +1,50 @@
+/* An evening has the table on the left, and beside it what the player does next. */
+.evening {
+  display: grid;
+  grid-template: "title title" auto "places aside" auto "places next" 1fr / minmax(0, 1fr) 15.5rem;
+  gap: .8rem 1.25rem;
+  max-width: 84rem;
+  margin: 0 auto;
+  padding: .9rem 1.25rem 1.5rem;
+}
+
+.evening > hgroup { grid-area: title }
+.evening > hgroup p { color: inherit; font-size: 1.05rem; font-style: italic }
+.evening h1 { font-size: 1.8rem; outline: none }
+.evening h2 { font-size: 1.1rem }
+.evening > aside { grid-area: aside; display: grid; gap: .8rem; align-content: start }
+.evening > aside h2 { margin-bottom: .3rem }
+.evening > footer { grid-area: next; display: grid; gap: .4rem; align-content: start; text-align: center }
+
+.evening .places {
+  grid-area: places;
+  align-self: start;
+  display: grid;
+  grid-template-columns: repeat(3, minmax(0, 1fr));
+  gap: 0;
+  margin: 0;
+  padding: 0;
+  overflow: hidden;
+  border: 2px solid var(--ink);
+  border-radius: 16px;
+  background: var(--paper);
+  list-style: none;
+}
+
+.evening .places > li { position: relative; display: block; margin: 0; padding: 0; border: 0; border-radius: 0; background: var(--paper) }
+.evening .sortable-handle { position: absolute; z-index: 1; top: 1.2rem; left: .4rem; border: 1px solid var(--ink); border-radius: 8px; background: var(--paper) }
+.laying .room { cursor: grab }
+.place { position: relative; display: grid; grid-template-rows: auto 1fr; height: 100% }
+.place-card { display: grid; gap: .5rem; align-content: start; padding: .5rem .7rem .9rem; border-top: 2px solid var(--ink) }
+.places > li + li .place-card { border-left: 1px solid #e2d3b4 }
+.place-card > header { display: flex; gap: .4rem; align-items: center; justify-content: space-between }
+.place-card h2 small { color: var(--muted-foreground); font-size: .85rem; font-style: italic; font-weight: 400; white-space: nowrap }
+
+@media (width < 66rem) {
+  .evening { grid-template: "title" "aside" "places" "next" / minmax(0, 1fr); padding-inline: .75rem }
+}
+
+@media (width < 46rem) {
+  .evening .places { grid-template-columns: minmax(0, 1fr); justify-self: center; width: 100%; max-width: 27rem }
+  .places > li + li .place-card { border-left: 0 }
+}
