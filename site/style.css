@@ -4,6 +4,7 @@
 @import "./styles/pickers.css";
 @import "./styles/cover.css";
 @import "./styles/evening.css";
+@import "./styles/verdicts.css";
 
 @palette { color: #a8432a; gray: warm }
 

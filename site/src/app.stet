@@ -2,6 +2,7 @@ import widgets/tooltips
 import ./art/dishes { Morsels }
 import ./game
 import ./screens/cover { Cover }
+import ./screens/dining { Dining }
 import ./screens/fitting_room { FittingRoom }
 import ./screens/laying { Laying }
 
@@ -11,6 +12,7 @@ view Page() {
     if game.tale is some(tale) {
       match tale.stage {
         :laying => <Laying key={(tale.hero, tale.occasion)} tale={tale} on.play={game.play(value)}/>
+        :dining => <Dining tale={tale} on.play={game.play(value)}/>
         else => <FittingRoom/>
       }
     } else {

@@ -1,5 +1,6 @@
 // Steps that the page tests share.
-import test_tabs { BrowserTab, open_tab }
+import test_tabs { BrowserTab, css, open_tab }
+import ./rules/tale { Move, serving }
 
 pub fn begin_as_fox() -> BrowserTab {
   tab = open_tab("/")
@@ -16,4 +17,19 @@ pub fn serve(tab: BrowserTab, food: Str, places: [(Str, Str)]) {
   }
 
   tab.click("Serve dinner")
+}
+
+// The fox gives the stork soup on a plate, and puts the bear by the fire with peas that he hates.
+pub fn clumsy_housewarming() -> List<Move> {
+  [
+    serving(:pea_soup, [:bear, :stork, :hare], [:bowl, :plate, :cup]),
+    :go_visiting,
+    :answer(:accident),
+    :go_home,
+  ]
+}
+
+// The text of one part of a guest's place, counting seats from the fire.
+pub fn at_seat(tab: BrowserTab, seat: Int, part: Str) -> List<Text> {
+  tab.texts(css(".places > li:nth-of-type({seat}) {part}"))
 }

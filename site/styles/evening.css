@@ -31,7 +31,7 @@
   list-style: none;
 }
 
-.evening .places > li { position: relative; display: block; margin: 0; padding: 0; border: 0; border-radius: 0; background: var(--paper) }
+.evening .places > li { position: relative; display: grid; margin: 0; padding: 0; border: 0; border-radius: 0; background: var(--paper) }
 .evening .sortable-handle { position: absolute; z-index: 1; top: 1.2rem; left: .4rem; border: 1px solid var(--ink); border-radius: 8px; background: var(--paper) }
 .laying .room { cursor: grab }
 .place { position: relative; display: grid; grid-template-rows: auto 1fr; height: 100% }

@@ -6,11 +6,19 @@ import ./bodies { Body }
 import ./dishes { Portion, Pottery }
 import ./heads { Head, Mood }
 import ./pose { pose, rim_y, vessel_x }
+import ./signs { Sign, Signs }
 
 const lean_milliseconds = 1100.0
 
-// `mood` shows once the animal has tried the dish, or at once if it isn't eating.
-pub view Diner(animal: Animal, vessel: Vessel?, food: Food?, mood: Mood, is_eating: Bool) {
+// `mood` and `signs` show once the animal has tried the dish.
+pub view Diner(
+  animal: Animal,
+  vessel: Vessel?,
+  food: Food?,
+  mood: Mood,
+  is_eating: Bool,
+  signs: [Sign] = [],
+) {
   var lean = 0.0
   live parts = pose(animal, vessel else :plate, @lean)
   live has_tried = is_eating and @lean == 1.0
@@ -42,7 +50,7 @@ pub view Diner(animal: Animal, vessel: Vessel?, food: Food?, mood: Mood, is_eati
   <g class="face" class.leaning={@lean > 0.0} class.trying={@has_tried} transform={@parts.head}>
     <Head
       animal={animal}
-      mood={if is_eating and not @has_tried { :calm } else { mood }}
+      mood={if @has_tried { mood } else { :calm }}
       tongue_out={
         if @has_tried and vessel is some(dish) {
           reach(animal.mouth, dish) - entry(animal.mouth, dish)
@@ -58,6 +66,11 @@ pub view Diner(animal: Animal, vessel: Vessel?, food: Food?, mood: Mood, is_eati
       if @has_tried {
         <Shortfall mouth={animal.mouth} vessel={dish} food={served}/>
       }
+    </g>
+  }
+  if @has_tried {
+    <g transform="translate({@parts.nape.x - 62.0} {@parts.nape.y - 66.0})">
+      <Signs signs={signs}/>
     </g>
   }
 }

@@ -29,8 +29,8 @@ table build(animal: Animal) -> Build {
   :tortoise => Build { mouth: point(146, 176), tilt: 0, skull: 21, shoulder: point(108, 208), follows: 0.4, arch: 12 }
 }
 
-// `head` and `body` are SVG transforms, and `neck` is a path.
-pub data Pose { head: Text, body: Text, neck: Text }
+// `head` and `body` are SVG transforms, and `neck` is a path, which ends at `nape`.
+pub data Pose { head: Text, body: Text, neck: Text, nape: Point }
 
 // When `lean` is 1, the mouth points straight down, and is as far into the vessel as the rules
 // allow.
@@ -59,6 +59,7 @@ pub fn pose(animal: Animal, vessel: Vessel, lean: F64) -> Pose {
     head: "translate({mouth.x} {mouth.y}) rotate({tilt})",
     body: "translate({shoulder.x} {shoulder.y}) rotate({36.0 * turn * sitting.follows})",
     neck: neck(shoulder, nape, sitting.arch, turn),
+    nape,
   }
 }
 

@@ -1,16 +1,9 @@
-import test_tabs { BoundingBox, BrowserTab, css, open_blank_tab }
-import ../playing { serve }
+import test_tabs { BoundingBox, BrowserTab, css }
+import ../game { flawless_year, open_saved }
 
 with test_tabs
 
-fn open_fitting_room() -> BrowserTab {
-  tab = open_blank_tab()
-  tab.set_reduced_motion(true)
-  tab.visit("/")
-  tab.click("Begin as Fox")
-  serve(tab, "pea soup", [("Stork", "jar"), ("Bear", "bowl"), ("Hare", "cup")])
-  tab
-}
+fn open_fitting_room() -> BrowserTab { open_saved(:fox, flawless_year(:fox)) }
 
 // The box round a part of the picture, without its stroke.
 fn box(tab: BrowserTab, part: Str) -> BoundingBox { tab.bounding_box(css("figure {part}")) }

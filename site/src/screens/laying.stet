@@ -8,6 +8,7 @@ import ../rules/setting { Draft, PlaceCard }
 import ../rules/tale { Move, Tale }
 import ../rules/things { Seat, Vessel }
 import ../words/narration { listed, opening }
+import ./parts { Heading, PageTurner }
 import ./pickers { FoodPicker, SeatPicker, VesselPicker }
 
 pub view Laying(tale: Tale, on.play: Move) {
@@ -29,10 +30,7 @@ pub view Laying(tale: Tale, on.play: Move) {
   }
 
   <main class="evening laying">
-    <hgroup>
-      <h1 id="scene-title" tabindex="-1">"Your {tale.occasion.title}"</h1>
-      <p>{opening(tale.occasion)}</p>
-    </hgroup>
+    <Heading title="Your {tale.occasion.title}" narration={opening(tale.occasion)}/>
     <aside>
       <section>
         <h2>"One pot for everyone"</h2>
@@ -81,14 +79,13 @@ pub view Laying(tale: Tale, on.play: Move) {
       }
     </sortable.Column>
     <footer>
-      <button
-        class="primary large"
+      <PageTurner
         disabled={@draft.finished() is none}
-        on.click={if @draft.finished() is some(setting) { on.play(:serve(setting)) }}
+        on.turn={if @draft.finished() is some(setting) { on.play(:serve(setting)) }}
       >
         <Icon name={icons.concierge_bell}/>
         "Serve dinner"
-      </button>
+      </PageTurner>
       <p class="muted" role="status">{still_to_do(@draft)}</p>
     </footer>
   </main>

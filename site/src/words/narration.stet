@@ -1,4 +1,5 @@
 // What the storyteller says.
+import ../rules/judging { Helping }
 import ../rules/occasions { Occasion }
 
 // "Stork", "Stork and Hare", or "Stork, Hare and Bear".
@@ -15,4 +16,31 @@ pub table opening(occasion: Occasion) -> Str {
   :midsummer    => "The ants have carried off your plate, and the jug went with it."
   :harvest      => "Your bowl is full of windfalls, and your jar is full of jam."
   :midwinter    => "The frost has cracked your plate and your jar. It’s the last dinner of the year."
+}
+
+// The storyteller speaks up when a guest is wrong about what the player knew.
+pub fn aside(helping: Helping) -> Text? {
+  guest = helping.place.animal.title
+  if helping.is_sly() {
+    return "You did know, for the Magpie had told you. {guest} has no idea."
+  }
+
+  if helping.is_grievance() and not helping.host_knew {
+    return "You didn’t know, for you hadn’t opened the letter. {guest} thinks you had."
+  }
+
+  none
+}
+
+pub fn dinner_summary(helpings: [Helping]) -> Text {
+  offended = helpings.filter(it => it.is_grievance()).map(it => Text(it.place.animal.title))
+  if not offended.is_empty() {
+    return "{listed(offended)} went home without saying good night."
+  }
+
+  if helpings.any(it => it.reaction is :forgiving(_)) {
+    return "Not everything went right, but nobody blames you. Next time, they will expect you to remember."
+  }
+
+  "Every dish was licked clean, and nobody wanted to go home."
 }

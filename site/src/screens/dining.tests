@@ -1,0 +1,49 @@
+import test_tabs { css, wait }
+import ../game { open_saved }
+import ../playing { at_seat, begin_as_fox, clumsy_housewarming, serve }
+import ../rules/tale { serving }
+
+with test_tabs
+
+test "at the first dinner, every trouble is spoken of and forgiven" {
+  tab = begin_as_fox()
+  serve(tab, "pea soup", [("Bear", "bowl"), ("Stork", "plate"), ("Hare", "cup")])
+  wait(2s)
+  expect tab.texts(css(".stamp")) == ["Accident", "Accident", "Delighted"]
+  expect at_seat(tab, 1, ".complaint")
+    == ["Peas. I can’t abide peas.", "By the fire, I roast in this coat."]
+  expect at_seat(tab, 2, "h2") == ["Stork pea soup on the plate"]
+  expect at_seat(tab, 2, ".speech p") == [
+    "The plate is too shallow for my bill to drink from.",
+    "Under the lantern, I bump my head.",
+    "Still, you couldn’t have known, my dear.",
+  ]
+  expect at_seat(tab, 3, ".speech p") == ["My favorite! There’s nothing I love like peas."]
+
+  expect tab.count(css(".fire-seat .sign.queasy")) == 1
+    and tab.count(css(".fire-seat .sign.sweat")) == 1
+  expect tab.count(css(".lantern-seat .room .pottery.plate")) == 1
+  expect tab.count(css(".shortfall")) == 1 and tab.count(css(".lantern-seat .shortfall")) == 1
+  expect tab.count(css(".window-seat .sign.heart")) == 1
+}
+
+test "an offended guest says how the player knew, and the storyteller says if they really did" {
+  dinner = serving(:pea_soup, [:stork, :tortoise, :crow], [:plate, :jar, :jug])
+  tab = open_saved(:fox, clumsy_housewarming() + [dinner])
+  expect tab.texts(css(".stamp")) == ["Insult", "Insult", "Accident"]
+  expect tab.texts(css(".verdict"))[..2] == [
+    "And you knew about the plate! You watched me struggle with it at your Housewarming.",
+    "And you knew about the jar! I wrote to you about the cup before your May Day Supper, and this is no better.",
+  ]
+  expect at_seat(tab, 1, ".truth") == []
+  expect at_seat(tab, 2, ".truth")
+    == ["You didn’t know, for you hadn’t opened the letter. Tortoise thinks you had."]
+  expect tab.is_visible("Stork and Tortoise went home without saying good night.")
+}
+
+test "a double click on Serve dinner doesn't skip the dinner" {
+  tab = begin_as_fox()
+  for choice in ["pea soup", "jar for Stork", "cup for Hare", "bowl for Bear"] { tab.click(choice) }
+  tab.double_click("Serve dinner")
+  expect tab.count(css(".stamp")) == 3
+}

@@ -1,0 +1,90 @@
+// The pieces that every evening's screen is made of.
+import ../art/diner { Diner }
+import ../art/heads { Mood }
+import ../art/room { Room }
+import ../art/signs { Sign, signs_of_trouble }
+import ../art/thumbnails { Portrait }
+import ../rules/animals { Animal }
+import ../rules/judging { Reaction }
+import ../rules/occasions { Occasion }
+import ../rules/troubles { Place }
+import ../words/speeches { complaint, dish }
+
+// It takes the focus, so that each new screen starts from the top for eyes and screen readers
+// alike.
+pub view Heading(title: Str, narration: Str) {
+  <hgroup>
+    <h1 tabindex="-1" autofocus>{title}</h1>
+    <p>{narration}</p>
+  </hgroup>
+}
+
+// The second half of a double click is ignored, or it would turn the next screen's page too.
+pub view PageTurner(on.turn, children: view(), disabled: Bool = false) {
+  <button
+    class="primary large"
+    disabled={disabled}
+    on.click={if event.click_count < 2 { on.turn() }}
+  >
+    children()
+  </button>
+}
+
+pub table Stamp | label: Str  | mood: Mood {
+  delighted     | "Delighted" | :happy
+  content       | "Content"   | :happy
+  accident      | "Accident"  | :troubled
+  insult        | "Insult"    | :cross
+}
+
+pub fn Stamp.of(reaction: Reaction) -> Stamp {
+  match reaction {
+    :delighted => :delighted
+    :content => :content
+    :forgiving(_) => :accident
+    :offended(_, _) => :insult
+  }
+}
+
+table signs_for(stamp: Stamp?) -> List<Sign> {
+  some(:delighted) => [:heart]
+  some(:insult)    => [:storm]
+  _                => []
+}
+
+// One diner trying their dish, with a card beneath for what they have to say.
+pub view ServedPlace(
+  host: Animal,
+  occasion: Occasion,
+  place: Place,
+  name: Str,
+  mood: Mood,
+  stamp: Stamp?,
+  children: view(),
+) {
+  <li class="place {place.seat.name}-seat">
+    <Room host={host} occasion={occasion} seat={place.seat}>
+      <Diner
+        animal={place.animal}
+        vessel={place.vessel}
+        food={place.food}
+        mood={mood}
+        is_eating={true}
+        signs={signs_of_trouble(place) + signs_for(stamp)}
+      />
+    </Room>
+    if stamp is some(shown) { <strong class="stamp {shown.name}">{shown.label}</strong> }
+    <div class="place-card">
+      <header>
+        <h2>{name} " " <small>{dish(place)}</small></h2>
+        <span class="later"><Portrait animal={place.animal} mood={mood}/></span>
+      </header>
+      <div class="speech later">
+        for i, trouble in place.troubles() key i {
+          <p class="complaint">{complaint(place.animal, trouble)}</p>
+        }
+        children()
+      </div>
+    </div>
+  </li>
+}

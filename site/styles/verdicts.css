@@ -1,0 +1,54 @@
+.delighted, .content { --tone: var(--green) }
+.accident { --tone: var(--blue) }
+.insult { --tone: var(--red) }
+
+.place > .room { grid-area: 1 / 1 }
+
+.stamp {
+  grid-area: 1 / 1;
+  place-self: end start;
+  margin: 0 0 .3rem .8rem;
+  padding: .05rem .6rem;
+  rotate: -4deg;
+  border: 4px double var(--tone);
+  border-radius: 8px;
+  background: var(--paper);
+  color: var(--tone);
+  font-size: 1.15rem;
+  letter-spacing: .08em;
+  text-transform: uppercase;
+}
+
+.place-card .portrait { display: block; width: 3.4rem; margin: -.3rem 0 }
+.speech { display: grid; gap: .35rem; line-height: 1.35 }
+.speech .verdict { font-weight: 700 }
+.speech .truth { padding: .35rem .55rem; border-radius: 8px; background: #efe6f3; font-size: .92rem; font-style: italic }
+.summary { padding: .2rem 0 .5rem; font-size: 1.1rem; font-style: italic }
+
+.bubble { fill: var(--paper); stroke: var(--ink); stroke-width: 1.8 }
+.symbol { stroke-width: 2; stroke-linecap: round; stroke-linejoin: round }
+.heart .symbol { fill: #dc4a5e }
+.storm .bubble { fill: #f8d5cb }
+.storm .symbol { fill: #463f52 }
+.queasy .bubble { fill: #c5dc8a }
+.queasy .symbol { fill: none; stroke: var(--ink) }
+.sweat .symbol { fill: #3f96d2 }
+.bump .symbol { fill: #ffd75e; stroke: #d0201a; stroke-width: 1.6 }
+.frost .symbol { fill: none; stroke: #3f86c2 }
+
+/* The words wait for the diners to lean in, and the stamps come down one after another. */
+@media (prefers-reduced-motion: no-preference) {
+  .later { animation: appear .5s 1.1s backwards }
+  .stamp { animation: thump .3s 1.5s cubic-bezier(.5, 0, .9, .6) backwards }
+  .dining .lantern-seat .stamp { animation-delay: 1.9s }
+  .dining .window-seat .stamp { animation-delay: 2.3s }
+  .sign { animation: appear .4s, bob 1.6s ease-in-out infinite alternate }
+  .room:has(.bump) .hanging-lantern { animation: swing .8s ease-in-out infinite alternate }
+  .room:has(.frost) .figure { animation: shiver .14s linear infinite alternate }
+}
+
+@keyframes appear { from { opacity: 0 } }
+@keyframes thump { from { opacity: 0; scale: 2.2 } }
+@keyframes bob { to { transform: translateY(-5px) } }
+@keyframes swing { from { transform: rotate(-13deg) } to { transform: rotate(13deg) } }
+@keyframes shiver { to { transform: translateX(1.6px) } }
