@@ -5,6 +5,7 @@ import ./screens/cover { Cover }
 import ./screens/dining { Dining }
 import ./screens/fitting_room { FittingRoom }
 import ./screens/laying { Laying }
+import ./screens/visiting { Visiting }
 
 view Page() {
   <div class="book light">
@@ -13,7 +14,10 @@ view Page() {
       match tale.stage {
         :laying => <Laying key={(tale.hero, tale.occasion)} tale={tale} on.play={game.play(value)}/>
         :dining => <Dining tale={tale} on.play={game.play(value)}/>
-        else => <FittingRoom/>
+        :visiting | :parting => if tale.visits.last() is some(visit) {
+          <Visiting key={visit.occasion} tale={tale} visit={visit} on.play={game.play(value)}/>
+        }
+        :over => <FittingRoom/>
       }
     } else {
       <Cover on.begin={game.begin(value)}/>

@@ -24,6 +24,11 @@
 .speech .verdict { font-weight: 700 }
 .speech .truth { padding: .35rem .55rem; border-radius: 8px; background: #efe6f3; font-size: .92rem; font-style: italic }
 .summary { padding: .2rem 0 .5rem; font-size: 1.1rem; font-style: italic }
+.speech .verdict { outline: none }
+.evidence { display: grid; gap: .3rem; margin: .2rem 0 .5rem; padding: 0; list-style: none; font-style: italic; line-height: 1.3 }
+.answers { display: grid; grid-template-columns: repeat(auto-fit, minmax(9rem, 1fr)); gap: .5rem }
+.answers button { border-color: var(--tone); background: var(--tone) }
+.answers button:hover { filter: brightness(1.15) }
 
 .bubble { fill: var(--paper); stroke: var(--ink); stroke-width: 1.8 }
 .symbol { stroke-width: 2; stroke-linecap: round; stroke-linejoin: round }
@@ -40,6 +45,7 @@
 @media (prefers-reduced-motion: no-preference) {
   .later { animation: appear .5s 1.1s backwards }
   .stamp { animation: thump .3s 1.5s cubic-bezier(.5, 0, .9, .6) backwards }
+  .visiting .stamp { animation-delay: 0s }
   .dining .lantern-seat .stamp { animation-delay: 1.9s }
   .dining .window-seat .stamp { animation-delay: 2.3s }
   .sign { animation: appear .4s, bob 1.6s ease-in-out infinite alternate }

@@ -10,7 +10,7 @@ import ./signs { Sign, Signs }
 
 const lean_milliseconds = 1100.0
 
-// `mood` and `signs` show once the animal has tried the dish.
+// An animal that's eating keeps its `mood` and `signs` to itself until it has tried the dish.
 pub view Diner(
   animal: Animal,
   vessel: Vessel?,
@@ -23,19 +23,19 @@ pub view Diner(
   live parts = pose(animal, vessel else :plate, @lean)
   live has_tried = is_eating and @lean == 1.0
 
-  task lean_in {
-    restart on is_eating, vessel, animal
+  task lean_in_or_out {
+    restart on is_eating
 
-    @lean = 0.0
-    if not is_eating { return }
-    if not Window.matches_media("(prefers-reduced-motion: reduce)") {
-      start = await Window.next_frame()
-      while @lean < 1.0 {
-        @lean = min((await Window.next_frame() - start) / lean_milliseconds, 1.0)
-      }
+    target = if is_eating { 1.0 } else { 0.0 }
+    if Window.matches_media("(prefers-reduced-motion: reduce)") { @lean = target }
+    if @lean == target { return }
+    var last_frame = await Window.next_frame()
+    while @lean != target {
+      now = await Window.next_frame()
+      step = (now - last_frame) / lean_milliseconds
+      @lean = (if is_eating { @lean + step } else { @lean - step }).clamp(0.0, 1.0)
+      last_frame = now
     }
-
-    @lean = 1.0
   }
 
   <g class="figure {animal.name}">
@@ -50,7 +50,7 @@ pub view Diner(
   <g class="face" class.leaning={@lean > 0.0} class.trying={@has_tried} transform={@parts.head}>
     <Head
       animal={animal}
-      mood={if @has_tried { mood } else { :calm }}
+      mood={if is_eating and not @has_tried { :calm } else { mood }}
       tongue_out={
         if @has_tried and vessel is some(dish) {
           reach(animal.mouth, dish) - entry(animal.mouth, dish)

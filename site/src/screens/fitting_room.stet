@@ -21,6 +21,7 @@ pub view FittingRoom() {
     <figure>
       <svg viewBox="-40 30 320 280" aria-hidden="true">
         <Diner
+          key={(@animal, @vessel)}
           animal={@animal}
           vessel={@vessel}
           food={@food}

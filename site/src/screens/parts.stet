@@ -20,12 +20,8 @@ pub view Heading(title: Str, narration: Str) {
 }
 
 // The second half of a double click is ignored, or it would turn the next screen's page too.
-pub view PageTurner(on.turn, children: view(), disabled: Bool = false) {
-  <button
-    class="primary large"
-    disabled={disabled}
-    on.click={if event.click_count < 2 { on.turn() }}
-  >
+pub view PageTurner(on.turn, children: view(), ...button) {
+  <button class="primary large" on.click={if event.click_count < 2 { on.turn() }} ...>
     children()
   </button>
 }
@@ -61,6 +57,7 @@ pub view ServedPlace(
   mood: Mood,
   stamp: Stamp?,
   children: view(),
+  is_eating: Bool = true,
 ) {
   <li class="place {place.seat.name}-seat">
     <Room host={host} occasion={occasion} seat={place.seat}>
@@ -69,7 +66,7 @@ pub view ServedPlace(
         vessel={place.vessel}
         food={place.food}
         mood={mood}
-        is_eating={true}
+        is_eating={is_eating}
         signs={signs_of_trouble(place) + signs_for(stamp)}
       />
     </Room>

@@ -1,0 +1,82 @@
+import test_tabs { css }
+import ../game { flawless_year, open_saved }
+import ../playing { at_seat, clumsy_housewarming }
+import ../rules/animals { Animal }
+import ../rules/tale { serving }
+
+with test_tabs
+
+test "the stork's first jar is an accident, and she confides in a fox who sees that" {
+  tab = open_saved(:fox, clumsy_housewarming()[..1])
+  tab.click("See who invites you")
+  expect tab.texts(css("h1")) == ["Dinner at Stork’s"]
+  expect at_seat(tab, 3, "h2") == ["You fish broth in the jar"]
+  expect tab.texts(css(".complaint")) == ["My snout won’t reach into the jar."]
+  expect tab.texts(css(".evidence li")) == ["Stork left your Housewarming having forgiven you."]
+  expect tab.count(css(".stamp")) == 0
+
+  tab.click("An accident")
+  expect tab.texts(css(".stamp")) == ["Accident"]
+  expect tab.is_visible("You judged rightly. Stork meant well, and is glad that you saw it.")
+  expect tab.texts(css(".confidence")) == [
+    "And since we’re friends, you should know this. Corn sticks in my throat, all the way down.",
+  ]
+  tab.click("Go home")
+  expect tab.texts(css("h1")) == ["Your May Day Supper"]
+}
+
+test "a host who's wrongly accused confides nothing" {
+  tab = open_saved(:fox, clumsy_housewarming()[..2])
+  tab.click("An insult")
+  expect tab.texts(css(".stamp")) == ["Accident"]
+  expect tab.is_visible("You judged too harshly. Stork meant well, and is too hurt to chat.")
+  expect tab.count(css(".confidence")) == 0
+}
+
+test "a repayment names the dinner behind it, whatever the player answers" {
+  (button, opening) = each(("An insult", "Quite so."), ("An accident", "It was no accident."))
+  second_plate = serving(:pea_soup, [:stork, :tortoise, :crow], [:plate, :crock, :jug])
+  tab = open_saved(:fox, clumsy_housewarming() + [second_plate, :go_visiting])
+  expect tab.texts(css(".evidence li")) == [
+    "Stork left your Housewarming having forgiven you.",
+    "Stork left your May Day Supper offended.",
+  ]
+  tab.click(button)
+  expect tab.texts(css(".stamp")) == ["Insult"]
+  expect tab.texts(css(".verdict")) == [
+    "{opening} That is for your May Day Supper, where you served me pea soup on the plate. I’ll say no more about it.",
+  ]
+}
+
+test "a grievance that had to wait its turn still names its own dinner" {
+  two_insults = serving(:pea_soup, [:stork, :tortoise, :crow], [:plate, :cup, :jug])
+  midsummer = serving(:grape_juice, [:hare, :crow, :bear], [:cup, :crock, :bowl])
+  tab = open_saved(
+    :fox,
+    clumsy_housewarming()
+      + [two_insults, :go_visiting, :answer(:insult), :go_home, midsummer, :go_visiting],
+  )
+  tab.click("An insult")
+  expect tab.texts(css("h1")) == ["Dinner at Tortoise’s"]
+  expect tab.has_text(
+    css(".verdict"),
+    "your May Day Supper, where you served me pea soup in the cup.",
+  )
+}
+
+test "when nothing is wrong there's only thanking to do, and a host says if it was luck or care" {
+  (hero, moves, host, reply) = each(
+    (Animal.bear, 2, "Fox", "I just gave you what I like best myself. How lucky!"),
+    (Animal.stork, 10, "Bear", "I have seen what gives you trouble, so I took care."),
+  )
+  tab = open_saved(hero, flawless_year(hero)[..moves])
+  expect tab.count(css(".answers")) == 0 and tab.count(css(".complaint")) == 0
+  tab.click("Thank {host}")
+  expect tab.texts(css(".verdict")) == [reply]
+}
+
+test "a double click on an answer doesn't skip the host's reply" {
+  tab = open_saved(:fox, clumsy_housewarming()[..2])
+  tab.double_click("An accident")
+  expect tab.is_visible("Go home")
+}

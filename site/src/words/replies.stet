@@ -1,0 +1,73 @@
+// What's said when the player is the guest.
+import ../rules/animals { Animal }
+import ../rules/hosting { kindly_place }
+import ../rules/judging { Helping }
+import ../rules/tale { Answer, Tale }
+import ../rules/visits { Visit, is_made_up }
+import ./speeches { dish }
+
+// A host says the same whatever they intend.
+pub table welcome(host: Animal) -> Str {
+  :fox      => "Do begin. I chose it all with you in mind."
+  :stork    => "Come, my dear, you have hardly touched it."
+  :hare     => "Eat up, eat up, it’s getting cold!"
+  :bear     => "Sit. Eat. I made it for you."
+  :crow     => "I shall be most interested to see how you like it."
+  :tortoise => "I began cooking this last Tuesday, just for you."
+}
+
+pub fn reply(visit: Visit, answer: Answer) -> Text {
+  if visit.repays is some(grievance) {
+    opening = if answer == :insult { "Quite so." } else { "It was no accident." }
+    return "{opening} That is for your {grievance.occasion.title}, where you {wrong_done(grievance)}. I’ll say no more about it."
+  }
+
+  match answer {
+    :insult => "An insult? I had never seen you struggle with such a thing. How could I have known?"
+    :accident => "Oh, I am sorry! I had no idea. I’ll know better another time."
+    :thanks if visit.place != kindly_place(visit.host, visit.place.animal, []) =>
+      "I have seen what gives you trouble, so I took care."
+    :thanks => "I just gave you what I like best myself. How lucky!"
+  }
+}
+
+// This follows "you".
+pub fn wrong_done(grievance: Helping) -> Text {
+  match grievance.reaction {
+    :offended(:discomfort(seat), _) => "sat me {seat.label}"
+    :offended(:distaste(_), _) => "served me {grievance.place.food.label}"
+    else => "served me {dish(grievance.place)}"
+  }
+}
+
+// What the storyteller thinks of the player's answer.
+pub fn appraisal(visit: Visit, answer: Answer) -> Text {
+  host = visit.host.title
+  match (answer, visit.repays is not none) {
+    (:thanks, _) => "You walk home full and happy."
+    (:insult, true) => "You judged rightly. That grievance is paid, and can’t be paid again."
+    (:accident, true) =>
+      "You judged too kindly. Still, that grievance is paid, and can’t be paid again."
+    (:accident, false) => "You judged rightly. {host} meant well, and is glad that you saw it."
+    (:insult, false) => "You judged too harshly. {host} meant well, and is too hurt to chat."
+  }
+}
+
+// How the host has left each of the player's dinners, which is the evidence of their intentions.
+pub fn history(tale: Tale, host: Animal) -> List<Text> {
+  earlier_visits = tale.visits[..tale.visits.size - 1]
+  lines = tale.helpings.filter(it => it.place.animal == host).map(helping => {
+    feeling = match helping.reaction {
+      :delighted | :content => "happy"
+      :forgiving(_) => "having forgiven you"
+      :offended(_, _) if earlier_visits.any(it => it.settles(helping)) =>
+        "offended, and has repaid it"
+      :offended(_, _) if is_made_up(helping, tale.helpings) => "offended, but you made up"
+      :offended(_, _) => "offended"
+    }
+
+    "{host.title} left your {helping.occasion.title} {feeling}."
+  })
+
+  if lines.is_empty() { ["{host.title} hasn’t dined with you yet."] } else { lines }
+}
