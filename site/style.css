@@ -5,6 +5,7 @@
 @import "./styles/cover.css";
 @import "./styles/evening.css";
 @import "./styles/verdicts.css";
+@import "./styles/notes.css";
 
 @palette { color: #a8432a; gray: warm }
 

@@ -14,21 +14,24 @@ pub fn open_saved(hero: Animal, moves: [Move]) -> BrowserTab {
   tab
 }
 
-// Four moves for each occasion, in which the player is a perfect host and a forgiving guest.
-pub fn flawless_year(hero: Animal) -> List<Move> {
+// Four moves for each of these dinners. The player opens no letters, and takes every visit kindly.
+pub fn politely(hero: Animal, dinners: [Move]) -> List<Move> {
   var story = Tale(hero), moves = List<Move>()
-  for occasion in Occasion.all {
-    setting = flawless_setting(hero, occasion) else panic("there's no such table")
-    for move in [
-      Move.serve(setting),
-      :go_visiting,
-      :answer(:accident),
-      :answer(:thanks),
-      :go_home,
-    ] {
+  for dinner in dinners {
+    for move in [dinner, :go_visiting, :answer(:accident), :answer(:thanks), :go_home] {
       if story.play(move) { moves.push(move) }
     }
   }
 
+  expect moves.size == dinners.size * 4
   moves
+}
+
+pub fn flawless_year(hero: Animal) -> List<Move> {
+  politely(
+    hero,
+    Occasion.all.map(
+      it => Move.serve(flawless_setting(hero, it) else panic("there's no such table"))
+    ),
+  )
 }

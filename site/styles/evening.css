@@ -32,7 +32,7 @@
 }
 
 .evening .places > li { position: relative; display: grid; margin: 0; padding: 0; border: 0; border-radius: 0; background: var(--paper) }
-.evening .sortable-handle { position: absolute; z-index: 1; top: 1.2rem; left: .4rem; border: 1px solid var(--ink); border-radius: 8px; background: var(--paper) }
+.evening .sortable-handle { position: absolute; z-index: 1; top: 1.2rem; left: .4rem; border: 1px solid var(--ink); border-radius: 8px; background-color: var(--paper) }
 .laying .room { cursor: grab }
 .place { position: relative; display: grid; grid-template-rows: auto 1fr; height: 100% }
 .place-card { display: grid; gap: .5rem; align-content: start; padding: .5rem .7rem .9rem; border-top: 2px solid var(--ink) }

@@ -44,3 +44,11 @@ pub view FoodThumbnail(food: Food) {
     }
   </svg>
 }
+
+pub view Envelope() {
+  <svg viewBox="0 0 64 44" aria-hidden="true">
+    <rect class="white" x="2" y="2" width="60" height="40" rx="3"/>
+    <path class="line thin" d="M 3 3 L 32 26 L 61 3 M 3 41 L 24 20 M 61 41 L 40 20"/>
+    <circle class="wax" cx="32" cy="25" r="7"/>
+  </svg>
+}

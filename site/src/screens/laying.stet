@@ -8,8 +8,10 @@ import ../rules/setting { Draft, PlaceCard }
 import ../rules/tale { Move, Tale }
 import ../rules/things { Seat, Vessel }
 import ../words/narration { listed, opening }
+import ./notes { Notes, standing }
 import ./parts { Heading, PageTurner }
 import ./pickers { FoodPicker, SeatPicker, VesselPicker }
+import ./post { Post }
 
 pub view Laying(tale: Tale, on.play: Move) {
   var draft = Draft(tale.occasion.guests(tale.hero))
@@ -31,7 +33,8 @@ pub view Laying(tale: Tale, on.play: Move) {
 
   <main class="evening laying">
     <Heading title="Your {tale.occasion.title}" narration={opening(tale.occasion)}/>
-    <aside>
+    <aside tabindex="-1">
+      <Post tale={tale} on.play={on.play(value)}/>
       <section>
         <h2>"One pot for everyone"</h2>
         <FoodPicker
@@ -54,7 +57,7 @@ pub view Laying(tale: Tale, on.play: Move) {
               animal={card.animal}
               vessel={card.vessel}
               food={@draft.food}
-              mood={:calm}
+              mood={standing(tale, card.animal)}
               is_eating={false}
             />
           </Room>
@@ -74,6 +77,7 @@ pub view Laying(tale: Tale, on.play: Move) {
               chosen={card.vessel}
               on.choose={@draft.give(card.animal, value)}
             />
+            <Notes tale={tale} animal={card.animal} on.play={on.play(value)}/>
           </div>
         </div>
       }

@@ -1,0 +1,59 @@
+// What the player has learned about a neighbor.
+import ./animals { Animal }
+import ./judging { Helping, Memory }
+import ./tale { Tale }
+import ./things { Flavor, Vessel }
+import ./troubles { Place }
+import ./visits { is_owed }
+
+// Each trouble is noted once. The player is shown all that they've learned, and nothing else.
+pub fn known_troubles(tale: Tale, animal: Animal) -> List<Memory> {
+  claim every note in result {
+    tale.memories.has(note) and note.animal == animal and tale.has_learned(note)
+  }
+
+  claim every memory in tale.memories {
+    if memory.animal == animal and tale.has_learned(memory) {
+      result.any(it => it.trouble == memory.trouble)
+    }
+  }
+
+  var notes = List<Memory>()
+  for memory in tale.memories {
+    if memory.animal != animal or not tale.has_learned(memory) { continue }
+    match notes.find_where(it => it.trouble == memory.trouble) {
+      none => notes.push(memory)
+      // Once the guest knows that the player knows, it's no longer a secret.
+      some(at) => if notes[at].source == :gossip { notes[at] = memory }
+    }
+  }
+
+  notes
+}
+
+pub fn sealed_letters(tale: Tale, animal: Animal) -> List<Memory> {
+  tale.memories.filter(it => it.animal == animal and not tale.has_learned(it))
+}
+
+// Every place at which the player has watched this animal dine, at home or away.
+fn sightings(tale: Tale, animal: Animal) -> List<Place> {
+  places = tale.helpings.map(it => it.place) + tale.visits.flat_map(it => it.places())
+  places.filter(it => it.animal == animal)
+}
+
+// Only soup counts, since a vessel that will do for soup will do for anything.
+pub fn good_vessels(tale: Tale, animal: Animal) -> List<Vessel> {
+  drinks = sightings(tale, animal).filter(it => it.food.is_liquid and it.fit() == :eats)
+  Vessel.all.filter(vessel => drinks.any(it => it.vessel == vessel))
+}
+
+pub fn known_favorite(tale: Tale, animal: Animal) -> Flavor? {
+  is_known = tale.visits.any(it => it.host == animal)
+    or tale.helpings.any(it => it.place.animal == animal and it.reaction is :delighted)
+  if is_known { animal.loves } else { none }
+}
+
+// The grievances that this animal has neither repaid nor let go.
+pub fn grudges(tale: Tale, animal: Animal) -> List<Helping> {
+  tale.helpings.filter(it => it.place.animal == animal and is_owed(it, tale.helpings, tale.visits))
+}

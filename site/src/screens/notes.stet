@@ -1,0 +1,65 @@
+// The notebook's page about one neighbor.
+import icons { Icon }
+import ../art/heads { Mood }
+import ../rules/animals { Animal }
+import ../rules/judging { Source }
+import ../rules/notebook { good_vessels, grudges, known_favorite, known_troubles, sealed_letters }
+import ../rules/tale { Move, Tale }
+import ../rules/troubles { Trouble }
+import ../words/narration { listed }
+
+pub view Notes(tale: Tale, animal: Animal, on.play: Move) {
+  live troubles = known_troubles(tale, animal)
+  live vessels = good_vessels(tale, animal).map(it => Text(it.name))
+
+  <ul class="notes" aria-label="Notes on {animal.title}" tabindex="-1">
+    for grudge in grudges(tale, animal) key grudge.occasion {
+      <li class="grudge">
+        <Icon name={icons.cloud_lightning}/>"Still cross about your {grudge.occasion.title}"
+      </li>
+    }
+    for note in @troubles key note.trouble {
+      <li class="need">
+        <Icon name={icons.x}/>
+        <span>{need(note.trouble)} " " <small>{how_learned(note.source)}</small></span>
+      </li>
+    }
+    if not @vessels.is_empty() {
+      <li class="liking"><Icon name={icons.check}/>"Drinks from the {listed(@vessels)}"</li>
+    }
+    if known_favorite(tale, animal) is some(flavor) {
+      <li class="liking"><Icon name={icons.heart}/>"Loves {flavor.name}"</li>
+    }
+    for letter in sealed_letters(tale, animal) key letter.occasion {
+      <li class="sealed">
+        <Icon name={icons.mail}/>
+        <button class="link" on.click={on.play(:open_letter(letter.occasion))}>
+          "Open {animal.title}’s {letter.occasion.short_title} letter"
+        </button>
+      </li>
+    }
+    if @troubles.is_empty() and @vessels.is_empty() {
+      <li class="muted"><i>"You don’t know {animal.title}’s needs yet."</i></li>
+    }
+  </ul>
+}
+
+pub fn standing(tale: Tale, animal: Animal) -> Mood {
+  if grudges(tale, animal).is_empty() { :calm } else { :cross }
+}
+
+fn need(trouble: Trouble) -> Text {
+  match trouble {
+    :out_of_reach(vessel) => "Can’t reach into the {vessel.name}"
+    :too_shallow(vessel) => "Can’t drink from the shallow {vessel.name}"
+    :distaste(flavor) => "Can’t stomach {flavor.name}"
+    :discomfort(seat) => "Can’t sit {seat.label}"
+  }
+}
+
+table how_learned(source: Source) -> Str {
+  :watched  => "you saw"
+  :confided => "told you"
+  :letter   => "wrote to you"
+  :gossip   => "says Magpie"
+}

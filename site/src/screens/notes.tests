@@ -1,0 +1,75 @@
+import test_tabs { css }
+import ../game { open_saved, politely }
+import ../playing { at_seat, begin_as_fox, clumsy_housewarming, serve }
+import ../rules/tale { serving }
+
+with test_tabs
+
+test "at first there are no notes, and no post" {
+  tab = begin_as_fox()
+  expect at_seat(tab, 1, ".notes li") == ["You don’t know Stork’s needs yet."]
+  expect tab.count(css(".envelope, .letter, .gossip")) == 0
+}
+
+test "the notes have what was watched, what was confided and what was seen to work" {
+  tab = open_saved(:fox, clumsy_housewarming())
+  tab.click("Seat Stork by the fire")
+  expect at_seat(tab, 1, ".notes li") == [
+    "Can’t drink from the shallow plate you saw",
+    "Can’t sit under the lantern you saw",
+    "Can’t stomach corn told you",
+    "Drinks from the jar",
+    "Loves fish",
+  ]
+}
+
+test "a letter gives nothing away until it's opened, and opening it leaves the table as it was" {
+  tab = open_saved(:fox, clumsy_housewarming())
+  tab.click("Seat Tortoise by the fire")
+  tab.click("jug for Stork")
+  expect at_seat(tab, 1, ".need") == [] and tab.count(css(".letter")) == 0
+  tab.click("Open a letter from Tortoise")
+  expect tab.has_text(css(".letter"), "My beak won’t reach into the cup.")
+  expect at_seat(tab, 1, ".notes li") == ["Can’t reach into the cup wrote to you"]
+  expect tab.count(css(".room .pottery.jug")) == 1
+}
+
+fn at_midsummer() -> List<Move> {
+  may_day = serving(:pea_soup, [:crow, :tortoise, :stork], [:jug, :plate, :jar])
+  clumsy_housewarming() + [may_day, :go_visiting, :answer(:accident), :go_home]
+}
+
+test "acting on the Magpie's gossip is forgiven, but the storyteller knows" {
+  tab = open_saved(:fox, at_midsummer())
+  expect tab.has_text(css(".gossip"), "I overheard Hare say, “My nose won’t reach into the crock.”")
+  expect at_seat(tab, 1, ".need")
+    == ["Can’t sit under the lantern told you", "Can’t reach into the crock says Magpie"]
+  serve(tab, "corn chowder", [("Hare", "jar"), ("Crow", "cup"), ("Bear", "bowl")])
+  expect tab.texts(css(".stamp")) == ["Accident", "Delighted", "Content"]
+  expect tab.texts(css(".truth"))
+    == ["You did know, for the Magpie had told you. Hare has no idea."]
+}
+
+test "a letter that was left sealed can still be opened at a later dinner" {
+  midsummer = serving(:corn_chowder, [:hare, :crow, :bear], [:cup, :crock, :bowl])
+  tab = open_saved(:fox, politely(:fox, [clumsy_housewarming()[0], at_midsummer()[4], midsummer]))
+  tab.click("Seat Tortoise by the fire")
+  expect not at_seat(tab, 1, ".need").has("Can’t reach into the cup wrote to you")
+  tab.click("Open Tortoise’s May Day letter")
+  expect at_seat(tab, 1, ".need").has("Can’t reach into the cup wrote to you")
+}
+
+// Bear and Hare are both insulted at Midsummer. Bear repays it first, so Hare comes to the Harvest
+// Supper with a grudge.
+pub fn until_harvest_with_a_grudge() -> List<Move> {
+  thoughtless = serving(:fish_broth, [:bear, :crow, :hare], [:bowl, :crock, :cup])
+  housewarming = serving(:fish_broth, [:bear, :stork, :hare], [:bowl, :jar, :cup])
+  politely(:fox, [housewarming, at_midsummer()[4], thoughtless])
+}
+
+test "a guest who's still owed a repayment arrives cross" {
+  tab = open_saved(:fox, until_harvest_with_a_grudge())
+  tab.click("Seat Hare by the fire")
+  expect tab.texts(css(".grudge")) == ["Still cross about your Midsummer Dinner"]
+  expect at_seat(tab, 1, ".grudge").size == 1 and tab.count(css(".room .head.hare.cross")) == 1
+}
