@@ -57,3 +57,12 @@ pub fn known_favorite(tale: Tale, animal: Animal) -> Flavor? {
 pub fn grudges(tale: Tale, animal: Animal) -> List<Helping> {
   tale.helpings.filter(it => it.place.animal == animal and is_owed(it, tale.helpings, tale.visits))
 }
+
+// The grievances that this helping has just talked its guest out of repaying.
+pub fn grudges_dropped(tale: Tale, helping: Helping) -> List<Helping> {
+  if helping.reaction is not :delighted { return [] }
+  earlier = tale.helpings.filter(it => Int(it.occasion) < Int(helping.occasion))
+  earlier.filter(
+    it => it.place.animal == helping.place.animal and is_owed(it, earlier, tale.visits)
+  )
+}

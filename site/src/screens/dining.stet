@@ -1,4 +1,5 @@
 // The guests try what the player has served, and say what they think of it.
+import ../rules/notebook { grudges_dropped }
 import ../rules/tale { Move, Tale }
 import ../words/narration { aside, dinner_summary }
 import ../words/speeches { verdict }
@@ -24,6 +25,11 @@ pub view Dining(tale: Tale, on.play: Move) {
           stamp={stamp}
         >
           <p class="verdict">{verdict(helping)}</p>
+          for grudge in grudges_dropped(tale, helping) key grudge.occasion {
+            <p class="amends">
+              "After this, let us forget all about your {grudge.occasion.title}."
+            </p>
+          }
           if aside(helping) is some(truth) { <p class="truth">{truth}</p> }
         </ServedPlace>
       }

@@ -15,7 +15,11 @@ pub view Notes(tale: Tale, animal: Animal, on.play: Move) {
   <ul class="notes" aria-label="Notes on {animal.title}" tabindex="-1">
     for grudge in grudges(tale, animal) key grudge.occasion {
       <li class="grudge">
-        <Icon name={icons.cloud_lightning}/>"Still cross about your {grudge.occasion.title}"
+        <Icon name={icons.cloud_lightning}/>
+        <span>
+          "Still cross about your {grudge.occasion.title} "
+          <small>"a favorite food might mend it"</small>
+        </span>
       </li>
     }
     for note in @troubles key note.trouble {

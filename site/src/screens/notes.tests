@@ -70,6 +70,16 @@ pub fn until_harvest_with_a_grudge() -> List<Move> {
 test "a guest who's still owed a repayment arrives cross" {
   tab = open_saved(:fox, until_harvest_with_a_grudge())
   tab.click("Seat Hare by the fire")
-  expect tab.texts(css(".grudge")) == ["Still cross about your Midsummer Dinner"]
+  expect tab.texts(css(".grudge"))
+    == ["Still cross about your Midsummer Dinner a favorite food might mend it"]
   expect at_seat(tab, 1, ".grudge").size == 1 and tab.count(css(".room .head.hare.cross")) == 1
+}
+
+test "a favorite food mends a grudge, but a merely good dinner doesn't" {
+  (food, is_mended) = each(("pea soup", true), ("grapes", false))
+  tab = open_saved(:fox, until_harvest_with_a_grudge())
+  serve(tab, food, [("Hare", "cup"), ("Tortoise", "plate"), ("Stork", "jug")])
+  expect tab.is_visible("After this, let us forget all about your Midsummer Dinner.") == is_mended
+  tab.click("See who invites you")
+  expect tab.is_visible("Dinner at Hare’s") == not is_mended
 }
