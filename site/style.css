@@ -6,6 +6,7 @@
 @import "./styles/evening.css";
 @import "./styles/verdicts.css";
 @import "./styles/notes.css";
+@import "./styles/ending.css";
 
 @palette { color: #a8432a; gray: warm }
 

@@ -3,7 +3,7 @@ import ./art/dishes { Morsels }
 import ./game
 import ./screens/cover { Cover }
 import ./screens/dining { Dining }
-import ./screens/fitting_room { FittingRoom }
+import ./screens/ending { Ending }
 import ./screens/laying { Laying }
 import ./screens/visiting { Visiting }
 
@@ -17,7 +17,7 @@ view Page() {
         :visiting | :parting => if tale.visits.last() is some(visit) {
           <Visiting key={visit.occasion} tale={tale} visit={visit} on.play={game.play(value)}/>
         }
-        :over => <FittingRoom/>
+        :over => <Ending tale={tale} on.start_over={game.start_over()}/>
       }
     } else {
       <Cover on.begin={game.begin(value)}/>

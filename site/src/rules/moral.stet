@@ -1,4 +1,7 @@
 // What the neighbors make of the player, once the year is over.
+import ./animals { Animal }
+import ./notebook { grudges }
+import ./occasions { Occasion }
 import ./tale { Tale }
 import ./visits { is_made_up }
 
@@ -22,17 +25,32 @@ pub fn tally(tale: Tale) -> Tally {
     oversights: helpings.count(it => it.is_grievance() and not it.host_knew),
     insults: helpings.count(it => it.is_grievance() and it.host_knew),
     amends: helpings.count(it => it.is_grievance() and is_made_up(it, helpings)),
-    false_accusations: false_accusations(tale),
+    false_accusations: wronged_hosts(tale).size,
   }
 }
 
-fn false_accusations(tale: Tale) -> Int {
-  var count = 0
+// The hosts who meant well, and were accused anyway.
+fn wronged_hosts(tale: Tale) -> List<Animal> {
+  var hosts = List<Animal>()
   for i, answer in tale.answers {
-    if answer == :insult and tale.visits[i].repays is none { count += 1 }
+    if answer == :insult and tale.visits[i].repays is none { hosts.push(tale.visits[i].host) }
   }
 
-  count
+  hosts
+}
+
+// How one neighbor feels about the player in the end.
+pub type Regard = aggrieved(Occasion) | wronged | reconciled | even | deceived | fond
+
+pub fn regard(tale: Tale, animal: Animal) -> Regard {
+  if grudges(tale, animal).first() is some(grudge) { return :aggrieved(grudge.occasion) }
+  if wronged_hosts(tale).has(animal) { return :wronged }
+  helpings = tale.helpings.filter(it => it.place.animal == animal)
+  if helpings.last_where(it => it.is_grievance()) is some(grievance) {
+    return if is_made_up(grievance, helpings) { :reconciled } else { :even }
+  }
+
+  if helpings.any(it => it.is_sly()) { :deceived } else { :fond }
 }
 
 pub table Moral | epithet: Str | saying: Str {

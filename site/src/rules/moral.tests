@@ -1,5 +1,4 @@
-import ./animals { Animal }
-import ./occasions { Occasion, flawless_setting }
+import ./occasions { flawless_setting }
 import ./tale { any_tale }
 
 test "each moral has its occasion" {

@@ -1,0 +1,92 @@
+import test_tabs { css }
+import ../game { flawless_year, open_saved, politely }
+import ../rules/tale { Move, serving }
+
+with test_tabs
+
+test "a perfect host is praised by everyone, and can begin again" {
+  tab = open_saved(:crow, flawless_year(:crow)[..19])
+  tab.click("Hear the moral")
+  expect tab.texts(css("h1")) == ["The Tale of the Sharp-Eyed Crow"]
+  expect tab.texts(css(".reckoning li")) == ["15 served just right"]
+  expect tab.texts(css(".last-words b")) == ["Fox", "Stork", "Hare", "Bear", "Tortoise"]
+  expect tab.count(css(".last-words .head.happy")) == 5
+  tab.click("Tell another tale")
+  expect tab.is_visible("Begin as Fox")
+}
+
+// The fox never opens a letter, and thinks that fish broth will do for everyone.
+pub fn mixed_year() -> List<Move> {
+  politely(:fox, [
+    serving(:fish_broth, [:bear, :stork, :hare], [:bowl, :jar, :cup]),
+    serving(:pea_soup, [:crow, :tortoise, :stork], [:jug, :cup, :jar]),
+    serving(:fish_broth, [:bear, :crow, :hare], [:bowl, :crock, :cup]),
+    serving(:pea_soup, [:hare, :tortoise, :stork], [:cup, :plate, :crock]),
+    serving(:grape_juice, [:bear, :tortoise, :crow], [:crock, :cup, :jug]),
+  ])
+}
+
+test "the chronicle tells what became of each helping, and the counts agree with it" {
+  tab = open_saved(:fox, mixed_year())
+  expect tab.texts(css(".entry")) == [
+    "Bear: Accident",
+    "Stork: Accident",
+    "Hare: Accident",
+    "Crow: Content",
+    "Tortoise: Insult repaid after May Day",
+    "Stork: Content",
+    "Bear: Insult repaid after Midsummer",
+    "Crow: Content",
+    "Hare: Insult made up for",
+    "Hare: Delighted",
+    "Tortoise: Content",
+    "Stork: Accident",
+    "Bear: Insult repaid after Midwinter",
+    "Tortoise: Insult never repaid",
+    "Crow: Insult never repaid",
+  ]
+  expect tab.texts(css(".reckoning li")) == [
+    "5 served just right",
+    "4 wrong by honest accident",
+    "2 wrong for want of opening a letter",
+    "4 wrong when you knew better",
+  ]
+  expect tab.texts(css(".afterward")) == [
+    "Then Stork blundered, and you forgave it.",
+    "Then Tortoise paid you back for your May Day Supper.",
+    "Then Bear paid you back for your Midsummer Dinner.",
+    "Then Hare fed you well.",
+    "Then Bear paid you back for your Midwinter Feast.",
+  ]
+  expect tab.texts(css("h1")) == ["The Tale of the Spiteful Fox"]
+}
+
+test "each neighbor's last word is about their own year" {
+  tab = open_saved(:fox, mixed_year())
+  expect tab.texts(css(".last-words q")) == [
+    "A most considerate neighbor, my dear.",
+    "You got it wrong, and then you put it right.",
+    "We are even, you and I. Let us leave it there.",
+    "I haven’t forgotten your Midwinter Feast. Do come to dinner next year.",
+    "I haven’t forgotten your Midwinter Feast. Do come to dinner next year.",
+  ]
+}
+
+test "a host who was wrongly accused says so" {
+  var moves = flawless_year(:fox)
+  moves[2] = :answer(:insult)
+  tab = open_saved(:fox, moves)
+  expect tab.texts(css("h1")) == ["The Tale of the Suspicious Fox"]
+  expect tab.texts(css(".last-words q"))[0] == "I did my best for you, and you called it an insult."
+}
+
+test "one secret unkindness in a perfect year is enough to be called sly" {
+  // The Magpie has said that Hare can't reach into the crock.
+  var dinners = flawless_year(:fox).filter(it => it is :serve(_))
+  dinners[2] = serving(:corn_chowder, [:hare, :crow, :bear], [:crock, :cup, :bowl])
+  tab = open_saved(:fox, politely(:fox, dinners))
+  expect tab.texts(css("h1")) == ["The Tale of the Sly Fox"]
+  expect tab.texts(css(".reckoning li")) == ["14 served just right", "1 forgiven, though you knew"]
+  expect tab.texts(css(".entry.accident")) == ["Hare: Accident but you knew"]
+  expect tab.texts(css(".last-words q"))[1] == "Such a kind soul. You would never do it on purpose."
+}
