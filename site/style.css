@@ -7,6 +7,7 @@
 @import "./styles/verdicts.css";
 @import "./styles/notes.css";
 @import "./styles/ending.css";
+@import "./styles/top_bar.css";
 
 @palette { color: #a8432a; gray: warm }
 

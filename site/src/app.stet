@@ -1,3 +1,4 @@
+import widgets/dialog
 import widgets/tooltips
 import ./art/dishes { Morsels }
 import ./game
@@ -5,12 +6,14 @@ import ./screens/cover { Cover }
 import ./screens/dining { Dining }
 import ./screens/ending { Ending }
 import ./screens/laying { Laying }
+import ./screens/top_bar { TopBar }
 import ./screens/visiting { Visiting }
 
 view Page() {
   <div class="book light">
     <Morsels/>
     if game.tale is some(tale) {
+      <TopBar tale={tale} on.play={game.play(value)} on.start_over={game.start_over()}/>
       match tale.stage {
         :laying => <Laying key={(tale.hero, tale.occasion)} tale={tale} on.play={game.play(value)}/>
         :dining => <Dining tale={tale} on.play={game.play(value)}/>
@@ -22,6 +25,7 @@ view Page() {
     } else {
       <Cover on.begin={game.begin(value)}/>
     }
+    <dialog.ConfirmDialog/>
     <tooltips.Tooltips/>
   </div>
 }

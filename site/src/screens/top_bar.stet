@@ -1,0 +1,102 @@
+// The bar over every screen of a tale, with the year so far and the two things to look up.
+import icons { Icon }
+import widgets/dialog
+import ../art/thumbnails { Portrait }
+import ../rules/occasions { Occasion, neighbors }
+import ../rules/tale { Move, Tale }
+import ./notes { Notes, standing }
+
+type Sheet = notebook | manners
+
+pub view TopBar(tale: Tale, on.play: Move, on.start_over) {
+  var open: Sheet? = none
+
+  action ask_to_start_over() {
+    skip if running
+
+    if await dialog.confirm(
+      "Start a new tale?",
+      detail: "Your neighbors will forget everything, and so will your notebook.",
+      accept: "Start a new tale",
+      decline: "Keep playing",
+    ) {
+      await on.start_over()
+    }
+  }
+
+  <header class="top-bar">
+    <span class="name"><Portrait animal={tale.hero}/><b>"Accident " <i>"or"</i> " Insult"</b></span>
+    <ol class="year" aria-label="The year’s dinners">
+      for occasion in Occasion.all {
+        is_now = occasion == tale.occasion and tale.stage != :over
+        <li
+          class.past={not is_now and Int(occasion) <= Int(tale.occasion)}
+          aria-current={if is_now { some("step") } else { none }}
+        >
+          <span>{occasion.short_title}</span>
+        </li>
+      }
+    </ol>
+    <div class="tools">
+      <button class="ghost" on.click={@open = :notebook}>
+        <Icon name={icons.notebook_pen}/><span>"Notebook"</span>
+      </button>
+      <button class="ghost" on.click={@open = :manners}>
+        <Icon name={icons.scale}/><span>"Manners"</span>
+      </button>
+      <button class="ghost" on.click={ask_to_start_over()}>
+        <Icon name={icons.rotate_ccw}/><span>"Start over"</span>
+      </button>
+    </div>
+  </header>
+  if @open is some(sheet) {
+    title = if sheet == :notebook { "Your notebook" } else { "Manners in the wood" }
+    <dialog.Dialog class="reference" aria-label={title} on.close={@open = none}>
+      <header>
+        <h2>{title}</h2>
+        <button class="ghost icon" aria-label="Close" on.click={@open = none}>
+          <Icon name={icons.x}/>
+        </button>
+      </header>
+      match sheet {
+        :notebook => <Notebook tale={tale} on.play={on.play(value)}/>
+        :manners => <Manners/>
+      }
+    </dialog.Dialog>
+  }
+}
+
+view Notebook(tale: Tale, on.play: Move) {
+  for animal in neighbors(tale.hero) {
+    <section class="notebook-page">
+      <Portrait animal={animal} mood={standing(tale, animal)}/>
+      <h3>{animal.title}</h3>
+      <Notes tale={tale} animal={animal} on.play={on.play(value)}/>
+    </section>
+  }
+}
+
+view Manners() {
+  <ul class="manners">
+    <li>
+      <b>"Believe your eyes. "</b>
+      "Mouths and vessels are drawn to scale. A snout can lap with its tongue, but a beak needs a third of its length in the soup. Morsels only need reaching."
+    </li>
+    <li>
+      <b>"Everyone has their ways. "</b>
+      "Each animal has a food that they love, one that they can’t stomach, and a seat that doesn’t suit their build."
+    </li>
+    <li>
+      <b>"Ignorance is forgiven. "</b>
+      "Guests take offense only if they saw you watch them struggle, or told you, or wrote to you. They assume that you read your letters."
+    </li>
+    <li>
+      <b>"Put two and two together. "</b>
+      "If a vessel was too narrow and deep, so is one that’s narrower and deeper. If it was too shallow, so is one that holds no greater depth."
+    </li>
+    <li>
+      <b>"An insult is repaid only once. "</b>
+      "An offended guest will have you to dinner, and do the same to you. Delight them before their turn comes, and they’ll let it go."
+    </li>
+  </ul>
+}

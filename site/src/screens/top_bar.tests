@@ -1,0 +1,38 @@
+import test_tabs { css }
+import ../game { open_saved }
+import ../playing { clumsy_housewarming }
+
+with test_tabs
+
+test "the year shows which dinner it is" {
+  tab = open_saved(:fox, clumsy_housewarming())
+  expect tab.texts(css(".year .past")) == ["Housewarming"]
+  expect tab.texts(css(".year [aria-current=step]")) == ["May Day"]
+}
+
+test "the notebook has a page for the neighbors who aren't at the table too" {
+  tab = open_saved(:fox, clumsy_housewarming())
+  tab.click("jug for Stork")
+  tab.click("Notebook")
+  expect tab.texts(css("dialog [aria-label='Notes on Bear'] li")) == [
+    "Can’t stomach peas you saw",
+    "Can’t sit by the fire you saw",
+    "Drinks from the bowl and crock",
+  ]
+  tab.press("escape")
+  tab.click("Manners")
+  expect tab.count(css(".manners li")) == 5
+  tab.click("Close")
+  expect tab.count(css("dialog[open]")) == 0 and tab.count(css(".room .pottery.jug")) == 1
+}
+
+test "starting over asks first, and then forgets everything" {
+  tab = open_saved(:fox, clumsy_housewarming())
+  tab.click("Start over")
+  tab.click("Keep playing")
+  expect tab.is_visible("Your May Day Supper")
+  tab.click("Start over")
+  tab.click("Start a new tale")
+  tab.click("Begin as Fox")
+  expect tab.is_visible("Your Housewarming") and tab.count(css(".need")) == 0
+}
