@@ -32,13 +32,15 @@
 }
 
 .evening .places > li { position: relative; display: grid; margin: 0; padding: 0; border: 0; border-radius: 0; background: var(--paper) }
-.evening .sortable-handle { position: absolute; z-index: 1; top: 1.2rem; left: .4rem; border: 1px solid var(--ink); border-radius: 8px; background-color: var(--paper) }
+.evening .sortable-handle { position: absolute; z-index: 1; top: 1.2rem; left: .4rem; padding: 0; border: 1.5px solid var(--ink); border-radius: 50%; background: var(--paper); color: var(--ink); line-height: 1 }
+.evening .sortable-handle::after { content: "⇄" }
 .laying .room { cursor: grab }
 .place { position: relative; display: grid; grid-template-rows: auto 1fr; height: 100% }
 .place-card { display: grid; gap: .5rem; align-content: start; padding: .5rem .7rem .9rem; border-top: 2px solid var(--ink) }
 .places > li + li .place-card { border-left: 1px solid #e2d3b4 }
 .place-card > header { display: flex; gap: .4rem; align-items: center; justify-content: space-between }
-.place-card h2 small { color: var(--muted-foreground); font-size: .85rem; font-style: italic; font-weight: 400; white-space: nowrap }
+.place-card h2 { line-height: 1.1 }
+.place-card h2 small { display: block; letter-spacing: 0; color: var(--muted-foreground); font-size: .9rem; font-style: italic; font-weight: 400; white-space: nowrap }
 
 @media (width < 66rem) {
   .evening { grid-template: "title" "aside" "places" "next" / minmax(0, 1fr); padding-inline: .75rem }

@@ -5,6 +5,7 @@
 .notes button { height: auto; min-height: 0; padding: 0; font: inherit; white-space: normal; text-align: start }
 .need svg, .grudge { color: var(--red) }
 .grudge { font-weight: 700 }
+.grudge small { font-weight: 400 }
 .liking svg { color: var(--green) }
 
 .evening > aside { outline: none }

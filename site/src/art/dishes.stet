@@ -9,7 +9,7 @@ pub const wall = 6
 data Curves { neck: Int, belly: Int, foot: Int }
 
 table curves(vessel: Vessel) -> Curves {
-  :plate => Curves { neck: 0, belly: 92, foot: 64 }
+  :plate => Curves { neck: 0, belly: 96, foot: 60 }
   :bowl  => Curves { neck: 0, belly: 70, foot: 40 }
   :cup   => Curves { neck: 0, belly: 32, foot: 24 }
   :crock => Curves { neck: 8, belly: 68, foot: 50 }
