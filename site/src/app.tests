@@ -1,4 +1,6 @@
-import test_tabs { css, open_tab }
+import test_tabs { BrowserTab, css, open_tab }
+import ./game { flawless_year, open_saved }
+import ./playing { begin_as_fox, clumsy_housewarming, serve }
 
 with test_tabs
 
@@ -9,4 +11,83 @@ test "the player chooses who to be, and is still that animal after a reload" {
   tab.reload()
   expect tab.texts(css("h1")) == ["Your Housewarming"]
   expect tab.count(css(".room.home-tortoise")) == 3
+}
+
+test "a whole year can be played by hand, on a phone, and never runs off the screen" {
+  set_time_limit(180s)
+  tab = open_tab("/")
+  tab.set_reduced_motion(true)
+  tab.resize(360, 740)
+  expect fits(tab)
+  tab.click("Begin as Fox")
+  dinners: List<(Str, [(Str, Str); 3])> = [
+    ("pea soup", [("Stork", "plate"), ("Bear", "bowl"), ("Hare", "cup")]),
+    ("pea soup", [("Crow", "jug"), ("Tortoise", "plate"), ("Stork", "jar")]),
+    ("corn chowder", [("Hare", "cup"), ("Crow", "crock"), ("Bear", "bowl")]),
+    ("grapes", [("Hare", "cup"), ("Tortoise", "plate"), ("Stork", "jug")]),
+    ("corn chowder", [("Tortoise", "bowl"), ("Crow", "jug"), ("Bear", "crock")]),
+  ]
+  for i, (food, places) in dinners {
+    if i > 0 { tab.click(css(".envelope")) }
+    expect fits(tab)
+    serve(tab, food, places)
+    expect fits(tab) and tab.is_focused(css("h1"))
+    tab.click("See who invites you")
+    tab.click(css("main > footer button:first-of-type"))
+    expect fits(tab)
+    tab.click(if i < 4 { "Go home" } else { "Hear the moral" })
+  }
+
+  expect tab.texts(css("h1")) == ["The Tale of the Kindly Fox"] and fits(tab)
+  expect tab.texts(css(".reckoning li")) == ["13 served just right", "2 wrong by honest accident"]
+}
+
+fn fits(tab: BrowserTab) -> Bool {
+  not tab.overflows_horizontally(css("html")) and not tab.overflows_horizontally(css("main"))
+}
+
+test "a reload at a neighbor's table neither forgets the answer nor asks again" {
+  tab = open_saved(:fox, clumsy_housewarming()[..2])
+  tab.click("An insult")
+  tab.reload()
+  expect tab.is_visible("You judged too harshly. Stork meant well, and is too hurt to chat.")
+}
+
+test "two tabs tell the same tale" {
+  first = begin_as_fox()
+  second = open_tab("/")
+  second.click("jar for Hare")
+  serve(first, "pea soup", [("Stork", "jar"), ("Bear", "bowl"), ("Hare", "cup")])
+  expect second.texts(css(".stamp")) == ["Content", "Accident", "Delighted"]
+  second.click("See who invites you")
+  expect first.texts(css("h1")) == ["Dinner at Stork’s"]
+}
+
+test "saved text that's damaged or against the rules can't break the page" {
+  (text, title) = each(
+    ("not json", "Accident or Insult"),
+    (
+      `{"hero":"fox","moves":[{"serve":{"food":"peas","guests":[],"vessels":[]}}]}`,
+      "Accident or Insult",
+    ),
+    (`{"hero":"fox","moves":["go_home","go_visiting",{"answer":"insult"}]}`, "Your Housewarming"),
+  )
+  tab = open_tab("/")
+  tab.store(:local, "tale", text)
+  tab.reload()
+  expect tab.texts(css("h1")) == [title]
+}
+
+test "the tale goes on when the browser won't save it" {
+  tab = open_tab("/")
+  tab.set_storage_full(true)
+  tab.click("Begin as Fox")
+  serve(tab, "pea soup", [("Stork", "jar"), ("Bear", "bowl"), ("Hare", "cup")])
+  tab.click("See who invites you")
+  expect tab.texts(css("h1")) == ["Dinner at Stork’s"]
+}
+
+test "clicking at random never panics" {
+  set_time_limit(180s)
+  open_saved(:hare, flawless_year(:hare)[..each(0, 9, 16, 18)]).run_random_steps(30)
 }
