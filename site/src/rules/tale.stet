@@ -41,13 +41,17 @@ pub type Tale {
   // A repayment is for the host's own grievance, and names a dinner at which it really arose.
   claim every visit in @visits {
     if visit.repays is some(grievance) {
-      @helpings.has(grievance) and grievance.is_grievance() and grievance.place.animal == visit.host
+      @helpings.has(grievance)
+        and grievance.reaction is :offended(_, _)
+        and grievance.place.animal == visit.host
     }
   }
-  // No grievance is repaid twice.
+  // No guest ever gets even twice for the same dinner.
   claim every later in 0..@visits.size {
     every earlier in 0..later {
-      if @visits[later].repays is some(grievance) { not @visits[earlier].settles(grievance) }
+      if (@visits[earlier].repays, @visits[later].repays) is (some(first), some(second)) {
+        first.occasion != second.occasion or first.place.animal != second.place.animal
+      }
     }
   }
   // Nobody remembers the future.

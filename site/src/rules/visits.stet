@@ -42,6 +42,13 @@ pub fn next_visit(hero: Animal, occasion: Occasion, helpings: [Helping], visits:
       and grievance.place.animal == result.host
   }
 
+  // A repayment can be felt, and a host with no grievance causes no trouble that they could
+  // foresee.
+  claim result.repays is none or not result.place.troubles().is_empty()
+  claim result.repays is not none or every trouble in result.place.troubles() {
+    not seen_by(result.host, visits).any(it => it.warns_of(trouble))
+  }
+
   repays = helpings.first_where(it => is_owed(it, helpings, visits))
   host = repays?.place.animal else next_in_turn(neighbors(hero), visits)
   place = match repays?.reaction {

@@ -2,6 +2,7 @@
 import ../art/diner { Diner }
 import ../art/room { Room }
 import ../rules/animals { Animal }
+import ./parts { PageTurner }
 import ./pickers { AnimalPicker }
 
 pub view Cover(on.begin: Animal) {
@@ -52,7 +53,7 @@ pub view Cover(on.begin: Animal) {
     </p>
     <div class="casting">
       <AnimalPicker label="Who will you be?" chosen={@hero} on.choose={@hero = value}/>
-      <button class="primary large" on.click={on.begin(@hero)}>"Begin as {@hero.title}"</button>
+      <PageTurner on.turn={on.begin(@hero)}>"Begin as {@hero.title}"</PageTurner>
     </div>
   </main>
 }

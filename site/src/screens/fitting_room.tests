@@ -38,15 +38,23 @@ test "the caption says what can be seen, for every mouth in every vessel" {
   }
 }
 
-test "the fox's snout is drawn wedged in the jar's rim" {
+test "each mouth and vessel is drawn to its measurements, with the mouth as far in as it can go" {
+  set_time_limit(120s)
   tab = open_fitting_room()
-  (snout, jar) = (box(tab, ".mouth"), box(tab, ".inside"))
-  scale = snout.height / 46.0
-  expect (snout.width / scale - 36.0).abs() < 0.1
-
-  // The snout widens from 12 to 36 over its 46 units, so 7 of them fit in a rim of 16.
-  expect ((bottom(snout) - jar.y) / scale - 7.0).abs() < 0.1
-  expect (tab.attribute(css("figure .inside"), "d") else "").starts_with("M -8 0 ")
+  scale = (tab.bounding_box(css("figure svg")).width - 4.0) / 320.0  // The border is 2 pixels wide.
+  for i, animal in Animal.all {
+    vessel = Vessel.all.reversed()[i]
+    tab.click(animal.title)
+    tab.click("{vessel.name} for {animal.title}")
+    (mouth, inside, soup) = (box(tab, ".mouth"), box(tab, ".inside"), box(tab, ".portion"))
+    drawn = [mouth.height, mouth.width, soup.y - inside.y, soup.height, bottom(mouth) - inside.y]
+    entry = [7, 71, 18, 0, 30, 10][i]
+    expect drawn.map(it => (it / scale).round().to_int_clamped(-999, 999))
+      == [animal.mouth.length, animal.mouth.base, vessel.gap, vessel.fill, entry]
+    expect (tab.attribute(css("figure .inside"), "d") else "").starts_with(
+      "M {-vessel.opening / 2} 0 "
+    )
+  }
 }
 
 test "the stork can pick morsels off the plate that she can't drink from" {
