@@ -47,3 +47,10 @@ test "a double click on Serve dinner doesn't skip the dinner" {
   tab.double_click("Serve dinner")
   expect tab.count(css(".stamp")) == 3
 }
+
+test "what a host has confided counts as knowing" {
+  tab = open_saved(:fox, clumsy_housewarming())
+  serve(tab, "corn chowder", [("Stork", "jar"), ("Tortoise", "plate"), ("Crow", "jug")])
+  expect at_seat(tab, 1, ".verdict")
+    == ["And you knew about my dislike of corn! I told you about it at my own table."]
+}

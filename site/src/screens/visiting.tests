@@ -1,8 +1,9 @@
 import test_tabs { css }
 import ../game { flawless_year, open_saved }
-import ../playing { at_seat, clumsy_housewarming }
+import ../playing { at_seat, clumsy_housewarming, serve }
 import ../rules/animals { Animal }
 import ../rules/tale { serving }
+import ./ending { mixed_year }
 
 with test_tabs
 
@@ -79,4 +80,21 @@ test "a double click on an answer doesn't skip the host's reply" {
   tab = open_saved(:fox, clumsy_housewarming()[..2])
   tab.double_click("An accident")
   expect tab.is_visible("Go home")
+}
+
+test "the evidence tells a grievance that's still owed from one that's repaid" {
+  tab = open_saved(:fox, mixed_year()[..14])
+  expect tab.texts(css(".verdict, .evidence li")) == []
+  tab.click("Thank Hare")
+  tab.click("Go home")
+  serve(tab, "pea soup", [("Bear", "crock"), ("Tortoise", "bowl"), ("Crow", "jug")])
+  tab.click("See who invites you")
+  expect tab.texts(css(".evidence li")) == [
+    "Bear left your Housewarming having forgiven you.",
+    "Bear left your Midsummer Dinner offended, and has repaid it.",
+    "Bear left your Midwinter Feast offended.",
+  ]
+  expect tab.texts(css(".complaint")) == ["My fur is far too thick to sit by the fire."]
+  tab.click("An insult")
+  expect tab.has_text(css(".verdict"), "your Midwinter Feast, where you sat me by the fire.")
 }

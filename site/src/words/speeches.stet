@@ -73,7 +73,7 @@ pub fn verdict(helping: Helping) -> Text {
 fn subject(trouble: Trouble) -> Text {
   match trouble {
     :out_of_reach(vessel) | :too_shallow(vessel) => "the {vessel.name}"
-    :distaste(flavor) => "the {flavor.name}"
+    :distaste(flavor) => "my dislike of {flavor.name}"
     :discomfort(seat) => "the {seat.name}"
   }
 }
