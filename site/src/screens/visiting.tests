@@ -98,3 +98,10 @@ test "the evidence tells a grievance that's still owed from one that's repaid" {
   tab.click("An insult")
   expect tab.has_text(css(".verdict"), "your Midwinter Feast, where you sat me by the fire.")
 }
+
+// Go home appears exactly where the thanks were.
+test "a double click on the thanks doesn't go home too" {
+  tab = open_saved(:bear, flawless_year(:bear)[..2])
+  tab.double_click("Thank Fox")
+  expect tab.is_visible("Go home")
+}
