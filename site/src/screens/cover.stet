@@ -2,7 +2,6 @@
 import ../art/diner { Diner }
 import ../art/room { Room }
 import ../rules/animals { Animal }
-import ./parts { PageTurner }
 import ./pickers { AnimalPicker }
 
 pub view Cover(on.begin: Animal) {
@@ -53,7 +52,7 @@ pub view Cover(on.begin: Animal) {
     </p>
     <div class="casting">
       <AnimalPicker label="Who will you be?" chosen={@hero} on.choose={@hero = value}/>
-      <PageTurner on.turn={on.begin(@hero)}>"Begin as {@hero.title}"</PageTurner>
+      <button class="primary large" on.click={on.begin(@hero)}>"Begin as {@hero.title}"</button>
     </div>
   </main>
 }

@@ -3,7 +3,7 @@ import ../rules/notebook { grudges_dropped }
 import ../rules/tale { Move, Tale }
 import ../words/narration { aside, dinner_summary }
 import ../words/speeches { verdict }
-import ./parts { Heading, PageTurner, ServedPlace, Stamp }
+import ./parts { Heading, ServedPlace, Stamp }
 
 pub view Dining(tale: Tale, on.play: Move) {
   live helpings = tale.dinner(tale.occasion)
@@ -36,7 +36,7 @@ pub view Dining(tale: Tale, on.play: Move) {
     </ul>
     <footer class="later">
       <p class="summary">{dinner_summary(@helpings)}</p>
-      <PageTurner on.turn={on.play(:go_visiting)}>"See who invites you"</PageTurner>
+      <button class="primary large" on.click={on.play(:go_visiting)}>"See who invites you"</button>
     </footer>
   </main>
 }

@@ -7,7 +7,7 @@ import ../rules/occasions { Occasion, neighbors }
 import ../rules/tale { Tale }
 import ../words/epilogue { last_word, outcome, reckoning, visit_summary }
 import ./fitting_room { FittingRoom }
-import ./parts { PageTurner, Stamp }
+import ./parts { Stamp }
 
 pub view Ending(tale: Tale, on.start_over) {
   live counts = tally(tale)
@@ -43,7 +43,7 @@ pub view Ending(tale: Tale, on.start_over) {
         for occasion in Occasion.all { <Chapter tale={tale} occasion={occasion}/> }
       </ol>
     </section>
-    <PageTurner on.turn={on.start_over()}>"Tell another tale"</PageTurner>
+    <button class="primary large" on.click={on.start_over()}>"Tell another tale"</button>
     <section>
       <h2>"Now that nobody’s feelings can be hurt, try any mouth in any vessel"</h2>
       <FittingRoom/>

@@ -9,7 +9,7 @@ import ../rules/tale { Move, Tale }
 import ../rules/things { Seat, Vessel }
 import ../words/narration { listed, opening }
 import ./notes { Notes, standing }
-import ./parts { Heading, PageTurner }
+import ./parts { Heading }
 import ./pickers { FoodPicker, SeatPicker, VesselPicker }
 import ./post { Post }
 
@@ -83,13 +83,14 @@ pub view Laying(tale: Tale, on.play: Move) {
       }
     </sortable.Column>
     <footer>
-      <PageTurner
+      <button
+        class="primary large"
         disabled={@draft.finished() is none}
-        on.turn={if @draft.finished() is some(setting) { on.play(:serve(setting)) }}
+        on.click={if @draft.finished() is some(setting) { on.play(:serve(setting)) }}
       >
         <Icon name={icons.concierge_bell}/>
         "Serve dinner"
-      </PageTurner>
+      </button>
       <p class="muted" role="status">{still_to_do(@draft)}</p>
     </footer>
   </main>

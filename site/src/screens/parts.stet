@@ -19,13 +19,6 @@ pub view Heading(title: Str, narration: Str) {
   </hgroup>
 }
 
-// The second half of a double click is ignored, or it would turn the next screen's page too.
-pub view PageTurner(on.turn, children: view(), ...button) {
-  <button class="primary large" on.click={if event.click_count < 2 { on.turn() }} ...>
-    children()
-  </button>
-}
-
 pub table Stamp | label: Str  | mood: Mood {
   delighted     | "Delighted" | :happy
   content       | "Content"   | :happy

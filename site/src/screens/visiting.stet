@@ -5,7 +5,7 @@ import ../rules/troubles { Place }
 import ../rules/visits { Visit }
 import ../words/replies { appraisal, history, reply, welcome }
 import ../words/speeches { complaint }
-import ./parts { Heading, PageTurner, ServedPlace, Stamp }
+import ./parts { Heading, ServedPlace, Stamp }
 
 pub view Visiting(tale: Tale, visit: Visit, on.play: Move) {
   live answer = if tale.stage == :parting { tale.answers.last() } else { none }
@@ -46,23 +46,27 @@ pub view Visiting(tale: Tale, visit: Visit, on.play: Move) {
     <footer class="later">
       if @answer is some(given) {
         <p class="summary">{appraisal(visit, given)}</p>
-        <PageTurner on.turn={on.play(:go_home)}>
+        <button class="primary large" on.click={on.play(:go_home)}>
           if visit.occasion == :midwinter { "Hear the moral" } else { "Go home" }
-        </PageTurner>
+        </button>
       } else if @is_awkward {
         <h2>"Was it an accident, or an insult?"</h2>
         <ul class="evidence">
           for line in history(tale, visit.host) { <li>{line}</li> }
         </ul>
         <div class="answers">
-          <PageTurner class="accident" on.turn={on.play(:answer(:accident))}>
+          <button class="primary large accident" on.click={on.play(:answer(:accident))}>
             "An accident"
-          </PageTurner>
-          <PageTurner class="insult" on.turn={on.play(:answer(:insult))}>"An insult"</PageTurner>
+          </button>
+          <button class="primary large insult" on.click={on.play(:answer(:insult))}>
+            "An insult"
+          </button>
         </div>
       } else {
         <p class="summary">"There is nothing here to forgive."</p>
-        <PageTurner on.turn={on.play(:answer(:thanks))}>"Thank {visit.host.title}"</PageTurner>
+        <button class="primary large" on.click={on.play(:answer(:thanks))}>
+          "Thank {visit.host.title}"
+        </button>
       }
     </footer>
   </main>
