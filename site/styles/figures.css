@@ -34,7 +34,7 @@
 
 /* The vessels and the food. */
 .plate { --glaze: #6f9fcb }
-.bowl { --glaze: #d9a13b }
+.bowl { --glaze: #a06c3c }
 .cup { --glaze: #d9707a }
 .crock { --glaze: #9c8a78 }
 .jug { --glaze: #4f9c93 }

@@ -20,6 +20,7 @@
 .beam { fill: #8a5b38 }
 .stone { fill: #c4b8a6 }
 .soot { fill: #43302a }
+.fireguard { fill: none; stroke: #8d8378; stroke-width: 3 }
 .glow { fill: #ffe08a; opacity: .4 }
 .flame { fill: #f2812c; transform-box: fill-box; transform-origin: bottom }
 .flame.inner { fill: #ffd75e }

@@ -34,6 +34,10 @@ view Fireplace() {
     d="M -18 268 C -32 236 -10 228 -10 204 C 0 212 2 220 2 226 C 10 212 6 196 16 180 C 22 210 52 228 38 268"
   />
   <path class="flame inner" d="M -4 268 C -10 246 8 244 12 220 C 20 240 32 248 24 268"/>
+  <path
+    class="fireguard"
+    d="M -30 218 h 80 M -20 218 v 52 m 15 0 v -52 m 15 0 v 52 m 15 0 v -52 m 15 0 v 52"
+  />
   <rect class="beam" x="186" y="40" width="64" height="50" rx="3"/>
   <rect class="sky" x="193" y="47" width="50" height="36"/>
   <path class="hill" d="M 193 83 V 72 q 12 -16 24 -2 q 12 -10 26 2 V 83 Z"/>

@@ -92,7 +92,7 @@ view Manners() {
     </li>
     <li>
       <b>"Put two and two together. "</b>
-      "If a vessel was too narrow and deep, so is one that’s narrower and deeper. If it was too shallow, so is one that holds no greater depth."
+      "If a guest couldn’t reach into a vessel, don’t try one that’s at least as narrow and as deep. If the soup was too shallow, don’t serve it as shallow again."
     </li>
     <li>
       <b>"An insult is repaid only once. "</b>
