@@ -4,7 +4,7 @@ import ./judging { Helping, Memory, is_grounds, judge }
 import ./news { fresh_news, news_before }
 import ./occasions { Occasion }
 import ./setting { Setting }
-import ./troubles { Place }
+import ./troubles { Place, Trouble }
 import ./visits { Visit, next_visit }
 
 // Each occasion goes through the first four of these.
@@ -34,6 +34,18 @@ pub type Tale {
         and came_before(warning, helping.occasion)
     }
   }
+  // The player is held to have known only what had reached them before that dinner.
+  claim every helping in @helpings {
+    if helping.host_knew {
+      @memories.any(it => gave_notice(it, helping) and not is_sealed(it, @opened_letters))
+    }
+  }
+  // However long ago they saw or heard it, they still knew. Only a letter can have been missed.
+  claim every helping in @helpings {
+    every memory in @memories {
+      if gave_notice(memory, helping) and memory.source != :letter { helping.host_knew }
+    }
+  }
   // A guest remembers being watched only in a struggle that really happened at that dinner.
   claim every memory in @memories {
     if memory.source == :watched { @helpings.any(it => was_seen_at(memory, it)) }
@@ -54,7 +66,10 @@ pub type Tale {
       }
     }
   }
-  // Nobody remembers the future.
+  // Nobody remembers the future, or has dined in it.
+  claim every helping in @helpings {
+    Int(helping.occasion) < Int(@occasion) or (helping.occasion == @occasion and @stage != :laying)
+  }
   claim every memory in @memories {
     Int(memory.occasion) <= Int(@occasion) and (@stage != :laying or came_before(memory, @occasion))
   }
@@ -64,6 +79,20 @@ pub type Tale {
 spec fn came_before(memory: Memory, dinner: Occasion) -> Bool {
   Int(memory.occasion) < Int(dinner)
     or (memory.occasion == dinner and memory.source is :letter | :gossip)
+}
+
+spec fn warns_against(memory: Memory, place: Place) -> Bool {
+  memory.animal == place.animal
+    and any trouble: Trouble { place.suffers(trouble) and memory.trouble.warns_of(trouble) }
+}
+
+// Whether this memory is from before the helping was served, and warns of something wrong with it.
+pub spec fn gave_notice(memory: Memory, helping: Helping) -> Bool {
+  came_before(memory, helping.occasion) and warns_against(memory, helping.place)
+}
+
+pub spec fn is_sealed(memory: Memory, opened_letters: [Occasion]) -> Bool {
+  memory.source == :letter and not opened_letters.has(memory.occasion)
 }
 
 spec fn was_seen_at(memory: Memory, helping: Helping) -> Bool {
@@ -84,6 +113,13 @@ pub fn Tale.replay(hero: Animal, moves: [Move]) -> Tale {
 pub fn Tale.play(edit self, move: Move) -> Bool {
   claim result == (old self).allows(move)
   claim result or identical(self, old self)
+
+  // A letter counts as known just if it was open when dinner was served.
+  claim every i in (old @helpings.size)..@helpings.size {
+    @helpings[i].host_knew == (old @memories).any(
+      it => gave_notice(it, @helpings[i]) and not is_sealed(it, old @opened_letters)
+    )
+  }
 
   if not @allows(move) { return false }
   match move {
@@ -112,6 +148,8 @@ pub fn Tale.allows(self, move: Move) -> Bool {
 
 // The player has learned all that they've seen or heard, but not what's in a sealed letter.
 pub fn Tale.has_learned(self, memory: Memory) -> Bool {
+  claim result == not is_sealed(memory, @opened_letters)
+
   memory.source != :letter or @opened_letters.has(memory.occasion)
 }
 
@@ -138,28 +176,33 @@ fn Tale.serve(edit self, places: [Place]) {
     }
   }
 
-  beforehand = copy @memories
-  learned = beforehand.filter(it => @has_learned(it))
-  @stage = :dining
-  for place in places {
-    troubles = place.troubles()
-    host_knew = troubles.any(trouble => learned.any(it => it.foretells(place.animal, trouble)))
-    @helpings.push(Helping {
-      occasion: @occasion,
-      place,
-      reaction: judge(place, beforehand),
-      host_knew,
-    })
+  served = places.map(place => Helping {
+    occasion: @occasion,
+    place,
+    reaction: judge(place, @memories),
+    host_knew: @knows_better(place),
+  })
 
-    for trouble in troubles {
-      @memories.push(Memory {
-        animal: place.animal,
-        trouble,
-        source: :watched,
-        occasion: @occasion,
-      })
-    }
-  }
+  struggles = places.flat_map(place => struggles_at(place, @occasion))
+  @helpings.append(served)
+  @memories.append(struggles)
+  @stage = :dining
+}
+
+// Whether the player has learned of anything that's wrong with this place.
+fn Tale.knows_better(self, place: Place) -> Bool {
+  claim result
+    == @memories.any(it => warns_against(it, place) and not is_sealed(it, @opened_letters))
+
+  troubles = place.troubles()
+  @memories.any(
+    it => @has_learned(it) and troubles.any(trouble => it.foretells(place.animal, trouble))
+  )
+}
+
+fn struggles_at(place: Place, occasion: Occasion) -> List<Memory> {
+  place.troubles()
+    .map(trouble => Memory { animal: place.animal, trouble, source: :watched, occasion })
 }
 
 fn Tale.go_visiting(edit self) {

@@ -62,6 +62,32 @@ test "a guest goes by the letter that they sent, whether or not it was opened" {
   expect helping.host_knew == is_opened
 }
 
+test "opening a letter after the dinner doesn't mean that the host knew" {
+  var tale = after_the_plate()
+  expect tale.play(serving(:pea_soup, [:stork, :tortoise, :crow], [:jar, :cup, :jug]))
+  expect tale.play(:open_letter(:may_day))
+  expect not helping_of(tale, :tortoise).host_knew
+}
+
+test "gossip from before an earlier dinner is still known" {
+  var tale = after_the_plate()
+  expect tale.play(serving(:pea_soup, [:crow, :tortoise, :stork], [:jug, :plate, :jar]))
+  visit_politely(edit tale)
+  expect tale.memories.last() == Memory {
+    animal: :hare,
+    trouble: :out_of_reach(:crock),
+    source: :gossip,
+    occasion: :midsummer,
+  }
+
+  expect tale.play(serving(:corn_chowder, [:hare, :crow, :bear], [:cup, :crock, :bowl]))
+  visit_politely(edit tale)
+
+  expect tale.play(serving(:pea_soup, [:hare, :tortoise, :stork], [:crock, :plate, :jug]))
+  helping = helping_of(tale, :hare)
+  expect helping.reaction == :forgiving(:out_of_reach(:crock)) and helping.host_knew
+}
+
 test "a host confides in a guest who doesn't accuse them" {
   answer = each(Answer.accident, Answer.insult)
   var tale = Tale(:fox)
