@@ -40,6 +40,10 @@ pub fn judge(place: Place, memories: [Memory]) -> Reaction {
     :delighted | :content => every trouble: Trouble { not place.suffers(trouble) }
   }
 
+  claim if result is :delighted | :content {
+    (result is :delighted) == (place.food.flavor == place.animal.loves)
+  }
+
   // Apparent spite is never overlooked.
   claim result is :offended(_, _) or every trouble: Trouble {
     every memory in memories { not is_grounds(memory, place, trouble) }

@@ -9,6 +9,14 @@ pub data Setting { food: Food, guests: List<Animal>, vessels: List<Vessel> }
   where guests.size == 3 and vessels.size == 3
 
 pub fn Setting.places(self) -> List<Place> {
+  claim result.size == 3
+  claim every i, place in result {
+    place.animal == @guests[i]
+      and Int(place.seat) == i
+      and place.food == @food
+      and place.vessel == @vessels[i]
+  }
+
   Seat.all.map(seat => Place {
     animal: @guests[Int(seat)],
     seat,

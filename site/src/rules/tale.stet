@@ -34,6 +34,23 @@ pub type Tale {
         and came_before(warning, helping.occasion)
     }
   }
+  // A guest who has such grounds always takes offense.
+  claim every helping in @helpings {
+    every memory in @memories {
+      if gave_notice(memory, helping) and memory.source != :gossip {
+        helping.reaction is :offended(_, _)
+      }
+    }
+  }
+  // A guest is pleased just if nothing is wrong, and delighted just if it's their favorite too.
+  claim every helping in @helpings {
+    match helping.reaction {
+      :forgiving(trouble) | :offended(trouble, _) => helping.place.suffers(trouble)
+      :content | :delighted => every trouble: Trouble { not helping.place.suffers(trouble) }
+        and (helping.reaction is :delighted)
+          == (helping.place.food.flavor == helping.place.animal.loves)
+    }
+  }
   // The player is held to have known only what had reached them before that dinner.
   claim every helping in @helpings {
     if helping.host_knew {
@@ -49,6 +66,19 @@ pub type Tale {
   // A guest remembers being watched only in a struggle that really happened at that dinner.
   claim every memory in @memories {
     if memory.source == :watched { @helpings.any(it => was_seen_at(memory, it)) }
+  }
+  // And no struggle is forgotten.
+  claim every helping in @helpings {
+    every trouble: Trouble {
+      if helping.place.suffers(trouble) {
+        @memories.has(Memory {
+          animal: helping.place.animal,
+          trouble,
+          source: :watched,
+          occasion: helping.occasion,
+        })
+      }
+    }
   }
   // A repayment is for the host's own grievance, and names a dinner at which it really arose.
   claim every visit in @visits {
@@ -66,6 +96,14 @@ pub type Tale {
       }
     }
   }
+  // What has happened is never rewritten.
+  claim every method {
+    @hero == old @hero
+      and extends(@memories, old @memories)
+      and extends(@helpings, old @helpings)
+      and extends(@visits, old @visits)
+      and extends(@answers, old @answers)
+  }
   // Nobody remembers the future, or has dined in it.
   claim every helping in @helpings {
     Int(helping.occasion) < Int(@occasion) or (helping.occasion == @occasion and @stage != :laying)
@@ -73,6 +111,10 @@ pub type Tale {
   claim every memory in @memories {
     Int(memory.occasion) <= Int(@occasion) and (@stage != :laying or came_before(memory, @occasion))
   }
+
+spec fn extends<T: Equal>(now: [T], before: [T]) -> Bool {
+  before.size <= now.size and now[..before.size] == before
+}
 
 // Letters and gossip arrive ahead of their occasion's dinner, and the rest comes during or after
 // it.
@@ -113,6 +155,19 @@ pub fn Tale.replay(hero: Animal, moves: [Move]) -> Tale {
 pub fn Tale.play(edit self, move: Move) -> Bool {
   claim result == (old self).allows(move)
   claim result or identical(self, old self)
+
+  // Guests are served what the player laid, and only the player opens a letter or gives an answer.
+  claim @helpings[(old @helpings.size)..].map(it => it.place)
+    == if result and move is :serve(setting) { setting.places() } else { [] }
+  claim @opened_letters
+    == if result and move is :open_letter(occasion) {
+      old @opened_letters + [occasion]
+    } else {
+      old @opened_letters
+    }
+
+  claim @answers
+    == if result and move is :answer(answer) { old @answers + [answer] } else { old @answers }
 
   // A letter counts as known just if it was open when dinner was served.
   claim every i in (old @helpings.size)..@helpings.size {

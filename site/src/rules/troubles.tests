@@ -19,6 +19,21 @@ test "after the plate, the bowl is still worth a try" {
   expect Trouble.too_shallow(:bowl).warns_of(:too_shallow(:plate))
 }
 
+test "all that each vessel warns of" {
+  (seen, as_hard_to_reach, as_shallow) = each(
+    (Vessel.plate, "plate bowl cup crock jug jar", "plate"),
+    (Vessel.bowl, "bowl cup crock jug jar", "plate bowl cup crock"),
+    (Vessel.cup, "cup jug jar", "plate bowl cup crock"),
+    (Vessel.crock, "crock jug jar", "plate bowl cup crock"),
+    (Vessel.jug, "jug jar", "plate bowl cup crock jug jar"),
+    (Vessel.jar, "jar", "plate bowl cup crock jug jar"),
+  )
+  unreachable = Vessel.all.filter(it => Trouble.out_of_reach(seen).warns_of(:out_of_reach(it)))
+  shallow = Vessel.all.filter(it => Trouble.too_shallow(seen).warns_of(:too_shallow(it)))
+  expect unreachable.map(it => it.name).join(" ") == as_hard_to_reach
+  expect shallow.map(it => it.name).join(" ") == as_shallow
+}
+
 test "what an animal says about itself is true" {
   animal = each(Animal.all)
   for need in needs(animal) {
