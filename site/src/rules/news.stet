@@ -2,7 +2,7 @@
 import ./animals { Animal }
 import ./judging { Memory, Source }
 import ./occasions { Occasion }
-import ./troubles { needs }
+import ./troubles { is_true_of, needs }
 
 // Something about one of these animals that hasn't come up yet. Where the search starts depends on
 // the occasion, so that the news isn't always about the same guest or the same kind of thing.
@@ -13,6 +13,13 @@ pub fn fresh_news(
   memories: [Memory],
 ) -> Memory? {
   claim if result is some(news) { news.source == source and news.occasion == occasion }
+  claim if result is some(news) {
+    about.has(news.animal) and is_true_of(news.trouble, news.animal)
+  }
+
+  claim if result is some(news) {
+    not memories.any(it => it.foretells(news.animal, news.trouble))
+  }
 
   turn = Int(occasion)
   for i in 0..about.size {
@@ -33,6 +40,8 @@ pub fn fresh_news(
 // from the third, the Magpie has something to say about another.
 pub fn news_before(hero: Animal, occasion: Occasion, memories: [Memory]) -> List<Memory> {
   claim result.all(it => it.occasion == occasion and it.source is :letter | :gossip)
+  claim result.all(it => occasion.guests(hero).has(it.animal) and is_true_of(it.trouble, it.animal))
+  claim result.size <= 2 and (result.size < 2 or result[0].source != result[1].source)
 
   var news = List<Memory>(), guests = occasion.guests(hero)
   if occasion == :housewarming { return news }

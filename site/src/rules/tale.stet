@@ -4,7 +4,7 @@ import ./judging { Helping, Memory, is_grounds, judge }
 import ./news { fresh_news, news_before }
 import ./occasions { Occasion }
 import ./setting { Setting }
-import ./troubles { Place, Trouble }
+import ./troubles { Place, Trouble, is_true_of }
 import ./visits { Visit, next_visit }
 
 // Each occasion goes through the first four of these.
@@ -80,6 +80,36 @@ pub type Tale {
       }
     }
   }
+  // Whatever the player is told about an animal is true, even by the Magpie.
+  claim every memory in @memories {
+    memory.source == :watched or is_true_of(memory.trouble, memory.animal)
+  }
+  // A guest remembers confiding only at their own table, as a host who meant well and wasn't
+  // accused.
+  claim every memory in @memories {
+    if memory.source == :confided {
+      spec at = Int(memory.occasion)
+      at < @answers.size
+        and at < @visits.size
+        and @visits[at].host == memory.animal
+        and @visits[at].repays is none
+        and @answers[at] != :insult
+    }
+  }
+  // An occasion has at most one letter, one rumor and one confidence. The page has room for no
+  // more.
+  claim every later in 0..@memories.size {
+    every earlier in 0..later {
+      @memories[later].source == :watched
+        or @memories[earlier].source != @memories[later].source
+        or @memories[earlier].occasion != @memories[later].occasion
+    }
+  }
+  // Each dinner is followed by one visit and one answer, so its position in the year finds them.
+  claim @visits.size == Int(@occasion) + (if @stage is :laying | :dining { 0 } else { 1 })
+  claim @answers.size == Int(@occasion) + (if @stage is :parting | :over { 1 } else { 0 })
+  claim every i, visit in @visits { Int(visit.occasion) == i and visit.place.animal == @hero }
+  claim @stage != :over or @occasion == :midwinter
   // A repayment is for the host's own grievance, and names a dinner at which it really arose.
   claim every visit in @visits {
     if visit.repays is some(grievance) {
@@ -261,12 +291,16 @@ fn struggles_at(place: Place, occasion: Occasion) -> List<Memory> {
 }
 
 fn Tale.go_visiting(edit self) {
+  proved require @stage == :dining
+
   @visits.push(next_visit(@hero, @occasion, @helpings, @visits))
   @stage = :visiting
 }
 
 // A host who meant well, and wasn't accused, tells the player something about themselves.
 fn Tale.answer(edit self, answer: Answer) {
+  proved require @stage == :visiting
+
   @answers.push(answer)
   @stage = :parting
   visit = @visits.last() else return
@@ -277,6 +311,8 @@ fn Tale.answer(edit self, answer: Answer) {
 }
 
 fn Tale.go_home(edit self) {
+  proved require @stage == :parting
+
   next = Occasion.all.get(Int(@occasion) + 1) else {
     @stage = :over
     return

@@ -57,6 +57,18 @@ pub proof fn warnings_come_true(seen: Place, next: Place, trouble: Trouble) {
 // Nobody gets to make the very same mistake twice and call it an accident.
 pub proof fn a_trouble_warns_of_itself(trouble: Trouble) { claim trouble.warns_of(trouble) }
 
+// Whether an animal really has this trouble, wherever it meets that vessel, flavor or seat.
+pub spec fn is_true_of(trouble: Trouble, animal: Animal) -> Bool {
+  match trouble {
+    :out_of_reach(vessel) => every food: Food { fit(animal.mouth, vessel, food) == :out_of_reach }
+    :too_shallow(vessel) => every food: Food {
+      if food.is_liquid { fit(animal.mouth, vessel, food) == :too_shallow }
+    }
+    :distaste(flavor) => flavor == animal.hates
+    :discomfort(seat) => seat == animal.bad_seat
+  }
+}
+
 // The mildest vessel that an animal can't drink from. It's the one that's most worth hearing about.
 pub fn vessel_trouble(animal: Animal) -> Trouble {
   if fit(animal.mouth, :bowl, :pea_soup) == :too_shallow { return :too_shallow(:bowl) }
@@ -66,5 +78,7 @@ pub fn vessel_trouble(animal: Animal) -> Trouble {
 
 // The three things that an animal might mention about itself.
 pub fn needs(animal: Animal) -> List<Trouble> {
+  claim result.size == 3 and result.all(it => is_true_of(it, animal))
+
   [vessel_trouble(animal), :distaste(animal.hates), :discomfort(animal.bad_seat)]
 }
