@@ -14,6 +14,9 @@ pub table Occasion | title: Str         | short_title: Str | invited: [Int; 3] {
 pub fn neighbors(hero: Animal) -> List<Animal> { Animal.all.filter(it => it != hero) }
 
 pub fn Occasion.guests(self, hero: Animal) -> List<Animal> {
+  claim result.size == 3 and not result.has(hero)
+  claim result[0] != result[1] and result[0] != result[2] and result[1] != result[2]
+
   all = neighbors(hero)
   @invited.map(position => all[position])
 }

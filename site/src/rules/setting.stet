@@ -27,6 +27,10 @@ pub fn Setting.places(self) -> List<Place> {
 
 // Whether it seats just the invited guests, and uses only what's in the house.
 pub fn Setting.is_allowed(self, hero: Animal, occasion: Occasion) -> Bool {
+  claim if result {
+    @guests[0] != @guests[1] and @guests[0] != @guests[2] and @guests[1] != @guests[2]
+  }
+
   occasion.guests(hero).all(it => @guests.has(it))
     and larder(occasion).has(@food)
     and @vessels.all(

@@ -5,7 +5,7 @@ import ./news { fresh_news, news_before }
 import ./occasions { Occasion }
 import ./setting { Setting }
 import ./troubles { Place, Trouble, is_true_of }
-import ./visits { Visit, next_visit }
+import ./visits { Visit, is_in_kind, next_visit, repeats_a_mistake }
 
 // Each occasion goes through the first four of these.
 pub type Stage = laying | dining | visiting | parting | over
@@ -118,6 +118,36 @@ pub type Tale {
         and grievance.place.animal == visit.host
     }
   }
+  // It was still owed, and it's repaid in kind.
+  claim every i, visit in @visits {
+    if visit.repays is some(grievance) {
+      was_owed(grievance, i, @helpings, @visits)
+        and grievance.reaction is :offended(trouble, _)
+        and is_in_kind(visit.place, trouble)
+    }
+  }
+  // While anything is owed, every visit is a repayment, and none passes over an older grievance.
+  claim every i, visit in @visits {
+    every helping in @helpings {
+      if was_owed(helping, i, @helpings, @visits) {
+        visit.repays is some(grievance) and Int(grievance.occasion) <= Int(helping.occasion)
+      }
+    }
+  }
+  // A host with nothing to repay never causes a trouble that they could have foreseen.
+  claim every later in 0..@visits.size {
+    every earlier in 0..later {
+      @visits[later].repays is not none or not repeats_a_mistake(@visits[earlier], @visits[later])
+    }
+  }
+  // The helpings are in the order of their dinners, and nobody has two at one dinner.
+  claim every later in 0..@helpings.size {
+    every earlier in 0..later {
+      Int(@helpings[earlier].occasion) < Int(@helpings[later].occasion)
+        or (@helpings[earlier].occasion == @helpings[later].occasion
+          and @helpings[earlier].place.animal != @helpings[later].place.animal)
+    }
+  }
   // No guest ever gets even twice for the same dinner.
   claim every later in 0..@visits.size {
     every earlier in 0..later {
@@ -165,6 +195,19 @@ pub spec fn gave_notice(memory: Memory, helping: Helping) -> Bool {
 
 pub spec fn is_sealed(memory: Memory, opened_letters: [Occasion]) -> Bool {
   memory.source == :letter and not opened_letters.has(memory.occasion)
+}
+
+// Whether a guest had taken offense by the time of this visit, and had neither got even nor been
+// delighted since.
+spec fn was_owed(helping: Helping, visit: Int, helpings: [Helping], visits: [Visit]) -> Bool {
+  helping.reaction is :offended(_, _)
+    and Int(helping.occasion) <= visit
+    and every i, earlier in visits { i >= visit or earlier.repays != helping }
+    and every treat in helpings {
+      if treat.place.animal == helping.place.animal and treat.reaction is :delighted {
+        not (Int(helping.occasion) < Int(treat.occasion) <= visit)
+      }
+    }
 }
 
 spec fn was_seen_at(memory: Memory, helping: Helping) -> Bool {
@@ -244,6 +287,9 @@ pub fn Tale.dinner(self, occasion: Occasion) -> List<Helping> {
 
 fn Tale.serve(edit self, places: [Place]) {
   proved require @stage == :laying
+  proved require every later in 0..places.size {
+    every earlier in 0..later { places[earlier].animal != places[later].animal }
+  }
 
   // Every guest is judged by what they remembered as they sat down, and every struggle is
   // remembered.

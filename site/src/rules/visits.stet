@@ -32,6 +32,21 @@ pub fn is_owed(helping: Helping, helpings: [Helping], visits: [Visit]) -> Bool {
     and not is_made_up(helping, helpings)
 }
 
+// Whether a place has just one thing wrong with it, of the same kind as this trouble.
+pub spec fn is_in_kind(place: Place, suffered: Trouble) -> Bool {
+  (place.fit() != :eats) == (suffered is :out_of_reach(_) | :too_shallow(_))
+    and (place.food.flavor == place.animal.hates) == (suffered is :distaste(_))
+    and (place.seat == place.animal.bad_seat) == (suffered is :discomfort(_))
+}
+
+// Whether the host of `later` had watched the player at `earlier`, and should have known better.
+pub spec fn repeats_a_mistake(earlier: Visit, later: Visit) -> Bool {
+  (later.host == earlier.host or later.host == earlier.witness) and any seen: Trouble {
+    earlier.place.suffers(seen)
+      and any trouble: Trouble { later.place.suffers(trouble) and seen.warns_of(trouble) }
+  }
+}
+
 // Whoever has nursed a grievance the longest is the next host. If nobody has one, they take turns.
 pub fn next_visit(hero: Animal, occasion: Occasion, helpings: [Helping], visits: [Visit]) -> Visit {
   claim result.occasion == occasion and result.place.animal == hero
@@ -41,6 +56,13 @@ pub fn next_visit(hero: Animal, occasion: Occasion, helpings: [Helping], visits:
       and is_owed(grievance, helpings, visits)
       and grievance.place.animal == result.host
   }
+
+  claim result.repays == helpings.first_where(it => is_owed(it, helpings, visits))
+  claim if result.repays?.reaction is some(:offended(trouble, _)) {
+    is_in_kind(result.place, trouble)
+  }
+
+  claim result.repays is not none or visits.all(it => not repeats_a_mistake(it, result))
 
   // A repayment can be felt, and a host with no grievance causes no trouble that they could
   // foresee.
@@ -68,6 +90,11 @@ fn next_in_turn(animals: [Animal], visits: [Visit]) -> Animal {
 
 // The player's troubles that this neighbor has watched.
 pub fn seen_by(animal: Animal, visits: [Visit]) -> List<Trouble> {
+  claim every trouble: Trouble {
+    result.has(trouble)
+      == visits.any(it => (it.host == animal or it.witness == animal) and it.place.suffers(trouble))
+  }
+
   visits.filter(it => it.host == animal or it.witness == animal).flat_map(it => it.place.troubles())
 }
 
