@@ -2,8 +2,9 @@
 import ./animals { Animal }
 import ./notebook { grudges }
 import ./occasions { Occasion }
-import ./tale { Tale }
-import ./visits { is_made_up }
+import ./tale { Tale, gave_notice, is_sealed }
+import ./troubles { Trouble }
+import ./visits { is_made_up, is_owed }
 
 // The first five count helpings, and none is counted in two of them.
 pub data Tally {
@@ -17,6 +18,13 @@ pub data Tally {
 }
 
 pub fn tally(tale: Tale) -> Tally {
+  claim result.pleased + result.accidents + result.sly + result.oversights + result.insults
+    == tale.helpings.size
+  claim (result.sly > 0 or result.insults > 0) == tale.helpings.any(it => it.host_knew)
+  claim (result.oversights > 0 or result.insults > 0)
+    == tale.helpings.any(it => it.reaction is :offended(_, _))
+  claim (result.false_accusations > 0) == any host: Animal { was_wronged(tale, host) }
+
   helpings = tale.helpings
   Tally {
     pleased: helpings.count(it => it.reaction is :content | :delighted),
@@ -31,6 +39,8 @@ pub fn tally(tale: Tale) -> Tally {
 
 // The hosts who meant well, and were accused anyway.
 fn wronged_hosts(tale: Tale) -> List<Animal> {
+  claim every animal: Animal { result.has(animal) == was_wronged(tale, animal) }
+
   var hosts = List<Animal>()
   for i, answer in tale.answers {
     if answer == :insult and tale.visits[i].repays is none { hosts.push(tale.visits[i].host) }
@@ -39,10 +49,36 @@ fn wronged_hosts(tale: Tale) -> List<Animal> {
   hosts
 }
 
+spec fn was_wronged(tale: Tale, host: Animal) -> Bool {
+  any i in 0..tale.answers.size {
+    tale.answers[i] == :insult and tale.visits[i].repays is none and tale.visits[i].host == host
+  }
+}
+
 // How one neighbor feels about the player in the end.
 pub type Regard = aggrieved(Occasion) | wronged | reconciled | even | deceived | fond
 
 pub fn regard(tale: Tale, animal: Animal) -> Regard {
+  spec theirs = tale.helpings.filter(it => it.place.animal == animal)
+  claim (result is :aggrieved(_)) == theirs.any(it => is_owed(it, tale.helpings, tale.visits))
+  claim if result is :aggrieved(dinner) {
+    theirs.any(it => it.occasion == dinner and is_owed(it, tale.helpings, tale.visits))
+  }
+
+  claim result is :aggrieved(_) or (result is :wronged) == was_wronged(tale, animal)
+  claim if result is :even {
+    tale.visits.any(it => it.host == animal and it.repays is not none)
+  }
+
+  claim if result is :reconciled {
+    theirs.any(it => it.reaction is :offended(_, _) and is_made_up(it, tale.helpings))
+  }
+
+  claim if result is :deceived | :fond {
+    theirs.all(it => it.reaction is not :offended(_, _))
+      and (result is :deceived) == theirs.any(it => it.host_knew)
+  }
+
   if grudges(tale, animal).first() is some(grudge) { return :aggrieved(grudge.occasion) }
   if wronged_hosts(tale).has(animal) { return :wronged }
   helpings = tale.helpings.filter(it => it.place.animal == animal)
@@ -82,4 +118,37 @@ pub fn moral(tally: Tally) -> Moral {
   if tally.oversights > 0 { return :unread }
   if tally.false_accusations > 0 { return :suspicious }
   if tally.accidents > 0 { :learner } else { :flawless }
+}
+
+// The moral answers to what happened at the tables. These claims don't mention the counts, or
+// `host_knew`, so they cover every step from a memory to the moral.
+pub proof fn the_moral_is_deserved(tale: Tale) {
+  spec lesson = moral(tally(tale))
+  spec ignored_a_warning =
+    tale.helpings.any(helping => tale.memories.any(it => gave_notice(it, helping)))
+  spec accused_falsely = any host: Animal { was_wronged(tale, host) }
+  claim (lesson is :learner | :flawless) == (not ignored_a_warning and not accused_falsely)
+  claim (lesson is :suspicious) == (not ignored_a_warning and accused_falsely)
+  claim if lesson is :learner | :flawless {
+    (lesson is :learner)
+      == tale.helpings.any(it => any trouble: Trouble { it.place.suffers(trouble) })
+  }
+
+  // Nobody is called unkind for what they had never learned.
+  claim if lesson is :spiteful | :sly | :mended | :forgetful {
+    tale.helpings.any(
+      helping => tale.memories.any(
+        it => gave_notice(it, helping) and not is_sealed(it, tale.opened_letters)
+      )
+    )
+  }
+
+  // And only an unread letter can pass for mere haste.
+  claim if lesson is :unread {
+    every helping in tale.helpings {
+      every memory in tale.memories {
+        if gave_notice(memory, helping) { memory.source == :letter }
+      }
+    }
+  }
 }
