@@ -1,5 +1,6 @@
 import test_tabs { BoundingBox, BrowserTab, css }
 import ../game { flawless_year, open_saved }
+import ../measuring { measure }
 
 with test_tabs
 
@@ -10,30 +11,24 @@ fn box(tab: BrowserTab, part: Str) -> BoundingBox { tab.bounding_box(css("figure
 
 fn bottom(part: BoundingBox) -> F64 { part.y + part.height }
 
-// This takes nothing from the rules. It measures the picture in a real browser, and decides from
-// that.
 test "the caption says what can be seen, for every mouth in every vessel" {
   set_time_limit(180s)
+  (button, food) = each(("Soup", Food.pea_soup), ("Morsels", Food.peas))
   tab = open_fitting_room()
+  tab.click(button)
   for animal in Animal.all {
     tab.click(animal.title)
     for vessel in Vessel.all {
       tab.click("{vessel.name} for {animal.title}")
-      (mouth, soup) = (box(tab, ".mouth"), box(tab, ".portion"))
-      lowest = if tab.count(css("figure .tongue")) == 1 { box(tab, ".tongue") } else { mouth }
-      wet = bottom(lowest) - soup.y
-      is_beak = tab.count(css("figure .nose")) == 0
-      expected = if wet <= 0.0 {
-        "{animal.title} can’t reach into the {vessel.name}."
-      } else if is_beak and wet * 3.0 < mouth.height {
-        "{animal.title} can’t drink from the {vessel.name}. It’s too shallow."
-      } else {
-        "{animal.title} can eat from the {vessel.name}."
-      }
-
-      expect tab.texts(css("figcaption")) == [expected]
-      expect bottom(mouth) <= bottom(soup) + 0.5
-      expect (tab.count(css(".shortfall")) == 0) == expected.contains("can eat")
+      picture = measure(tab, "figure svg")
+      picture.expect_of(animal, vessel, food)
+      expect tab.texts(css("figcaption")) == [
+        match picture.fit() {
+          :out_of_reach => "{animal.title} can’t reach into the {vessel.name}."
+          :too_shallow => "{animal.title} can’t drink from the {vessel.name}. It’s too shallow."
+          :eats => "{animal.title} can eat from the {vessel.name}."
+        },
+      ]
     }
   }
 }
