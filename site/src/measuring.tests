@@ -179,3 +179,14 @@ pub fn Picture.expect_of(self, animal: Animal, vessel: Vessel, food: Food) {
 
   expect @has_room(0.0) and not @has_room(2.0)
 }
+
+// Expects a picture of this vessel with food in it, and returns how many pixels it has to a unit.
+pub fn scale_of_dish(tab: BrowserTab, svg: Str, vessel: Vessel) -> F64 {
+  (inside, food) = (tab.bounding_box(css("{svg} .inside")), tab.bounding_box(css("{svg} .portion")))
+  scale = inside.height / F64(vessel.gap + vessel.fill)
+  outline = trace_path(attribute(tab, "{svg} .inside", "d"))
+  expect fills(outline, in_units(inside, inside, scale))
+  expect is_near(width_at(outline, 0.0), F64(vessel.opening))
+  expect is_near((food.y - inside.y) / scale, F64(vessel.gap))
+  scale
+}

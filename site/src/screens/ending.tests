@@ -61,6 +61,17 @@ test "the chronicle tells what became of each helping, and the counts agree with
   expect tab.texts(css("h1")) == ["The Tale of the Spiteful Fox"]
 }
 
+test "the chronicle shows each helping in the vessel that it was served in" {
+  tab = open_saved(:fox, mixed_year())
+  for dinner, move in mixed_year().filter(it => it is :serve(_)) {
+    :serve(setting) = move else continue
+    for seat, vessel in setting.vessels {
+      entry = ".chronicle li:nth-of-type({dinner + 1}) .entry:nth-of-type({seat + 1})"
+      expect tab.count(css("{entry} .pottery.{vessel.name} + .{setting.food.name}")) == 1
+    }
+  }
+}
+
 test "each neighbor's last word is about their own year" {
   tab = open_saved(:fox, mixed_year())
   expect tab.texts(css(".last-words q")) == [

@@ -1,4 +1,6 @@
 import test_tabs { BrowserTab, css }
+import ../game { flawless_year, open_saved }
+import ../measuring { scale_of_dish }
 import ../playing { begin_as_fox }
 
 with test_tabs
@@ -50,4 +52,22 @@ test "a guest can be dragged to another seat, and Escape puts them back" {
     } else {
       ["Stork by the fire", "Hare under the lantern", "Bear by the window"]
     }
+}
+
+test "the vessels to choose from share one scale, and the table shows the one that's chosen" {
+  set_time_limit(120s)
+  (moves, food) = each((0, "pea soup"), (4, "minnows"))
+  tab = open_saved(:fox, flawless_year(:fox)[..moves])
+  tab.click(food)
+  tab.click("Seat Stork by the fire")
+  room = ".places > li:nth-of-type(1) .room"
+  room_scale = tab.bounding_box(css("{room} .cloth")).width / 324.0
+  button_scale = scale_of_dish(tab, "[aria-label='jar for Stork']", :jar)
+  for vessel in Vessel.all.filter(it => food == "pea soup" or it != :bowl) {
+    label = "{vessel.name} for Stork"
+    tab.click(label)
+    expect (scale_of_dish(tab, "[aria-label='{label}']", vessel) - button_scale).abs() < 0.01
+    expect (scale_of_dish(tab, room, vessel) - room_scale).abs() < 0.01
+    expect tab.count(css("{room} .head.stork")) == 1
+  }
 }

@@ -1,0 +1,104 @@
+// The pictures at the tables where the tale is played, measured against what's said beneath them.
+import test_tabs { BrowserTab, css, wait }
+import ../game { flawless_year, open_saved }
+import ../measuring { measure }
+import ../playing { at_seat, begin_as_fox, clumsy_housewarming, serve }
+import ../rules/occasions { is_in_cupboard, larder }
+import ../rules/setting { Setting }
+import ../rules/tale { Tale }
+import ../rules/things { Seat, Vessel }
+import ./ending { mixed_year }
+
+with test_tabs
+
+fn expect_drawn(tab: BrowserTab, place: Place) {
+  seat = Int(place.seat) + 1
+  room = ".places > li:nth-of-type({seat}) .room"
+  picture = measure(tab, room)
+  picture.expect_of(place.animal, place.vessel, place.food)
+
+  // A cup and a crock are told apart by their glaze too, and a seat only by what's around it.
+  scenery = [".fireguard", ".hanging-lantern", ".curtain"][Int(place.seat)]
+  for part in [
+    ".figure.{place.animal.name}",
+    ".head.{place.animal.name}",
+    ".pottery.{place.vessel.name}",
+    scenery,
+  ] {
+    expect tab.count(css("{room} {part}")) == 1
+  }
+
+  dish = at_seat(tab, seat, "h2 small")[0]
+  expect dish.starts_with(place.food.label) and dish.ends_with(" the {place.vessel.name}")
+  complaints = at_seat(tab, seat, ".complaint").join(" ")
+  expect complaints.contains("won’t reach into the {place.vessel.name}")
+    == (picture.fit() == :out_of_reach)
+  expect complaints.contains("{place.vessel.name} is too shallow")
+    == (picture.fit() == :too_shallow)
+}
+
+// Every animal meets every vessel, with soup or with morsels, wherever the year allows that.
+fn tables_to_try(is_liquid: Bool) -> List<(Animal, Occasion, Setting)> {
+  var tables = List<(Animal, Occasion, Setting)>(), met = Set<(Animal, Vessel)>()
+  for occasion in Occasion.all {
+    food = larder(occasion).first_where(it => it.is_liquid == is_liquid) else continue
+    cupboard = Vessel.all.filter(it => is_in_cupboard(occasion, it))
+    for hero in [Animal.fox, :tortoise, :hare, :bear] {
+      guests = occasion.guests(hero)
+      for turn in 0..cupboard.size {
+        vessels = List.filled_by(3, i => cupboard[(i + turn) % cupboard.size])
+        before = met.size
+        for i, guest in guests { met.add((guest, vessels[i])) }
+        if met.size > before {
+          tables.push((hero, occasion, Setting { food, guests, vessels }))
+        }
+      }
+    }
+  }
+
+  // The bowl only holds morsels at Midsummer, when Fox and Tortoise are never asked.
+  expect met.size == if is_liquid { 36 } else { 34 }
+  tables
+}
+
+test "at the player's table, each guest is drawn with the dish that they were served and judge" {
+  set_time_limit(300s)
+  for (hero, occasion, setting) in tables_to_try(each(true, false)) {
+    tab = open_saved(hero, flawless_year(hero)[..Int(occasion) * 4] + [:serve(setting)])
+    for i, seat in Seat.all {
+      expect_drawn(tab, Place {
+        animal: setting.guests[i],
+        seat,
+        food: setting.food,
+        vessel: setting.vessels[i],
+      })
+    }
+
+    tab.close()
+  }
+}
+
+test "at a neighbor's table, everyone is drawn with their own dish" {
+  set_time_limit(180s)
+  kind = Animal.all.map(it => (it, flawless_year(it), 2))
+  spiteful = [6, 10, 18].map(it => (Animal.fox, mixed_year(), it))
+  (hero, year, count) = each(kind + spiteful)
+  moves = year[..count]
+  tab = open_saved(hero, moves)
+  visit = Tale.replay(hero, moves).visits.last() else panic("there's no visit")
+  expect visit.places().has(visit.place)
+  for place in visit.places() { expect_drawn(tab, place) }
+}
+
+test "a guest who leans in slowly ends up just where the measured one is" {
+  moving = begin_as_fox()
+  serve(moving, "pea soup", [("Bear", "bowl"), ("Stork", "plate"), ("Hare", "cup")])
+  wait(2s)
+  poses = [1, 2, 3].map(seat => pose_at(moving, seat))
+  still = open_saved(:fox, clumsy_housewarming()[..1])
+  expect not poses.has(none) and poses == [1, 2, 3].map(seat => pose_at(still, seat))
+}
+
+fn pose_at(tab: BrowserTab, seat: Int) -> Text? {
+  tab.attribute(css(".places > li:nth-of-type({seat}) .face.trying"), "transform")
+}
