@@ -1,4 +1,4 @@
-import test_tabs { css }
+import test_tabs { css, wait }
 import ../game { flawless_year, open_saved }
 import ../playing { at_seat, clumsy_housewarming, serve }
 import ../rules/animals { Animal }
@@ -74,6 +74,18 @@ test "when nothing is wrong there's only thanking to do, and a host says if it w
   expect tab.count(css(".answers")) == 0 and tab.count(css(".complaint")) == 0
   tab.click("Thank {host}")
   expect tab.texts(css(".verdict")) == [reply]
+}
+
+test "a host who's thanked confides too, and later holds the player to it" {
+  tab = open_saved(:bear, flawless_year(:bear)[..2])
+  tab.click("Thank Fox")
+  expect tab.texts(css(".confidence"))
+    == ["And since we’re friends, you should know this. Grapes are sour. I have always said so."]
+  wait(1s)
+  tab.click("Go home")
+  serve(tab, "grape juice", [("Crow", "jug"), ("Fox", "cup"), ("Tortoise", "plate")])
+  expect at_seat(tab, 2, ".verdict")
+    == ["And you knew about my dislike of grapes! I told you about it at my own table."]
 }
 
 test "a double click on an answer doesn't skip the host's reply" {

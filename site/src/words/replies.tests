@@ -1,0 +1,38 @@
+import ../rules/judging { Memory }
+import ../rules/occasions { Occasion }
+import ../rules/troubles { Place, Trouble }
+import ./epilogue { last_word, visit_summary }
+import ./speeches { dinner_names }
+
+// The three dates all vary, so that naming the warning's or the visit's can't pass for the
+// dinner's.
+test "a repayment names the dinner behind it, and the wrong that was done there" {
+  (warned, served, repaid) = (each(Occasion.all), each(Occasion.all), each(Occasion.all))
+  (trouble, wrong) = each(
+    (Trouble.too_shallow(:plate), "served me corn chowder on the plate"),
+    (Trouble.distaste(:corn), "served me corn chowder"),
+    (Trouble.discomfort(:lantern), "sat me under the lantern"),
+  )
+  place = Place { animal: :stork, seat: :lantern, food: :corn_chowder, vessel: :plate }
+  warning = Memory { animal: :stork, trouble, source: :letter, occasion: warned }
+  visit = Visit {
+    occasion: repaid,
+    host: :stork,
+    witness: :bear,
+    place: Place { animal: :fox, seat: :window, food: :fish_broth, vessel: :jar },
+    repays: Helping {
+      occasion: served,
+      place,
+      reaction: :offended(trouble, warning),
+      host_knew: true,
+    },
+  }
+
+  dinner = dinner_names[Int(served)]
+  for answer in [Answer.accident, :insult] {
+    expect reply(visit, answer).contains(" That is for your {dinner}, where you {wrong}. ")
+    expect visit_summary(visit, answer) == "Then Stork paid you back for your {dinner}."
+  }
+
+  expect last_word(:stork, :aggrieved(served)).starts_with("I haven’t forgotten your {dinner}.")
+}

@@ -1,0 +1,61 @@
+import ../rules/judging { Source }
+import ../rules/occasions { Occasion }
+import ../rules/things { Flavor, Seat }
+import ../rules/troubles { needs }
+
+pub const dinner_names = [
+  "Housewarming",
+  "May Day Supper",
+  "Midsummer Dinner",
+  "Harvest Supper",
+  "Midwinter Feast",
+]
+
+// The trouble that a listener would take these words to be about.
+pub fn trouble_in(words: Str) -> Trouble {
+  said = words.lower_ascii()
+  var found = List<Trouble>()
+  for vessel in Vessel.all {
+    if said.contains("reach into the {vessel.name}") { found.push(:out_of_reach(vessel)) }
+    if said.contains("shallow") and said.contains(vessel.name) { found.push(:too_shallow(vessel)) }
+  }
+
+  found.append(Flavor.all.filter(it => said.contains(it.name)).map(it => Trouble.distaste(it)))
+  found.append(Seat.all.filter(it => said.contains(it.name)).map(it => Trouble.discomfort(it)))
+  [trouble] = found else panic("“{words}” should name just one trouble")
+  trouble
+}
+
+test "a complaint names the trouble that it's about, and no other" {
+  animal = each(Animal.all)
+  for trouble in needs(animal)
+      + Vessel.all.flat_map(it => [Trouble.out_of_reach(it), :too_shallow(it)]) {
+    expect trouble_in(complaint(animal, trouble)) == trouble
+  }
+}
+
+test "an offended guest cites the dinner at which the host was warned" {
+  (occasion, source) = (each(Occasion.all), each(Source.watched, Source.confided, Source.letter))
+  (seen, topic, ending) =
+    each((Vessel.jar, "it", "."), (Vessel.jug, "the jug", ", and this is no better."))
+  helping = Helping {
+    occasion: each(Occasion.all),
+    place: Place { animal: :fox, seat: :window, food: :pea_soup, vessel: :jar },
+    reaction: :offended(:out_of_reach(:jar), Memory {
+      animal: :fox,
+      trouble: :out_of_reach(seen),
+      source,
+      occasion,
+    }),
+    host_knew: true,
+  }
+
+  dinner = dinner_names[Int(occasion)]
+  how = match source {
+    :watched => "You watched me struggle with {topic} at your {dinner}"
+    :letter => "I wrote to you about {topic} before your {dinner}"
+    else => "I told you about {topic} at my own table"
+  }
+
+  expect verdict(helping) == "And you knew about the jar! {how}{ending}"
+}
