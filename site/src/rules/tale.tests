@@ -114,20 +114,20 @@ test "a move that's out of turn, or made twice, is refused" {
 }
 
 // Any three numbers choose an allowed table, so that generated tales get somewhere.
-fn setting_from(tale: Tale, choice: (u8, u8, u8)) -> Setting {
-  var guests = tale.occasion.guests(tale.hero)
-  var vessels = Vessel.all.filter(it => is_in_cupboard(tale.occasion, it))
+pub fn setting_from(hero: Animal, occasion: Occasion, choice: (u8, u8, u8)) -> Setting {
+  var guests = occasion.guests(hero)
+  var vessels = Vessel.all.filter(it => is_in_cupboard(occasion, it))
   var rng = random.new(Int(choice.1) * 256 + Int(choice.2))
   rng.shuffle(edit guests)
   rng.shuffle(edit vessels)
-  Setting { food: larder(tale.occasion)[choice.0 % 4], guests, vessels: vessels[..3] }
+  Setting { food: larder(occasion)[choice.0 % 4], guests, vessels: vessels[..3] }
 }
 
 pub fn any_tale(hero: Animal, choices: [(u8, u8, u8); 5], opens_letters: Bool) -> Tale {
   var tale = Tale(hero)
   for choice in choices {
     if opens_letters { _ = tale.play(:open_letter(tale.occasion)) }
-    expect tale.play(:serve(setting_from(tale, choice)))
+    expect tale.play(:serve(setting_from(hero, tale.occasion, choice)))
     visit_politely(edit tale)
   }
 

@@ -1,6 +1,7 @@
 import ../rules/judging { Memory }
 import ../rules/occasions { Occasion }
 import ../rules/troubles { Place, Trouble }
+import ../screens/ending { mixed_year }
 import ./epilogue { last_word, visit_summary }
 import ./speeches { dinner_names }
 
@@ -35,4 +36,12 @@ test "a repayment names the dinner behind it, and the wrong that was done there"
   }
 
   expect last_word(:stork, :aggrieved(served)).starts_with("I haven’t forgotten your {dinner}.")
+}
+
+test "the evidence tells of a grievance that was made up" {
+  expect history(Tale.replay(:fox, mixed_year()[..14]), :hare) == [
+    "Hare left your Housewarming having forgiven you.",
+    "Hare left your Midsummer Dinner offended, but you made up.",
+    "Hare left your Harvest Supper happy.",
+  ]
 }

@@ -1,0 +1,236 @@
+// Plays whole years on the page, as a player who writes down all that they're shown. The diary is a
+// plain model of the rules, which knows nothing but the words on the screen.
+import random
+import test_tabs { BrowserTab, css, open_blank_tab }
+import ./playing { at_seat, serve }
+import ./rules/animals { Animal }
+import ./rules/judging { Source }
+import ./rules/occasions { Occasion, flawless_setting }
+import ./rules/tale { setting_from }
+import ./rules/troubles { Trouble }
+import ./words/speeches { dinner_names, trouble_in }
+
+with test_tabs
+
+// A letter that's still sealed has no trouble.
+data Heard { guest: Text, trouble: Trouble?, source: Source, dinner: Int }
+
+type Mood = happy | forgiving | owed | repaid | made_up
+data Parting { guest: Text, dinner: Int, mood: Mood, host_knew: Bool }
+
+data Diary {
+  dinner: Int = 0,
+  heard: List<Heard> = [],
+  partings: List<Parting> = [],
+  has_wronged_a_host: Bool = false,
+}
+
+fn Diary.hear(edit self, guest: Str, trouble: Trouble?, source: Source) {
+  @heard.push(Heard { guest, trouble, source, dinner: @dinner })
+}
+
+fn Diary.read_post(edit self, tab: BrowserTab, opens_letter: Bool) {
+  envelopes = tab.texts(css(".envelope"))
+  for label in envelopes {
+    sender = label.replace("Open a letter from ", "")
+    if opens_letter { tab.click(label) }
+    @hear(sender, tab.texts(css(".letter")).first().map(it => trouble_in(it)), :letter)
+  }
+
+  for rumor in tab.texts(css(".gossip p")) {
+    guest = Animal.all.first_where(it => rumor.contains("I overheard {it.title} say"))
+      else panic("the rumor is about nobody")
+    @hear(guest.title, trouble_in(rumor), :gossip)
+  }
+}
+
+fn Diary.watch_guest(edit self, tab: BrowserTab, seat: Int, guest: Str) {
+  troubles = at_seat(tab, seat, ".complaint").map(it => trouble_in(it))
+  (stamp, verdict) = (at_seat(tab, seat, ".stamp")[0], at_seat(tab, seat, ".verdict")[0])
+  theirs = @heard.filter(it => it.guest == guest)
+  warnings =
+    theirs.filter(it => it.trouble is some(known) and troubles.any(now => known.warns_of(now)))
+  host_knew = not warnings.is_empty()
+
+  // Offense rests on something that the player was shown, or on a letter that they left sealed.
+  grounds = warnings.filter(it => it.source != :gossip)
+  mood: Mood = match stamp[..] {
+    "Insult" => :owed
+    "Accident" => :forgiving
+    else => :happy
+  }
+
+  expect (mood == :happy) == troubles.is_empty()
+  if mood == :owed {
+    expect (grounds + theirs.filter(it => it.trouble is none)).any(it => cites(verdict, it))
+  } else {
+    expect grounds == []
+  }
+
+  truth = at_seat(tab, seat, ".truth").join("")
+  expect truth.starts_with("You did know") == (mood == :forgiving and host_knew)
+  expect truth.starts_with("You didn’t know") == (mood == :owed and not host_knew)
+
+  var dropped = List<Text>()
+  for edit parting in @partings {
+    if stamp == "Delighted" and parting.guest == guest and parting.mood == :owed {
+      parting.mood = :made_up
+      dropped.push("After this, let us forget all about your {dinner_names[parting.dinner]}.")
+    }
+  }
+
+  expect at_seat(tab, seat, ".amends") == dropped
+  @partings.push(Parting { guest, dinner: @dinner, mood, host_knew })
+  for trouble in troubles { @hear(guest, trouble, :watched) }
+}
+
+fn cites(verdict: Str, warning: Heard) -> Bool {
+  dinner = dinner_names[warning.dinner]
+  match warning.source {
+    :watched => verdict.contains("You watched me") and verdict.contains("at your {dinner}")
+    :letter => verdict.contains("I wrote to you") and verdict.contains("before your {dinner}")
+    :confided => verdict.contains("I told you")
+    :gossip => false
+  }
+}
+
+fn Diary.pay_visit(edit self, tab: BrowserTab, accuses: Bool) {
+  host = tab.texts(css("h1"))[0].replace("Dinner at ", "").replace("’s", "")
+  is_awkward = tab.count(css(".complaint")) > 0
+  if is_awkward { expect tab.texts(css(".evidence li")) == @evidence(host) }
+  tab.click(
+    if not is_awkward { "Thank {host}" } else if accuses { "An insult" } else { "An accident" }
+  )
+
+  oldest = @partings.find_where(it => it.mood == :owed)
+  expect tab.texts(css(".stamp"))
+    == [if oldest is not none { "Insult" } else if is_awkward { "Accident" } else { "Content" }]
+  if oldest is some(at) {
+    expect host == @partings[at].guest and is_awkward
+    expect tab.has_text(css(".verdict"), "That is for your {dinner_names[@partings[at].dinner]},")
+    @partings[at].mood = :repaid
+  } else if is_awkward and accuses {
+    @has_wronged_a_host = true
+  }
+
+  for confidence in tab.texts(css(".confidence")) { @hear(host, trouble_in(confidence), :confided) }
+}
+
+fn Diary.evidence(self, host: Str) -> List<Text> {
+  lines = @partings
+    .filter(it => it.guest == host)
+    .map(it => "{host} left your {dinner_names[it.dinner]} {feeling(it.mood)}.")
+  if lines.is_empty() { ["{host} hasn’t dined with you yet."] } else { lines }
+}
+
+table feeling(mood: Mood) -> Str {
+  :happy     => "happy"
+  :forgiving => "having forgiven you"
+  :owed      => "offended"
+  :repaid    => "offended, and has repaid it"
+  :made_up   => "offended, but you made up"
+}
+
+// The notebook has all that the player was shown, and nothing that they weren't.
+fn Diary.compare_notebook(self, tab: BrowserTab) {
+  tab.click("Notebook")
+  for guest in tab.texts(css(".notebook-page h3")) {
+    page = "dialog [aria-label='Notes on {guest}']"
+    theirs = @heard.filter(it => it.guest == guest)
+    notes = tab.texts(css("{page} .need"))
+    expect notes.size == Set.of(theirs.filter_map(it => it.trouble)).size
+    for note in notes {
+      expect theirs.any(it => it.trouble == trouble_in(note) and note.ends_with(credit(it.source)))
+    }
+
+    expect tab.count(css("{page} .sealed")) == theirs.count(it => it.trouble is none)
+    expect tab.texts(css("{page} .grudge"))
+      == @partings
+        .filter(it => it.guest == guest and it.mood == :owed)
+        .map(it => "Still cross about your {dinner_names[it.dinner]} a favorite food might mend it")
+  }
+
+  tab.click("Close")
+}
+
+table credit(source: Source) -> Str {
+  :watched  => "you saw"
+  :confided => "told you"
+  :letter   => "wrote to you"
+  :gossip   => "says Magpie"
+}
+
+fn Diary.compare_ending(self, tab: BrowserTab) {
+  forgiven = @partings.filter(it => it.mood == :forgiving)
+  offended = @partings.filter(it => it.mood is :owed | :repaid | :made_up)
+  counts = [
+    "{@partings.count(it => it.mood == :happy)} served just right",
+    "{forgiven.count(it => not it.host_knew)} wrong by honest accident",
+    "{forgiven.count(it => it.host_knew)} forgiven, though you knew",
+    "{offended.count(it => not it.host_knew)} wrong for want of opening a letter",
+    "{offended.count(it => it.host_knew)} wrong when you knew better",
+  ]
+  expect tab.texts(css(".reckoning li")) == counts.filter(it => not it.starts_with("0 "))
+
+  title = tab.texts(css("h1"))[0]
+  knew_better = @partings.any(it => it.host_knew)
+  expect ["Spiteful", "Sly", "Sorry", "Forgetful"].any(it => title.contains(it)) == knew_better
+  expect ["Kindly", "Sharp-Eyed"].any(it => title.contains(it))
+    == (not knew_better and offended.is_empty() and not @has_wronged_a_host)
+}
+
+// A careless host lays any table at all, and a careful one lays a table that suits everyone.
+data Evening { table_choice: (u8, u8, u8), is_careful: Bool, opens_letter: Bool, accuses: Bool }
+
+fn play_year(hero: Animal, evenings: [Evening]) {
+  tab = open_blank_tab()
+  tab.set_reduced_motion(true)
+  tab.visit("/")
+  tab.click(hero.title)
+  tab.click("Begin as {hero.title}")
+  var diary = Diary {}
+  for dinner, evening in evenings {
+    occasion = Occasion.all[dinner]
+    setting = if evening.is_careful {
+      flawless_setting(hero, occasion) else panic("there's no such table")
+    } else {
+      setting_from(hero, occasion, evening.table_choice)
+    }
+
+    diary.dinner = dinner
+    diary.read_post(tab, evening.opens_letter)
+    serve(
+      tab,
+      setting.food.label,
+      List.filled_by(3, i => (setting.guests[i].title, setting.vessels[i].name)),
+    )
+    expect tab.texts(css("h1")) == ["Your {dinner_names[dinner]}"]
+    for i, guest in setting.guests {
+      card = at_seat(tab, i + 1, "h2")[0]
+      expect card.starts_with("{guest.title} {setting.food.label}")
+        and card.ends_with(setting.vessels[i].name)
+      diary.watch_guest(tab, i + 1, guest.title)
+    }
+
+    tab.click("See who invites you")
+    diary.pay_visit(tab, evening.accuses)
+    diary.compare_notebook(tab)
+    tab.click(if dinner < 4 { "Go home" } else { "Hear the moral" })
+  }
+
+  diary.compare_ending(tab)
+}
+
+// A year takes seconds in Chromium, so these are seeded and not generated. A careful host is
+// confided in, and a careless one is repaid.
+test "guests and storyteller hold the player to just what the page has shown them" {
+  set_time_limit(120s)
+  (hero, care) = (each(Animal.all), each(0, 2, 4))
+  var rng = random.new(Int(hero) * 5 + care)
+  play_year(hero, List.filled_by(5, _ => Evening {
+    table_choice: (u8(rng.below(256)), u8(rng.below(256)), u8(rng.below(256))),
+    is_careful: rng.below(5) < care,
+    opens_letter: rng.below(2) == 0,
+    accuses: rng.below(3) == 0,
+  }))
+}
