@@ -152,13 +152,16 @@ pub fn Picture.fit(self) -> Fit {
 // face below the rim.
 fn Picture.has_room(self, drop: F64) -> Bool {
   if @face + drop > 0.1 or @tip + drop > @bottom + 0.1 { return false }
-  if @tip + drop < 0.1 { return true }  // A broad muzzle may rest on the rim.
-  (left, right) = sides_at(@mouth, max(-drop, @face))
-  at_rim: List<Point> = [Point { x: left, y: -drop }, Point { x: right, y: -drop }]
-  (@mouth + at_rim).all(point => {
-    (left_wall, right_wall) = sides_at(@inside, point.y + drop)
-    left_wall > right_wall or left_wall - 0.1 <= point.x <= right_wall + 0.1
-  })
+  // A broad muzzle may rest on the rim, and then none of it is inside.
+  var depth = 0.0
+  while depth < @tip + drop - 0.1 {
+    (left, right) = sides_at(@mouth, depth - drop)
+    (left_wall, right_wall) = sides_at(@inside, depth)
+    if left < left_wall - 0.1 or right > right_wall + 0.1 { return false }
+    depth += 0.5
+  }
+
+  true
 }
 
 // Expects a picture of just this animal at this dish, with its mouth as far in as it will go.
