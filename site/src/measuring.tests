@@ -152,6 +152,7 @@ pub fn Picture.fit(self) -> Fit {
 // face below the rim.
 fn Picture.has_room(self, drop: F64) -> Bool {
   if @face + drop > 0.1 or @tip + drop > @bottom + 0.1 { return false }
+
   // A broad muzzle may rest on the rim, and then none of it is inside.
   var depth = 0.0
   while depth < @tip + drop - 0.1 {

@@ -24,6 +24,7 @@ pub fn tally(tale: Tale) -> Tally {
   claim (result.oversights > 0 or result.insults > 0)
     == tale.helpings.any(it => it.reaction is :offended(_, _))
   claim (result.false_accusations > 0) == any host: Animal { was_wronged(tale, host) }
+  claim (result.amends > 0) == made_amends(tale)
 
   helpings = tale.helpings
   Tally {
@@ -52,6 +53,18 @@ fn wronged_hosts(tale: Tale) -> List<Animal> {
 spec fn was_wronged(tale: Tale, host: Animal) -> Bool {
   any i in 0..tale.answers.size {
     tale.answers[i] == :insult and tale.visits[i].repays is none and tale.visits[i].host == host
+  }
+}
+
+// Whether some guest who took offense was delighted at a later dinner.
+spec fn made_amends(tale: Tale) -> Bool {
+  any slight in tale.helpings {
+    any treat in tale.helpings {
+      slight.reaction is :offended(_, _)
+        and treat.reaction is :delighted
+        and treat.place.animal == slight.place.animal
+        and Int(treat.occasion) > Int(slight.occasion)
+    }
   }
 }
 
@@ -142,6 +155,9 @@ pub proof fn the_moral_is_deserved(tale: Tale) {
       )
     )
   }
+
+  // Nobody is called sorry who never made up for an offense, or forgetful who did.
+  claim if lesson is :mended | :forgetful { (lesson is :mended) == made_amends(tale) }
 
   // And only an unread letter can pass for mere haste.
   claim if lesson is :unread {

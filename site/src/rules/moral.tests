@@ -12,6 +12,12 @@ test "each moral has its occasion" {
   expect moral(Tally { insults: 3, sly: 2, amends: 1 }) == :spiteful
 }
 
+test "a third insult is spite, unless there's more secret unkindness still" {
+  expect moral(Tally { insults: 3 }) == :spiteful
+  expect moral(Tally { insults: 3, sly: 3 }) == :spiteful
+  expect moral(Tally { insults: 3, sly: 4 }) == :sly
+}
+
 test "any animal can be a perfect host, and spoil it by being a suspicious guest" {
   hero = each(Animal.all)
   accuses = each(false, true)
