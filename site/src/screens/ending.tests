@@ -72,6 +72,18 @@ test "the chronicle shows each helping in the vessel that it was served in" {
   }
 }
 
+test "the chronicle tells the dinner behind a repayment from the one that it followed" {
+  dinners = [
+    serving(:pea_soup, [:bear, :stork, :hare], [:bowl, :plate, :cup]),
+    serving(:pea_soup, [:stork, :tortoise, :crow], [:plate, :cup, :jug]),
+  ]
+  rest = flawless_year(:fox).filter(it => it is :serve(_))
+  tab = open_saved(:fox, politely(:fox, dinners + rest[2..]))
+  expect tab.texts(css(".entry.insult"))
+    == ["Stork: Insult repaid after May Day", "Tortoise: Insult repaid after Midsummer"]
+  expect tab.texts(css(".afterward"))[2] == "Then Tortoise paid you back for your May Day Supper."
+}
+
 test "each neighbor's last word is about their own year" {
   tab = open_saved(:fox, mixed_year())
   expect tab.texts(css(".last-words q")) == [

@@ -59,3 +59,13 @@ test "an offended guest cites the dinner at which the host was warned" {
 
   expect verdict(helping) == "And you knew about the jar! {how}{ending}"
 }
+
+test "an offended guest names the very thing that the host knew about" {
+  for vessel in Vessel.all {
+    expect subject(:out_of_reach(vessel)) == "the {vessel.name}"
+    expect subject(:too_shallow(vessel)) == "the {vessel.name}"
+  }
+
+  expect Flavor.all.all(it => trouble_in(subject(:distaste(it))) == :distaste(it))
+  expect Seat.all.all(it => trouble_in(subject(:discomfort(it))) == :discomfort(it))
+}
