@@ -25,12 +25,17 @@ they saw you watch them struggle, told you, or wrote to you. Belief isn't truth:
 you've opened their letter, and they don't know what the Magpie has whispered.
 
 - Proved, for any series of moves: every offense is at a difficulty that the guest really had, and
-  rests on that guest's own memory from before the dinner, which is never gossip. A struggle that
-  they remember you watching really happened. A guest who has such grounds always takes offense.
+  rests on that guest's own memory from before the dinner, which is never gossip. A guest who has
+  such grounds always takes offense. They remember every struggle at your table, and none that didn't
+  happen. They remember confiding only at their own table. Letters, gossip and confidences are true,
+  and nothing that has happened is ever rewritten.
 - Guests expect you to reason that a narrower, deeper vessel is no better, and likewise a shallower
-  one. It's proved that whatever they expect you to foresee really would go wrong.
+  one. It's proved that whatever they expect you to foresee really would go wrong. That they expect
+  all of it is only tested, for every pair of vessels.
 - Proved: a guest's notes have every trouble of theirs that you've learned of, and none from a sealed
-  letter. That the page shows the notes, and that letters and gossip are true, is only tested.
+  letter.
+- Only tested: when news arrives, that the page shows you all that a guest remembers telling you, and
+  that an offended guest's words cite the right warning and dinner.
 
 **Whether an animal can eat depends on the same mouth and vessel that are drawn.** Each has one row
 of measurements, which both the rules and the pictures read. A tongue adds to a snout's reach, and a
@@ -39,21 +44,44 @@ stop anyone eating.
 
 - Proved: a mouth goes in just as far as the rim, the bottom and its own length allow, and that
   decides whether it eats. The stork can't drink from the plate, and the fox can't reach into the jar.
-- Only tested: the pictures. A test measures all 36 pairs of mouth and vessel in Chromium, decides
-  from the drawing alone who can drink, and compares that with what the page says.
+- Only tested: the pictures. Tests measure them in Chromium, decide from the drawing alone who can
+  eat, and compare that with what the page says. They check the rim, the food's level, the tongue and
+  the mouth's taper, and that the mouth passes through no wall. A mouth's corners are rounded, so it
+  may stop up to 2 units short of where its outline would stick.
+- They measure all 36 pairs of mouth and vessel in the fitting room, with soup and with morsels, every
+  pair that can meet at your own table, nine neighbors' tables and the cover. On the buttons and on a
+  half-laid table, they measure just the vessels. Nothing is measured while it moves.
 
 **Each grievance is repaid at most once, and names the dinner behind it.** Whoever has waited longest
 is your next host, and repays in kind. A guest who's delighted before their turn lets it go, and the
 year can end with some still owed.
 
 - Proved, for any series of moves: no guest gets even twice for the same dinner. Each repayment
-  carries its host's own grievance from a dinner that you really gave, and causes you some trouble.
-- Only tested: which grievances are still owed, their order, and the words that name the dinner.
+  carries its host's own grievance from a dinner that you had really given, and is a vessel for a
+  vessel, a food for a food or a seat for a seat. While anything is owed, each visit repays a
+  grievance from the earliest such dinner, and never one that was let go. A host with nothing to repay
+  causes no trouble that they could have foreseen from watching you.
+- Only tested: the words that name the dinner, and the grudges that the notes and the ending show.
 
-It's also proved that the moral praises you only if the year's counts have no offense, secret
-unkindness or false accusation, and calls you unkind only if they have something that you did
-knowingly. The counting is only tested. So is the promise that every dinner, as every animal, has a
-way to suit all three guests.
+**The moral goes by what you really knew,** which includes gossip and leaves out a sealed letter.
+
+- Proved, for any series of moves: you knew better just if, when dinner was served, you had seen,
+  heard or read a warning of something wrong with that dish, however long before.
+- Proved: you're praised just if you never served a dish that you'd been warned of, even in a sealed
+  letter, and never accused a host who meant well. You're called unkind only if you knew better. The
+  ending counts each helping once.
+- Only tested: the size of each count, and when it's enough to be called spiteful or sly.
+
+### Where the proofs stop
+
+The proofs are about site/src/rules, and say nothing of the words, the pictures or the saving. They
+take `Place.suffers` as the meaning of a difficulty, and `Trouble.warns_of` as that of a warning. They
+don't say which moves are allowed, so it's only tested that a year can be played to its end, and that
+every dinner, as every animal, has a way to suit all three guests. That a saved table has three guests
+and three vessels is checked as it's read.
+
+To join the rules to the page, diary.tests plays 18 whole years in Chromium. It writes down only what
+the screen shows, and checks each verdict, repayment, note and final count against that.
 
 ## The code
 
@@ -64,6 +92,7 @@ way to suit all three guests.
 | words/ | What the animals and the storyteller say |
 | screens/ | The cover, laying the table, dinner, a visit and the ending |
 | game.stet | Saves the moves, and replays them |
+| measuring.tests | Measures a picture, for the screens' tests |
 
 The page uses Stet's look, icons, dialogs, tooltips and extra/sortable. It's always light, like a
 picture book. It leaves widgets/tabs, since the notebook's five pages fit on one sheet.
