@@ -81,7 +81,7 @@ every dinner, as every animal, has a way to suit all three guests. That a saved 
 and three vessels is checked as it's read.
 
 To join the rules to the page, diary.tests plays 18 whole years in Chromium. It writes down only what
-the screen shows, and checks each verdict, repayment, note and final count against that.
+the screen shows, and checks each verdict, repayment, noted trouble and final count against that.
 
 ## The code
 
