@@ -113,3 +113,17 @@ test "one secret unkindness in a perfect year is enough to be called sly" {
   expect tab.texts(css(".entry.accident")) == ["Hare: Accident but you knew"]
   expect tab.texts(css(".last-words q"))[1] == "Such a kind soul. You would never do it on purpose."
 }
+
+test "a sealed letter is no excuse once its writer has told the player what it said" {
+  // Tortoise's letter is about the cup. It's quoted over the jug, and then comes the cup.
+  var dinners = flawless_year(:fox).filter(it => it is :serve(_))
+  dinners[1] = serving(:pea_soup, [:crow, :tortoise, :stork], [:crock, :jug, :jar])
+  dinners[3] = serving(:grapes, [:hare, :tortoise, :stork], [:plate, :cup, :jug])
+  tab = open_saved(:fox, politely(:fox, dinners))
+  expect tab.texts(css(".reckoning li")) == [
+    "13 served just right",
+    "1 wrong for want of opening a letter",
+    "1 wrong when you knew better",
+  ]
+  expect tab.texts(css("h1")) == ["The Tale of the Forgetful Fox"]
+}

@@ -59,6 +59,15 @@ test "a letter that was left sealed can still be opened at a later dinner" {
   expect at_seat(tab, 1, ".need").has("Can’t reach into the cup wrote to you")
 }
 
+test "what an offended guest quotes from a sealed letter goes in the notes" {
+  tab = open_saved(:fox, clumsy_housewarming())
+  serve(tab, "pea soup", [("Crow", "crock"), ("Tortoise", "jug"), ("Stork", "jar")])
+  expect at_seat(tab, 2, ".verdict")[0].contains("I wrote to you about the cup")
+  tab.click("Notebook")
+  expect tab.texts(css("dialog [aria-label='Notes on Tortoise'] .need"))
+    == ["Can’t reach into the cup wrote to you", "Can’t reach into the jug you saw"]
+}
+
 // Bear and Hare are both insulted at Midsummer. Bear repays it first, so Hare comes to the Harvest
 // Supper with a grudge.
 pub fn until_harvest_with_a_grudge() -> List<Move> {
