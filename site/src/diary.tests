@@ -7,6 +7,7 @@ import ./rules/animals { Animal }
 import ./rules/judging { Source }
 import ./rules/occasions { Occasion, flawless_setting }
 import ./rules/tale { setting_from }
+import ./rules/things { Vessel }
 import ./rules/troubles { Trouble }
 import ./words/speeches { dinner_names, trouble_in }
 
@@ -82,6 +83,26 @@ fn Diary.watch_guest(edit self, tab: BrowserTab, seat: Int, guest: Str) {
   expect at_seat(tab, seat, ".amends") == dropped
   @partings.push(Parting { guest, dinner: @dinner, mood, host_knew })
   for trouble in troubles { @hear(guest, trouble, :watched) }
+
+  // A guest who cites a sealed letter gives away what's in it.
+  for edit heard in @heard {
+    if heard.guest == guest and heard.trouble is none and cites(verdict, heard) {
+      heard.trouble = written_about(verdict, troubles)
+    }
+  }
+}
+
+// A vessel's name doesn't say what was wrong with it, but this dish is "no better".
+fn written_about(verdict: Str, troubles: [Trouble]) -> Trouble {
+  (accusation, some(reminder)) = verdict.cut('!') else panic("“{verdict}” has no reminder")
+  topic = if reminder.contains("about it before") { accusation } else { reminder }
+  vessel = Vessel.all.first_where(it => topic.contains("about the {it.name}"))
+    else return trouble_in(topic)
+  if troubles.any(it => it is :too_shallow(_)) {
+    :too_shallow(vessel)
+  } else {
+    :out_of_reach(vessel)
+  }
 }
 
 fn cites(verdict: Str, warning: Heard) -> Bool {

@@ -63,6 +63,16 @@ pub type Tale {
       if gave_notice(memory, helping) and memory.source != :letter { helping.host_knew }
     }
   }
+  // An offended guest tells the player the warning that they missed, so from then on it's known.
+  claim every scolding in @helpings {
+    if scolding.reaction is :offended(_, warning) {
+      not is_sealed(warning, @opened_letters) and every later in @helpings {
+        if Int(scolding.occasion) < Int(later.occasion) and warns_against(warning, later.place) {
+          later.host_knew
+        }
+      }
+    }
+  }
   // A guest remembers being watched only in a struggle that really happened at that dinner.
   claim every memory in @memories {
     if memory.source == :watched { @helpings.any(it => was_seen_at(memory, it)) }
