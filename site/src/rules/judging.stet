@@ -74,3 +74,9 @@ pub fn Helping.is_grievance(self) -> Bool { @reaction is :offended(_, _) }
 
 // Whether the guest forgave a trouble that the host secretly knew about.
 pub fn Helping.is_sly(self) -> Bool { @reaction is :forgiving(_) and @host_knew }
+
+// The letter that an offended guest throws in the host's face, which gives away what it said.
+pub fn Helping.quoted_letter(self) -> Occasion? {
+  :offended(_, warning) = @reaction else return none
+  if warning.source == :letter { warning.occasion } else { none }
+}

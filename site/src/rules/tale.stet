@@ -20,7 +20,7 @@ pub type Tale {
   pub readonly occasion: Occasion = :housewarming,
   pub readonly stage: Stage = :laying,
   pub readonly memories: List<Memory> = [],
-  pub readonly opened_letters: List<Occasion> = [],
+  pub readonly opened_letters: List<Occasion> = [],  // One that's been quoted counts as opened.
   pub readonly helpings: List<Helping> = [],
   pub readonly visits: List<Visit> = [],
   pub readonly answers: List<Answer> = [],  // These are in the order of the visits.
@@ -239,18 +239,23 @@ pub fn Tale.play(edit self, move: Move) -> Bool {
   claim result == (old self).allows(move)
   claim result or identical(self, old self)
 
-  // Guests are served what the player laid, and only the player opens a letter or gives an answer.
+  // Guests are served what the player laid, and only the player gives an answer.
   claim @helpings[(old @helpings.size)..].map(it => it.place)
     == if result and move is :serve(setting) { setting.places() } else { [] }
-  claim @opened_letters
-    == if result and move is :open_letter(occasion) {
-      old @opened_letters + [occasion]
-    } else {
-      old @opened_letters
-    }
-
   claim @answers
     == if result and move is :answer(answer) { old @answers + [answer] } else { old @answers }
+
+  // A letter stays sealed until the player opens it, or an offended guest quotes it.
+  claim every letter: Occasion {
+    @opened_letters.has(letter)
+      == ((old @opened_letters).has(letter)
+        or (result and move == :open_letter(letter))
+        or @helpings[(old @helpings.size)..].any(
+          it => it.reaction is :offended(_, warning)
+            and warning.source == :letter
+            and warning.occasion == letter
+        ))
+  }
 
   // A letter counts as known just if it was open when dinner was served.
   claim every i in (old @helpings.size)..@helpings.size {
@@ -325,6 +330,8 @@ fn Tale.serve(edit self, places: [Place]) {
   })
 
   struggles = places.flat_map(place => struggles_at(place, @occasion))
+  prove every struggle in struggles { served.any(it => was_seen_at(struggle, it)) }
+  @opened_letters.append(served.filter_map(it => it.quoted_letter()))
   @helpings.append(served)
   @memories.append(struggles)
   @stage = :dining

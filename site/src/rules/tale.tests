@@ -62,10 +62,29 @@ test "a guest goes by the letter that they sent, whether or not it was opened" {
   expect helping.host_knew == is_opened
 }
 
-test "opening a letter after the dinner doesn't mean that the host knew" {
+test "hearing a letter quoted at the dinner doesn't mean that the host knew beforehand" {
   var tale = after_the_plate()
   expect tale.play(serving(:pea_soup, [:stork, :tortoise, :crow], [:jar, :cup, :jug]))
-  expect tale.play(:open_letter(:may_day))
+  expect tale.opened_letters == [:may_day] and not tale.play(:open_letter(:may_day))
+  expect not helping_of(tale, :tortoise).host_knew
+}
+
+test "opening a letter after the dinner doesn't mean that the host knew" {
+  // Tortoise writes about the cup and then about the window, and quotes only the first.
+  var tale = after_the_plate()
+  expect tale.play(serving(:pea_soup, [:crow, :tortoise, :stork], [:jug, :plate, :jar]))
+  visit_politely(edit tale)
+  expect tale.play(serving(:corn_chowder, [:hare, :crow, :bear], [:cup, :crock, :bowl]))
+  visit_politely(edit tale)
+  expect tale.play(serving(:grapes, [:hare, :stork, :tortoise], [:plate, :jug, :cup]))
+  expect tale.memories.has(Memory {
+    animal: :tortoise,
+    trouble: :discomfort(:window),
+    source: :letter,
+    occasion: :harvest,
+  })
+
+  expect tale.play(:open_letter(:harvest))
   expect not helping_of(tale, :tortoise).host_knew
 }
 
