@@ -168,3 +168,11 @@ pub proof fn the_moral_is_deserved(tale: Tale) {
     }
   }
 }
+
+// The claims above go by the letters that are open at the end. This one goes by what the player
+// knew as each dinner was served, so a letter can't be held against them after the fact, or excuse
+// them once they'd read it.
+pub proof fn the_moral_goes_by_what_was_known(tale: Tale) {
+  claim (moral(tally(tale)) is :spiteful | :sly | :mended | :forgetful)
+    == tale.helpings.any(it => it.host_knew)
+}
