@@ -1,6 +1,6 @@
 import test_tabs { css, wait }
 import ../game { flawless_year, open_saved }
-import ../playing { at_seat, clumsy_housewarming, serve }
+import ../playing { at_seat, begin_as_fox, clumsy_housewarming, serve }
 import ../rules/animals { Animal }
 import ../rules/tale { serving }
 import ./ending { mixed_year }
@@ -116,4 +116,24 @@ test "a double click on the thanks doesn't go home too" {
   tab = open_saved(:bear, flawless_year(:bear)[..2])
   tab.double_click("Thank Fox")
   expect tab.is_visible("Go home")
+}
+
+// An accident is offered exactly where the invitation was.
+test "an impatient second click, while the diners lean in, gives no answer" {
+  tab = begin_as_fox()
+  serve(tab, "pea soup", [("Stork", "jar"), ("Bear", "bowl"), ("Hare", "cup")])
+  wait(2s)
+  tab.point_at("See who invites you", 100.0, 20.0)
+  for pause in [700ms, 2s] {
+    tab.pointer_down()
+    tab.pointer_up()
+    wait(pause)
+  }
+
+  expect tab.texts(css("footer h2")) == ["Was it an accident, or an insult?"]
+
+  // The same click counts once there's something to see.
+  tab.pointer_down()
+  tab.pointer_up()
+  expect tab.texts(css(".stamp")) == ["Accident"]
 }
