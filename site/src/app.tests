@@ -1,6 +1,7 @@
 import test_tabs { BrowserTab, css, open_tab }
 import ./game { flawless_year, open_saved }
 import ./playing { begin_as_fox, clumsy_housewarming, serve }
+import ./screens/ending { mixed_year }
 
 with test_tabs
 
@@ -90,4 +91,17 @@ test "the tale goes on when the browser won't save it" {
 test "clicking at random never panics" {
   set_time_limit(180s)
   open_saved(:hare, flawless_year(:hare)[..each(0, 9, 16, 18)]).run_random_steps(30)
+}
+
+// What's `.later` is transparent at first, but would still take a click or a key. Page tests skip
+// CSS animations, so this goes by the class.
+test "no control is on the page while it's waiting to be seen" {
+  set_time_limit(120s)
+  year = mixed_year()
+  for played in 0..=year.size {
+    tab = open_saved(:fox, year[..played])
+    expect (tab.count(css(".later")) > 0) == (played % 4 != 0)
+    expect tab.count(css(":is(.later, .later *):is(a, button, input, select, summary)")) == 0
+    tab.close()
+  }
 }
