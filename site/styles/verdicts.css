@@ -44,6 +44,7 @@
 /* The words wait for the diners to lean in, and the stamps come down one after another. */
 @media (prefers-reduced-motion: no-preference) {
   .later { animation: appear .5s 1.1s backwards }
+  .arriving { animation: appear .5s }
   .stamp { animation: thump .3s 1.5s cubic-bezier(.5, 0, .9, .6) backwards }
   .visiting .stamp { animation-delay: 0s }
   .dining .lantern-seat .stamp { animation-delay: 1.9s }

@@ -8,7 +8,7 @@ import ./heads { Head, Mood }
 import ./pose { pose, rim_y, vessel_x }
 import ./signs { Sign, Signs }
 
-const lean_milliseconds = 1100.0
+pub const lean_time = 1100ms
 
 // An animal that's eating keeps its `mood` and `signs` to itself until it has tried the dish.
 pub view Diner(
@@ -32,7 +32,7 @@ pub view Diner(
     var last_frame = await Window.next_frame()
     while @lean != target {
       now = await Window.next_frame()
-      step = (now - last_frame) / lean_milliseconds
+      step = (now - last_frame) / F64(lean_time.ms())
       @lean = (if is_eating { @lean + step } else { @lean - step }).clamp(0.0, 1.0)
       last_frame = now
     }

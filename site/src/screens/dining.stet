@@ -3,7 +3,7 @@ import ../rules/notebook { grudges_dropped }
 import ../rules/tale { Move, Tale }
 import ../words/narration { aside, dinner_summary }
 import ../words/speeches { verdict }
-import ./parts { Heading, ServedPlace, Stamp }
+import ./parts { Footer, Heading, ServedPlace, Stamp }
 
 pub view Dining(tale: Tale, on.play: Move) {
   live helpings = tale.dinner(tale.occasion)
@@ -34,9 +34,9 @@ pub view Dining(tale: Tale, on.play: Move) {
         </ServedPlace>
       }
     </ul>
-    <footer class="later">
+    <Footer>
       <p class="summary">{dinner_summary(@helpings)}</p>
       <button class="primary large" on.click={on.play(:go_visiting)}>"See who invites you"</button>
-    </footer>
+    </Footer>
   </main>
 }

@@ -1,5 +1,5 @@
 // The pieces that every evening's screen is made of.
-import ../art/diner { Diner }
+import ../art/diner { Diner, lean_time }
 import ../art/heads { Mood }
 import ../art/room { Room }
 import ../art/signs { Sign, signs_of_trouble }
@@ -17,6 +17,19 @@ pub view Heading(title: Str, narration: Str) {
     <h1 tabindex="-1" autofocus>{title}</h1>
     <p>{narration}</p>
   </hgroup>
+}
+
+// What the player does next. It isn't drawn until the diners have leaned in, since a button that's
+// only transparent could still be pressed.
+pub view Footer(children: view()) {
+  var is_time = Window.matches_media("(prefers-reduced-motion: reduce)")
+
+  task wait_for_diners {
+    await sleep(lean_time)
+    @is_time = true
+  }
+
+  if @is_time { <footer class="arriving">children()</footer> }
 }
 
 pub table Stamp | label: Str  | mood: Mood {

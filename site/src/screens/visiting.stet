@@ -5,7 +5,7 @@ import ../rules/troubles { Place }
 import ../rules/visits { Visit }
 import ../words/replies { appraisal, history, reply, welcome }
 import ../words/speeches { complaint }
-import ./parts { Heading, ServedPlace, Stamp }
+import ./parts { Footer, Heading, ServedPlace, Stamp }
 
 pub view Visiting(tale: Tale, visit: Visit, on.play: Move) {
   live answer = if tale.stage == :parting { tale.answers.last() } else { none }
@@ -43,7 +43,7 @@ pub view Visiting(tale: Tale, visit: Visit, on.play: Move) {
         </ServedPlace>
       }
     </ul>
-    <footer class="later">
+    <Footer>
       if @answer is some(given) {
         <p class="summary">{appraisal(visit, given)}</p>
         <button class="primary large" on.click={on.play(:go_home)}>
@@ -68,7 +68,7 @@ pub view Visiting(tale: Tale, visit: Visit, on.play: Move) {
           "Thank {visit.host.title}"
         </button>
       }
-    </footer>
+    </Footer>
   </main>
 }
 
