@@ -18,6 +18,17 @@ tried only in Chromium.
     stet prove
     stet release        # writes the site to site/dist
 
+## Questions for the owner
+
+- **Should "Sorry" mean that the player mended their ways?** One offended guest who's later delighted
+  is enough, even if that guest had already got even, the offense came from a sealed letter, or the
+  player went on to insult someone knowingly at the last dinner. It could ask that a knowing insult was
+  made up for, with none after it.
+- **Should a half-laid table survive a reload?** It's lost, which costs a few clicks.
+- **Should the storyteller speak up when a guest is only half right?** If a guest blames you for what
+  was in a sealed letter, and you knew of something else wrong with the dish, it counts as knowing
+  better, and nothing says why.
+
 ## The rules that it keeps
 
 **A guest takes offense only at a difficulty that they believe you knew about.** They believe it if
@@ -34,8 +45,9 @@ you've opened their letter, and they don't know what the Magpie has whispered.
   all of it is only tested, for every pair of vessels.
 - Proved: a guest's notes have every trouble of theirs that you've learned of, and none from a sealed
   letter.
-- Only tested: when news arrives, that the page shows you all that a guest remembers telling you, and
-  that an offended guest's words cite the right warning and dinner.
+- Only tested: when news arrives, that the page shows you all that a guest remembers telling you, that
+  it gives away no trouble that the rules don't count as learned, and that an offended guest's words
+  cite the right warning and dinner.
 
 **Whether an animal can eat depends on the same mouth and vessel that are drawn.** Each has one row
 of measurements, which both the rules and the pictures read. A tongue adds to a snout's reach, and a
@@ -50,7 +62,8 @@ stop anyone eating.
   may stop up to 2 units short of where its outline would stick.
 - They measure all 36 pairs of mouth and vessel in the fitting room, with soup and with morsels, every
   pair that can meet at your own table, nine neighbors' tables and the cover. On the buttons and on a
-  half-laid table, they measure just the vessels. Nothing is measured while it moves.
+  half-laid table, they measure just the vessels. Nothing is measured while it moves, and a nibbling
+  mouth bobs up to 3 units above where the rules have it.
 
 **Each grievance is repaid at most once, and names the dinner behind it.** Whoever has waited longest
 is your next host, and repays in kind. A guest who's delighted before their turn lets it go, and the
@@ -63,12 +76,14 @@ year can end with some still owed.
   causes no trouble that they could have foreseen from watching you.
 - Only tested: the words that name the dinner, and the grudges that the notes and the ending show.
 
-**The moral goes by what you really knew,** which includes gossip and leaves out a sealed letter.
+**The moral goes by what you really knew,** which includes gossip and leaves out a sealed letter. Once
+an offended guest has told you what their letter said, it counts as opened.
 
 - Proved, for any series of moves: you knew better just if, when dinner was served, you had seen,
-  heard or read a warning of something wrong with that dish, however long before.
+  heard or read a warning of something wrong with that dish, however long before. That includes any
+  warning that an offended guest has reminded you of.
 - Proved: you're praised just if you never served a dish that you'd been warned of, even in a sealed
-  letter, and never accused a host who meant well. You're called unkind only if you knew better. The
+  letter, and never accused a host who meant well. You're called unkind just if you knew better. The
   ending counts each helping once.
 - Only tested: the size of each count, and when it's enough to be called spiteful or sly.
 
