@@ -1,5 +1,6 @@
 import test_tabs { BrowserTab, open_blank_tab }
 import ./rules/occasions { Occasion, flawless_setting }
+import ./rules/tale { serving }
 
 // Opens the page partway through a tale. Nothing moves, so a picture can be measured at once.
 pub fn open_saved(hero: Animal, moves: [Move]) -> BrowserTab {
@@ -34,4 +35,28 @@ pub fn flawless_year(hero: Animal) -> List<Move> {
       it => Move.serve(flawless_setting(hero, it) else panic("there's no such table"))
     ),
   )
+}
+
+// Five tables at which Fox suits every guest, for a test to spoil one or two of.
+pub fn sharp_eyed_dinners() -> List<Move> {
+  [
+    serving(:grape_juice, [:stork, :bear, :hare], [:jar, :bowl, :cup]),
+    serving(:pea_soup, [:crow, :tortoise, :stork], [:cup, :plate, :jar]),
+    serving(:corn_chowder, [:hare, :crow, :bear], [:cup, :crock, :bowl]),
+    serving(:pea_soup, [:stork, :tortoise, :hare], [:jug, :plate, :cup]),
+    serving(:corn_chowder, [:crow, :tortoise, :bear], [:cup, :bowl, :crock]),
+  ]
+}
+
+// Fox gives these dinners politely, and opens each letter as it comes.
+pub fn reading_letters(dinners: [Move], left_sealed: Occasion? = none) -> List<Move> {
+  var story = Tale(:fox), moves = List<Move>()
+  for move in politely(:fox, dinners) {
+    expect story.play(move)
+    moves.push(move)
+    opening = Move.open_letter(story.occasion)
+    if story.occasion != left_sealed and story.play(opening) { moves.push(opening) }
+  }
+
+  moves
 }

@@ -1,5 +1,5 @@
 import test_tabs { css }
-import ../game { flawless_year, open_saved, politely }
+import ../game { flawless_year, open_saved, politely, reading_letters, sharp_eyed_dinners }
 import ../rules/tale { Move, serving }
 
 with test_tabs
@@ -126,4 +126,36 @@ test "a sealed letter is no excuse once its writer has told the player what it s
     "1 wrong when you knew better",
   ]
   expect tab.texts(css("h1")) == ["The Tale of the Forgetful Fox"]
+}
+
+fn title_after(moves: [Move]) -> Text { open_saved(:fox, moves).texts(css("h1"))[0] }
+
+test "a host who reads every letter and suits every guest is sharp-eyed" {
+  expect title_after(reading_letters(sharp_eyed_dinners())) == "The Tale of the Sharp-Eyed Fox"
+}
+
+// Tortoise writes about the cup and is given it anyway, gets even, and is delighted at Harvest.
+fn making_up_with_tortoise() -> List<Move> {
+  var dinners = sharp_eyed_dinners()
+  dinners[1] = serving(:pea_soup, [:crow, :tortoise, :stork], [:crock, :cup, :jar])
+  dinners[3] = serving(:grapes, [:stork, :tortoise, :hare], [:jug, :plate, :cup])
+  dinners
+}
+
+test "making up for a knowing insult is being sorry, even once the guest has got even" {
+  expect title_after(reading_letters(making_up_with_tortoise())) == "The Tale of the Sorry Fox"
+}
+
+test "a host who makes up, and then knowingly insults again, isn't sorry" {
+  var dinners = making_up_with_tortoise()
+  dinners[4] = serving(:corn_chowder, [:crow, :tortoise, :bear], [:jug, :cup, :crock])
+  expect title_after(reading_letters(dinners)) == "The Tale of the Forgetful Fox"
+}
+
+test "making up for a sealed letter isn't being sorry for a knowing insult to someone else" {
+  var dinners = making_up_with_tortoise()
+  dinners[0] = serving(:grape_juice, [:stork, :hare, :bear], [:jar, :cup, :bowl])
+  dinners[2] = serving(:corn_chowder, [:crow, :hare, :bear], [:crock, :cup, :bowl])
+  expect title_after(reading_letters(dinners, left_sealed: :may_day))
+    == "The Tale of the Forgetful Fox"
 }
