@@ -17,7 +17,7 @@ with test_tabs
 data Heard { guest: Text, trouble: Trouble?, source: Source, dinner: Int }
 
 type Mood = happy | forgiving | owed | repaid | made_up
-data Parting { guest: Text, dinner: Int, mood: Mood, host_knew: Bool }
+data Parting { guest: Text, dinner: Int, mood: Mood, host_knew: Bool, is_delighted: Bool }
 
 data Diary {
   dinner: Int = 0,
@@ -81,7 +81,14 @@ fn Diary.watch_guest(edit self, tab: BrowserTab, seat: Int, guest: Str) {
   }
 
   expect at_seat(tab, seat, ".amends") == dropped
-  @partings.push(Parting { guest, dinner: @dinner, mood, host_knew })
+  @partings.push(Parting {
+    guest,
+    dinner: @dinner,
+    mood,
+    host_knew,
+    is_delighted: stamp == "Delighted",
+  })
+
   for trouble in troubles { @hear(guest, trouble, :watched) }
 
   // A guest who cites a sealed letter gives away what's in it.
@@ -198,6 +205,14 @@ fn Diary.compare_ending(self, tab: BrowserTab) {
   expect ["Spiteful", "Sly", "Sorry", "Forgetful"].any(it => title.contains(it)) == knew_better
   expect ["Kindly", "Sharp-Eyed"].any(it => title.contains(it))
     == (not knew_better and offended.is_empty() and not @has_wronged_a_host)
+
+  if ["Sorry", "Forgetful"].any(it => title.contains(it)) {
+    last_lapse = @partings.last_where(it => it.host_knew) else panic("they never knew better")
+    insulted = offended.filter(it => it.host_knew).map(it => it.guest)
+    expect title.contains("Sorry") == @partings.any(
+      it => it.is_delighted and it.dinner > last_lapse.dinner and insulted.has(it.guest)
+    )
+  }
 }
 
 // A careless host lays any table at all, and a careful one lays a table that suits everyone.

@@ -56,14 +56,17 @@ spec fn was_wronged(tale: Tale, host: Animal) -> Bool {
   }
 }
 
-// Whether some guest who took offense was delighted at a later dinner.
+// Whether a guest who was knowingly insulted was delighted after the player had last known better.
 spec fn made_amends(tale: Tale) -> Bool {
   any slight in tale.helpings {
     any treat in tale.helpings {
       slight.reaction is :offended(_, _)
+        and slight.host_knew
         and treat.reaction is :delighted
         and treat.place.animal == slight.place.animal
-        and Int(treat.occasion) > Int(slight.occasion)
+        and every lapse in tale.helpings {
+          if lapse.host_knew { Int(lapse.occasion) < Int(treat.occasion) }
+        }
     }
   }
 }
@@ -156,8 +159,26 @@ pub proof fn the_moral_is_deserved(tale: Tale) {
     )
   }
 
-  // Nobody is called sorry who never made up for an offense, or forgetful who did.
+  // Nobody is called sorry who never made amends, or forgetful who did.
   claim if lesson is :mended | :forgetful { (lesson is :mended) == made_amends(tale) }
+
+  // Whoever is called sorry followed each dish that they knew was wrong with a dinner that had
+  // none, and that delighted someone whom they'd knowingly insulted before it.
+  claim every lapse in tale.helpings {
+    if lesson is :mended and lapse.host_knew {
+      any treat in tale.helpings {
+        Int(lapse.occasion) < Int(treat.occasion)
+          and treat.reaction is :delighted
+          and tale.helpings.all(it => it.occasion != treat.occasion or not it.host_knew)
+          and tale.helpings.any(
+            it => it.place.animal == treat.place.animal
+              and it.reaction is :offended(_, _)
+              and it.host_knew
+              and Int(it.occasion) < Int(treat.occasion)
+          )
+      }
+    }
+  }
 
   // And only an unread letter can pass for mere haste.
   claim if lesson is :unread {
