@@ -20,11 +20,6 @@ tried only in Chromium.
 
 ## Questions for the owner
 
-- **Should "Sorry" mean that the player mended their ways?** One offended guest who's later delighted
-  is enough, even if that guest had already got even, the offense came from a sealed letter, or the
-  player went on to insult someone knowingly at the last dinner. It could ask that a knowing insult was
-  made up for, with none after it.
-- **Should a half-laid table survive a reload?** It's lost, which costs a few clicks.
 - **Should the storyteller speak up when a guest is only half right?** If a guest blames you for what
   was in a sealed letter, and you knew of something else wrong with the dish, it counts as knowing
   better, and nothing says why.
@@ -85,6 +80,9 @@ an offended guest has told you what their letter said, it counts as opened.
 - Proved: you're praised just if you never served a dish that you'd been warned of, even in a sealed
   letter, and never accused a host who meant well. You're called unkind just if you knew better. The
   ending counts each helping once.
+- Proved: of Sorry and Forgetful, you're Sorry just if a guest whom you knowingly insulted was
+  delighted at a dinner after the last one at which you knew better about any dish, even a forgiven
+  one. One such guest is enough, and they may already have got even.
 - Only tested: the size of each count, and when it's enough to be called spiteful or sly.
 
 ### Where the proofs stop

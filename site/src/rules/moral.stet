@@ -1,5 +1,6 @@
 // What the neighbors make of the player, once the year is over.
 import ./animals { Animal }
+import ./judging { Helping }
 import ./notebook { grudges }
 import ./occasions { Occasion }
 import ./tale { Tale, gave_notice, is_sealed }
@@ -13,7 +14,7 @@ pub data Tally {
   sly: Int = 0,         // The player knew, and the guest didn't think so.
   oversights: Int = 0,  // The guest thought that the player knew, and they didn't.
   insults: Int = 0,
-  amends: Int = 0,
+  amends: Int = 0,  // Treats that made up for an insult, after the player last knew better.
   false_accusations: Int = 0,
 }
 
@@ -33,9 +34,17 @@ pub fn tally(tale: Tale) -> Tally {
     sly: helpings.count(it => it.is_sly()),
     oversights: helpings.count(it => it.is_grievance() and not it.host_knew),
     insults: helpings.count(it => it.is_grievance() and it.host_knew),
-    amends: helpings.count(it => it.is_grievance() and is_made_up(it, helpings)),
+    amends: helpings.count(it => makes_amends(it, helpings)),
     false_accusations: wronged_hosts(tale).size,
   }
+}
+
+// Whether this helping delighted a guest whom the player had knowingly insulted, and came after the
+// last dinner at which they knew better.
+fn makes_amends(treat: Helping, helpings: [Helping]) -> Bool {
+  treat.reaction is :delighted
+    and helpings.any(it => it.place.animal == treat.place.animal and it.is_grievance() and it.host_knew)
+    and not helpings.any(it => it.host_knew and Int(it.occasion) >= Int(treat.occasion))
 }
 
 // The hosts who meant well, and were accused anyway.
@@ -109,7 +118,7 @@ pub table Moral | epithet: Str | saying: Str {
   spiteful      | "Spiteful"   | "Whoever serves spite had better like the taste of it."
   sly           | "Sly"        | "An unkindness is no smaller for going unnoticed."
   mended        | "Sorry"      | "It is never too late to change the dish."
-  forgetful     | "Forgetful"  | "Once is an accident. Twice is a menu."
+  forgetful     | "Forgetful"  | "It is no use knowing better, unless you do better."
   unread        | "Hasty"      | "A letter unopened has still been sent."
   suspicious    | "Suspicious" | "Look for an insult, and you will find one in every dish."
   learner       | "Kindly"     | "There is no shame in not knowing, only in not learning."

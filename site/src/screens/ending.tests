@@ -159,3 +159,15 @@ test "making up for a sealed letter isn't being sorry for a knowing insult to so
   expect title_after(reading_letters(dinners, left_sealed: :may_day))
     == "The Tale of the Forgetful Fox"
 }
+
+test "amends don't count at a dinner where another guest is knowingly served wrong" {
+  // Only the Magpie has said that Hare can't sit under the lantern, so Hare forgives it.
+  var dinners = making_up_with_tortoise()
+  dinners[3] = serving(:grapes, [:tortoise, :hare, :stork], [:plate, :cup, :jug])
+  tab = open_saved(:fox, reading_letters(dinners))
+  expect tab.texts(css(".entry"))[9..11] == ["Tortoise: Delighted", "Hare: Accident but you knew"]
+  expect tab.texts(css(".moral :is(h1, p)")) == [
+    "The Tale of the Forgetful Fox",
+    "Moral: It is no use knowing better, unless you do better.",
+  ]
+}
