@@ -1,5 +1,5 @@
 import test_tabs { css, wait }
-import ../game { open_saved }
+import ../game { open_saved, reading_letters, sharp_eyed_dinners }
 import ../playing { at_seat, begin_as_fox, clumsy_housewarming, serve }
 import ../rules/tale { serving }
 
@@ -53,4 +53,18 @@ test "what a host has confided counts as knowing" {
   serve(tab, "corn chowder", [("Stork", "jar"), ("Tortoise", "plate"), ("Crow", "jug")])
   expect at_seat(tab, 1, ".verdict")
     == ["And you knew about my dislike of corn! I told you about it at my own table."]
+}
+
+test "a forgiven slip is to be remembered next time, except at the last dinner" {
+  first = open_saved(:fox, clumsy_housewarming()[..1])
+  expect first.texts(css(".summary")) == [
+    "Not everything went right, but nobody blames you. Next time, they will expect you to remember.",
+  ]
+
+  var dinners = sharp_eyed_dinners()
+  dinners[4] = serving(:fish_broth, [:crow, :tortoise, :bear], [:cup, :bowl, :crock])
+  last = open_saved(:fox, reading_letters(dinners[..4]) + [dinners[4]])
+  expect last.texts(css(".stamp")) == ["Content", "Accident", "Content"]
+  expect last.texts(css(".summary")) == ["Not everything went right, but nobody blames you."]
+  expect open_saved(:fox, reading_letters(dinners)).is_visible("The Tale of the Kindly Fox")
 }

@@ -1,5 +1,5 @@
-import test_tabs { css }
-import ../game { open_saved, politely }
+import test_tabs { BrowserTab, css }
+import ../game { open_saved, politely, reading_letters, sharp_eyed_dinners }
 import ../playing { at_seat, begin_as_fox, clumsy_housewarming, serve }
 import ../rules/tale { serving }
 
@@ -91,4 +91,34 @@ test "a favorite food mends a grudge, but a merely good dinner doesn't" {
   expect tab.is_visible("After this, let us forget all about your Midsummer Dinner.") == is_mended
   tab.click("See who invites you")
   expect tab.is_visible("Dinner at Hare’s") == not is_mended
+}
+
+fn noted(tab: BrowserTab, guest: Str, part: Str) -> List<Text> {
+  tab.texts(css("dialog [aria-label='Notes on {guest}'] {part}"))
+}
+
+test "it's too late to mend the grudge of a guest who will get even before she next dines" {
+  may_day = serving(:corn_chowder, [:crow, :tortoise, :stork], [:crock, :cup, :jar])
+  tab = open_saved(:fox, reading_letters([sharp_eyed_dinners()[0], may_day]))
+  tab.click("Notebook")
+  expect noted(tab, "Tortoise", ".grudge") == []
+  expect noted(tab, "Stork", ".grudge")
+    == ["Still cross about your May Day Supper it’s too late for a dish to mend it"]
+}
+
+test "of two grudges from one dinner, the one that has to wait can be mended, and is" {
+  var dinners = sharp_eyed_dinners()
+  dinners[0] = serving(:grape_juice, [:stork, :hare, :bear], [:jar, :cup, :bowl])
+  dinners[2] = serving(:grape_juice, [:crow, :hare, :bear], [:crock, :cup, :bowl])
+  midsummer = open_saved(:fox, reading_letters(dinners[..2]) + [dinners[2]])
+  midsummer.click("Notebook")
+  expect noted(midsummer, "Hare", ".grudge")
+    == ["Still cross about your Midsummer Dinner a favorite food might mend it"]
+  expect noted(midsummer, "Crow", ".grudge")
+    == ["Still cross about your Midsummer Dinner it’s too late for a dish to mend it"]
+
+  harvest = open_saved(:fox, reading_letters(dinners[..3]) + [dinners[3]])
+  expect at_seat(harvest, 3, ".amends")
+    == ["After this, let us forget all about your Midsummer Dinner."]
+  expect open_saved(:fox, reading_letters(dinners)).is_visible("The Tale of the Sorry Fox")
 }
