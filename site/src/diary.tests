@@ -1,5 +1,5 @@
 // Plays whole years on the page, as a player who writes down all that they're shown. The diary is a
-// plain model of the rules, which knows nothing but the words on the screen.
+// plain model of the rules, which knows nothing but the words on the screen and the guest lists.
 import random
 import test_tabs { BrowserTab, css, open_blank_tab }
 import ./playing { at_seat, serve }
@@ -20,6 +20,7 @@ type Mood = happy | forgiving | owed | repaid | made_up
 data Parting { guest: Text, dinner: Int, mood: Mood, host_knew: Bool, is_delighted: Bool }
 
 data Diary {
+  hero: Animal,
   dinner: Int = 0,
   heard: List<Heard> = [],
   partings: List<Parting> = [],
@@ -172,13 +173,31 @@ fn Diary.compare_notebook(self, tab: BrowserTab) {
     }
 
     expect tab.count(css("{page} .sealed")) == theirs.count(it => it.trouble is none)
-    expect tab.texts(css("{page} .grudge"))
-      == @partings
-        .filter(it => it.guest == guest and it.mood == :owed)
-        .map(it => "Still cross about your {dinner_names[it.dinner]} a favorite food might mend it")
+    expect tab.texts(css("{page} .grudge")) == @grudges(guest)
   }
 
   tab.click("Close")
+}
+
+// Once a visit is over, each grievance in the line has one more dinner to wait than the one ahead.
+fn Diary.grudges(self, guest: Str) -> List<Text> {
+  var notes = List<Text>(), dines_first = false
+  for ahead, parting in @partings.filter(it => it.mood == :owed) {
+    if Occasion.all.get(@dinner + 1 + ahead) is some(dinner) {
+      dines_first = dines_first or dinner.guests(@hero).any(it => it.title == guest)
+    }
+
+    if parting.guest != guest { continue }
+    hint = if dines_first {
+      "a favorite food might mend it"
+    } else {
+      "it’s too late for a dish to mend it"
+    }
+
+    notes.push("Still cross about your {dinner_names[parting.dinner]} {hint}")
+  }
+
+  notes
 }
 
 table credit(source: Source) -> Str {
@@ -224,7 +243,7 @@ fn play_year(hero: Animal, evenings: [Evening]) {
   tab.visit("/")
   tab.click(hero.title)
   tab.click("Begin as {hero.title}")
-  var diary = Diary {}
+  var diary = Diary { hero }
   for dinner, evening in evenings {
     occasion = Occasion.all[dinner]
     setting = if evening.is_careful {
@@ -248,6 +267,9 @@ fn play_year(hero: Animal, evenings: [Evening]) {
       diary.watch_guest(tab, i + 1, guest.title)
     }
 
+    stamps = tab.texts(css(".stamp"))
+    expect tab.has_text(css(".summary"), "Next time")
+      == (dinner < 4 and stamps.has("Accident") and not stamps.has("Insult"))
     tab.click("See who invites you")
     diary.pay_visit(tab, evening.accuses)
     diary.compare_notebook(tab)
