@@ -71,6 +71,13 @@ year can end with some still owed.
   causes no trouble that they could have foreseen from watching you.
 - Only tested: the words that name the dinner, and the grudges that the notes and the ending show.
 
+**The page promises only what can happen.** The notes say that a favorite food might mend a grudge just
+if the guest is asked to a dinner that's yet to be served, and that comes before their turn to repay it.
+Otherwise they say that it's too late. The last dinner speaks of no next time.
+
+- Only tested: after every move of generated years, a search plays on from each grudge, and finds a way
+  to mend it just when the notes would say so.
+
 **The moral goes by what you really knew,** which includes gossip and leaves out a sealed letter. Once
 an offended guest has told you what their letter said, it counts as opened.
 

@@ -1,6 +1,7 @@
 // What the player has learned about a neighbor.
 import ./animals { Animal }
 import ./judging { Helping, Memory }
+import ./occasions { Occasion }
 import ./tale { Tale }
 import ./things { Flavor, Vessel }
 import ./troubles { Place }
@@ -56,6 +57,19 @@ pub fn known_favorite(tale: Tale, animal: Animal) -> Flavor? {
 // The grievances that this animal has neither repaid nor let go.
 pub fn grudges(tale: Tale, animal: Animal) -> List<Helping> {
   tale.helpings.filter(it => it.place.animal == animal and is_owed(it, tale.helpings, tale.visits))
+}
+
+// Whether the guest is asked to a dinner that's yet to be served, before their turn to repay this.
+// Each visit repays one grievance and new ones join the end of the line, so no turn is ever put
+// off.
+pub fn can_be_mended(tale: Tale, grudge: Helping) -> Bool {
+  line = tale.helpings.filter(it => is_owed(it, tale.helpings, tale.visits))
+  ahead = line.find(grudge) else return false
+  Occasion.all.any(
+    it => tale.dinner(it).is_empty()
+      and Int(it) <= tale.visits.size + ahead
+      and it.guests(tale.hero).has(grudge.place.animal)
+  )
 }
 
 // The grievances that this helping has just talked its guest out of repaying.

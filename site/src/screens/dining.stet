@@ -35,7 +35,7 @@ pub view Dining(tale: Tale, on.play: Move) {
       }
     </ul>
     <Footer>
-      <p class="summary">{dinner_summary(@helpings)}</p>
+      <p class="summary">{dinner_summary(tale.occasion, @helpings)}</p>
       <button class="primary large" on.click={on.play(:go_visiting)}>"See who invites you"</button>
     </Footer>
   </main>

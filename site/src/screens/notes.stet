@@ -3,7 +3,7 @@ import icons { Icon }
 import ../art/heads { Mood }
 import ../rules/animals { Animal }
 import ../rules/judging { Source }
-import ../rules/notebook { good_vessels, grudges, known_favorite, known_troubles, sealed_letters }
+import ../rules/notebook { can_be_mended, good_vessels, grudges, known_favorite, known_troubles, sealed_letters }
 import ../rules/tale { Move, Tale }
 import ../rules/troubles { Trouble }
 import ../words/narration { listed }
@@ -18,7 +18,11 @@ pub view Notes(tale: Tale, animal: Animal, on.play: Move) {
         <Icon name={icons.cloud_lightning}/>
         <span>
           "Still cross about your {grudge.occasion.title} "
-          <small>"a favorite food might mend it"</small>
+          if can_be_mended(tale, grudge) {
+            <small>"a favorite food might mend it"</small>
+          } else {
+            <small>"it’s too late for a dish to mend it"</small>
+          }
         </span>
       </li>
     }

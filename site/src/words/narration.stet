@@ -32,14 +32,16 @@ pub fn aside(helping: Helping) -> Text? {
   none
 }
 
-pub fn dinner_summary(helpings: [Helping]) -> Text {
+pub fn dinner_summary(occasion: Occasion, helpings: [Helping]) -> Text {
   offended = helpings.filter(it => it.is_grievance()).map(it => Text(it.place.animal.title))
   if not offended.is_empty() {
     return "{listed(offended)} went home without saying good night."
   }
 
   if helpings.any(it => it.reaction is :forgiving(_)) {
-    return "Not everything went right, but nobody blames you. Next time, they will expect you to remember."
+    pardon = "Not everything went right, but nobody blames you."
+    if occasion == :midwinter { return pardon }
+    return "{pardon} Next time, they will expect you to remember."
   }
 
   "Every dish was licked clean, and nobody wanted to go home."
