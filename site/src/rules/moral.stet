@@ -43,7 +43,9 @@ pub fn tally(tale: Tale) -> Tally {
 // last dinner at which they knew better.
 fn makes_amends(treat: Helping, helpings: [Helping]) -> Bool {
   treat.reaction is :delighted
-    and helpings.any(it => it.place.animal == treat.place.animal and it.is_grievance() and it.host_knew)
+    and helpings.any(
+      it => it.place.animal == treat.place.animal and it.is_grievance() and it.host_knew
+    )
     and not helpings.any(it => it.host_knew and Int(it.occasion) >= Int(treat.occasion))
 }
 

@@ -68,3 +68,29 @@ test "a forgiven slip is to be remembered next time, except at the last dinner" 
   expect last.texts(css(".summary")) == ["Not everything went right, but nobody blames you."]
   expect open_saved(:fox, reading_letters(dinners)).is_visible("The Tale of the Kindly Fox")
 }
+
+test "when a guest is half right, the storyteller says what the player knew and what they didn't" {
+  var dinners = sharp_eyed_dinners()
+  dinners[1] = serving(:pea_soup, [:stork, :tortoise, :crow], [:jar, :plate, :cup])
+  dinners[2] = serving(:grape_juice, [:hare, :bear, :crow], [:cup, :bowl, :crock])
+  tab = open_saved(:fox, reading_letters(dinners[..2], left_sealed: :midsummer) + [dinners[2]])
+  expect at_seat(tab, 3, ".verdict") == [
+    "And you knew about my dislike of grapes! I wrote to you about it before your Midsummer Dinner.",
+  ]
+  expect at_seat(tab, 3, ".truth") == [
+    "You didn’t know about the grapes, for you hadn’t opened the letter. But you did know about the window.",
+  ]
+
+  ending = open_saved(:fox, reading_letters(dinners, left_sealed: :midsummer))
+  expect ending.texts(css(".reckoning li"))
+    == ["14 served just right", "1 wrong when you knew better"]
+}
+
+test "when the Magpie told of just one of a guest's troubles, the storyteller says which" {
+  midsummer = serving(:fish_broth, [:hare, :crow, :bear], [:crock, :cup, :bowl])
+  tab = open_saved(:fox, reading_letters(sharp_eyed_dinners()[..2]) + [midsummer])
+  expect at_seat(tab, 1, ".complaint")
+    == ["My nose won’t reach into the crock.", "The smell of fish turns my whiskers."]
+  expect at_seat(tab, 1, ".truth")
+    == ["You did know about the crock, for the Magpie had told you. Hare has no idea."]
+}

@@ -3,7 +3,9 @@ import icons { Icon }
 import ../art/heads { Mood }
 import ../rules/animals { Animal }
 import ../rules/judging { Source }
-import ../rules/notebook { can_be_mended, good_vessels, grudges, known_favorite, known_troubles, sealed_letters }
+import ../rules/notebook {
+  can_be_mended, good_vessels, grudges, known_favorite, known_troubles, sealed_letters,
+}
 import ../rules/tale { Move, Tale }
 import ../rules/troubles { Trouble }
 import ../words/narration { listed }
