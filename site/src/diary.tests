@@ -9,6 +9,7 @@ import ./rules/occasions { Occasion, flawless_setting }
 import ./rules/tale { setting_from }
 import ./rules/things { Vessel }
 import ./rules/troubles { Trouble }
+import ./words/narration { said_of }
 import ./words/speeches { dinner_names, trouble_in }
 
 with test_tabs
@@ -71,7 +72,13 @@ fn Diary.watch_guest(edit self, tab: BrowserTab, seat: Int, guest: Str) {
 
   truth = at_seat(tab, seat, ".truth").join("")
   expect truth.starts_with("You did know") == (mood == :forgiving and host_knew)
-  expect truth.starts_with("You didn’t know") == (mood == :owed and not host_knew)
+  known =
+    troubles.filter(now => warnings.any(it => it.trouble is some(seen) and seen.warns_of(now)))
+  blamed = said_of(verdict.replace("!", "."), "And you knew", troubles)
+  is_excused = blamed.any(it => not known.has(it))
+  expect truth.starts_with("You didn’t know") == is_excused
+  expect said_of(truth, "did know", troubles)
+    == if mood == :owed and not is_excused { [] } else { known }
 
   var dropped = List<Text>()
   for edit parting in @partings {

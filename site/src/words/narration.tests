@@ -1,0 +1,59 @@
+import ../rules/animals { Animal }
+import ../rules/judging { Memory }
+import ../rules/notebook { known_troubles, sealed_letters }
+import ../rules/tale { Tale, setting_from, visit_politely }
+import ../rules/troubles { Trouble }
+
+table key_word(trouble: Trouble) -> Str {
+  :out_of_reach(vessel) => vessel.name
+  :too_shallow(vessel)  => vessel.name
+  :distaste(flavor)     => flavor.name
+  :discomfort(seat)     => seat.name
+}
+
+// The troubles that a listener would take the sentence with this opening to be about. One that
+// doesn't say is about them all.
+pub fn said_of(words: Str, opening: Str, troubles: [Trouble]) -> List<Trouble> {
+  (_, some(rest)) = words.cut_text(opening) else return []
+  (sentence, _) = rest.cut('.')
+  troubles.filter(it => not sentence.starts_with(" about") or sentence.contains(key_word(it)))
+}
+
+fn expect_the_truth(helping: Helping, notes: [Memory], sealed: [Memory]) {
+  (words, troubles) = (aside(helping) else "", helping.place.troubles())
+  known = troubles.filter(trouble => notes.any(it => it.trouble.warns_of(trouble)))
+  accused = said_of(words, "did know", troubles)
+  excused = said_of(words, "didn’t know", troubles)
+  expect accused.all(it => known.has(it)) and excused.all(it => not known.has(it))
+
+  match helping.reaction {
+    :offended(blamed, warning) if not known.has(blamed) => {
+      expect excused.has(blamed) and sealed.has(warning)
+      expect accused.is_empty() == known.is_empty()
+    }
+    :forgiving(_) => {
+      rumors = notes.filter(it => it.source == :gossip)
+      expect accused == known
+        and known.all(trouble => rumors.any(it => it.trouble.warns_of(trouble)))
+    }
+    else => expect words == ""
+  }
+}
+
+test "what the storyteller says that the player knew is what their notes said as they served" (
+  hero: Animal,
+  evenings: [((u8, u8, u8), Bool); 5],
+) {
+  var tale = Tale(hero)
+  for (choice, opens_letter) in evenings {
+    if opens_letter { _ = tale.play(:open_letter(tale.occasion)) }
+    before = copy tale
+    expect tale.play(:serve(setting_from(hero, tale.occasion, choice)))
+    for helping in tale.dinner(tale.occasion) {
+      guest = helping.place.animal
+      expect_the_truth(helping, known_troubles(before, guest), sealed_letters(before, guest))
+    }
+
+    visit_politely(edit tale)
+  }
+}
