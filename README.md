@@ -18,12 +18,6 @@ tried only in Chromium.
     stet prove
     stet release        # writes the site to site/dist
 
-## Questions for the owner
-
-- **Should the storyteller speak up when a guest is only half right?** If a guest blames you for what
-  was in a sealed letter, and you knew of something else wrong with the dish, it counts as knowing
-  better, and nothing says why.
-
 ## The rules that it keeps
 
 **A guest takes offense only at a difficulty that they believe you knew about.** They believe it if
@@ -91,6 +85,15 @@ an offended guest has told you what their letter said, it counts as opened.
   delighted at a dinner after the last one at which you knew better about any dish, even a forgiven
   one. One such guest is enough, and they may already have got even.
 - Only tested: the size of each count, and when it's enough to be called spiteful or sly.
+
+**Whatever the storyteller says that you knew, or didn't, is true.** If a guest blames you for a trouble
+that you didn't know of, and you knew of another in that dish, the storyteller says both, and it counts
+as knowing better. A sealed letter is no excuse for what you knew some other way. If the Magpie told you
+of only some of a forgiving guest's troubles, the storyteller says which.
+
+- Proved: each helping records just those of its troubles that you'd been warned of as it was served,
+  leaving out sealed letters. A guest who blames you for any other is going by a letter.
+- Only tested: the storyteller's words, which are checked against the notes in generated years.
 
 ### Where the proofs stop
 

@@ -66,14 +66,16 @@ pub proof fn ignorance_is_forgiven(place: Place, memories: [Memory]) {
   claim judge(place, memories) is not :offended(_, _)
 }
 
-// How one guest fared at one of the player's dinners. `host_knew` is the truth of the matter:
-// whether the player really had learned of any of its troubles.
-pub data Helping { occasion: Occasion, place: Place, reaction: Reaction, host_knew: Bool }
+// How one guest fared at one of the player's dinners. `known` is the truth of the matter:
+// those of its troubles that the player really had learned of.
+pub data Helping { occasion: Occasion, place: Place, reaction: Reaction, known: List<Trouble> }
+
+pub fn Helping.host_knew(self) -> Bool { not @known.is_empty() }
 
 pub fn Helping.is_grievance(self) -> Bool { @reaction is :offended(_, _) }
 
 // Whether the guest forgave a trouble that the host secretly knew about.
-pub fn Helping.is_sly(self) -> Bool { @reaction is :forgiving(_) and @host_knew }
+pub fn Helping.is_sly(self) -> Bool { @reaction is :forgiving(_) and @host_knew() }
 
 // The letter that an offended guest throws in the host's face, which gives away what it said.
 pub fn Helping.quoted_letter(self) -> Occasion? {

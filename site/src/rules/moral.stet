@@ -21,7 +21,7 @@ pub data Tally {
 pub fn tally(tale: Tale) -> Tally {
   claim result.pleased + result.accidents + result.sly + result.oversights + result.insults
     == tale.helpings.size
-  claim (result.sly > 0 or result.insults > 0) == tale.helpings.any(it => it.host_knew)
+  claim (result.sly > 0 or result.insults > 0) == tale.helpings.any(it => it.host_knew())
   claim (result.oversights > 0 or result.insults > 0)
     == tale.helpings.any(it => it.reaction is :offended(_, _))
   claim (result.false_accusations > 0) == any host: Animal { was_wronged(tale, host) }
@@ -30,10 +30,10 @@ pub fn tally(tale: Tale) -> Tally {
   helpings = tale.helpings
   Tally {
     pleased: helpings.count(it => it.reaction is :content | :delighted),
-    accidents: helpings.count(it => it.reaction is :forgiving(_) and not it.host_knew),
+    accidents: helpings.count(it => it.reaction is :forgiving(_) and not it.host_knew()),
     sly: helpings.count(it => it.is_sly()),
-    oversights: helpings.count(it => it.is_grievance() and not it.host_knew),
-    insults: helpings.count(it => it.is_grievance() and it.host_knew),
+    oversights: helpings.count(it => it.is_grievance() and not it.host_knew()),
+    insults: helpings.count(it => it.is_grievance() and it.host_knew()),
     amends: helpings.count(it => makes_amends(it, helpings)),
     false_accusations: wronged_hosts(tale).size,
   }
@@ -44,9 +44,9 @@ pub fn tally(tale: Tale) -> Tally {
 fn makes_amends(treat: Helping, helpings: [Helping]) -> Bool {
   treat.reaction is :delighted
     and helpings.any(
-      it => it.place.animal == treat.place.animal and it.is_grievance() and it.host_knew
+      it => it.place.animal == treat.place.animal and it.is_grievance() and it.host_knew()
     )
-    and not helpings.any(it => it.host_knew and Int(it.occasion) >= Int(treat.occasion))
+    and not helpings.any(it => it.host_knew() and Int(it.occasion) >= Int(treat.occasion))
 }
 
 // The hosts who meant well, and were accused anyway.
@@ -69,14 +69,14 @@ spec fn was_wronged(tale: Tale, host: Animal) -> Bool {
 
 // Whether a guest who was knowingly insulted was delighted after the player had last known better.
 spec fn made_amends(tale: Tale) -> Bool {
-  any slight in tale.helpings {
-    any treat in tale.helpings {
+  any treat in tale.helpings {
+    any slight in tale.helpings {
       slight.reaction is :offended(_, _)
-        and slight.host_knew
+        and slight.host_knew()
         and treat.reaction is :delighted
         and treat.place.animal == slight.place.animal
         and every lapse in tale.helpings {
-          if lapse.host_knew { Int(lapse.occasion) < Int(treat.occasion) }
+          if lapse.host_knew() { Int(lapse.occasion) < Int(treat.occasion) }
         }
     }
   }
@@ -103,7 +103,7 @@ pub fn regard(tale: Tale, animal: Animal) -> Regard {
 
   claim if result is :deceived | :fond {
     theirs.all(it => it.reaction is not :offended(_, _))
-      and (result is :deceived) == theirs.any(it => it.host_knew)
+      and (result is :deceived) == theirs.any(it => it.host_knew())
   }
 
   if grudges(tale, animal).first() is some(grudge) { return :aggrieved(grudge.occasion) }
@@ -176,15 +176,15 @@ pub proof fn the_moral_is_deserved(tale: Tale) {
   // Whoever is called sorry followed each dish that they knew was wrong with a dinner that had
   // none, and that delighted someone whom they'd knowingly insulted before it.
   claim every lapse in tale.helpings {
-    if lesson is :mended and lapse.host_knew {
+    if lesson is :mended and lapse.host_knew() {
       any treat in tale.helpings {
         Int(lapse.occasion) < Int(treat.occasion)
           and treat.reaction is :delighted
-          and tale.helpings.all(it => it.occasion != treat.occasion or not it.host_knew)
+          and tale.helpings.all(it => it.occasion != treat.occasion or not it.host_knew())
           and tale.helpings.any(
             it => it.place.animal == treat.place.animal
               and it.reaction is :offended(_, _)
-              and it.host_knew
+              and it.host_knew()
               and Int(it.occasion) < Int(treat.occasion)
           )
       }
@@ -206,5 +206,5 @@ pub proof fn the_moral_is_deserved(tale: Tale) {
 // them once they'd read it.
 pub proof fn the_moral_goes_by_what_was_known(tale: Tale) {
   claim (moral(tally(tale)) is :spiteful | :sly | :mended | :forgetful)
-    == tale.helpings.any(it => it.host_knew)
+    == tale.helpings.any(it => it.host_knew())
 }

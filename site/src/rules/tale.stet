@@ -53,14 +53,20 @@ pub type Tale {
   }
   // The player is held to have known only what had reached them before that dinner.
   claim every helping in @helpings {
-    if helping.host_knew {
+    if helping.host_knew() {
       @memories.any(it => gave_notice(it, helping) and not is_sealed(it, @opened_letters))
     }
   }
   // However long ago they saw or heard it, they still knew. Only a letter can have been missed.
   claim every helping in @helpings {
     every memory in @memories {
-      if gave_notice(memory, helping) and memory.source != :letter { helping.host_knew }
+      if gave_notice(memory, helping) and memory.source != :letter { helping.host_knew() }
+    }
+  }
+  // A guest blames the player for what they didn't know only over a letter.
+  claim every helping in @helpings {
+    if helping.reaction is :offended(trouble, warning) {
+      helping.known.has(trouble) or warning.source == :letter
     }
   }
   // An offended guest tells the player the warning that they missed, so from then on it's known.
@@ -68,7 +74,7 @@ pub type Tale {
     if scolding.reaction is :offended(_, warning) {
       not is_sealed(warning, @opened_letters) and every later in @helpings {
         if Int(scolding.occasion) < Int(later.occasion) and warns_against(warning, later.place) {
-          later.host_knew
+          later.host_knew()
         }
       }
     }
@@ -207,6 +213,14 @@ pub spec fn is_sealed(memory: Memory, opened_letters: [Occasion]) -> Bool {
   memory.source == :letter and not opened_letters.has(memory.occasion)
 }
 
+// Whether this is wrong with the place, and the player has learned something that warns of it.
+spec fn was_warned(place: Place, trouble: Trouble, memories: [Memory], opened: [Occasion]) -> Bool {
+  place.suffers(trouble)
+    and memories.any(
+      it => it.animal == place.animal and it.trouble.warns_of(trouble) and not is_sealed(it, opened)
+    )
+}
+
 // Whether a guest had taken offense by the time of this visit, and had neither got even nor been
 // delighted since.
 spec fn was_owed(helping: Helping, visit: Int, helpings: [Helping], visits: [Visit]) -> Bool {
@@ -259,9 +273,17 @@ pub fn Tale.play(edit self, move: Move) -> Bool {
 
   // A letter counts as known just if it was open when dinner was served.
   claim every i in (old @helpings.size)..@helpings.size {
-    @helpings[i].host_knew == (old @memories).any(
+    @helpings[i].host_knew() == (old @memories).any(
       it => gave_notice(it, @helpings[i]) and not is_sealed(it, old @opened_letters)
     )
+  }
+
+  // The same goes for each trouble by itself, which is what the storyteller tells of.
+  claim every i in (old @helpings.size)..@helpings.size {
+    every trouble: Trouble {
+      @helpings[i].known.has(trouble)
+        == was_warned(@helpings[i].place, trouble, old @memories, old @opened_letters)
+    }
   }
 
   if not @allows(move) { return false }
@@ -326,8 +348,14 @@ fn Tale.serve(edit self, places: [Place]) {
     occasion: @occasion,
     place,
     reaction: judge(place, @memories),
-    host_knew: @knows_better(place),
+    known: @foreseen(place),
   })
+
+  prove every helping in served {
+    if helping.reaction is :offended(trouble, warning) {
+      helping.known.has(trouble) or is_sealed(warning, @opened_letters)
+    }
+  }
 
   struggles = places.flat_map(place => struggles_at(place, @occasion))
   prove every struggle in struggles { served.any(it => was_seen_at(struggle, it)) }
@@ -337,14 +365,16 @@ fn Tale.serve(edit self, places: [Place]) {
   @stage = :dining
 }
 
-// Whether the player has learned of anything that's wrong with this place.
-fn Tale.knows_better(self, place: Place) -> Bool {
-  claim result
-    == @memories.any(it => warns_against(it, place) and not is_sealed(it, @opened_letters))
+// What the player has learned is wrong with this place.
+fn Tale.foreseen(self, place: Place) -> List<Trouble> {
+  claim result.is_empty()
+    != @memories.any(it => warns_against(it, place) and not is_sealed(it, @opened_letters))
+  claim every trouble: Trouble {
+    result.has(trouble) == was_warned(place, trouble, @memories, @opened_letters)
+  }
 
-  troubles = place.troubles()
-  @memories.any(
-    it => @has_learned(it) and troubles.any(trouble => it.foretells(place.animal, trouble))
+  place.troubles().filter(
+    trouble => @memories.any(it => @has_learned(it) and it.foretells(place.animal, trouble))
   )
 }
 

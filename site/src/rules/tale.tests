@@ -35,7 +35,7 @@ test "the first plate is an accident, and the second is an insult that's repaid 
   grievance = helping_of(tale, :stork)
   expect grievance.reaction
     is :offended(:too_shallow(:plate), Memory { occasion: :housewarming, .. })
-  expect grievance.host_knew
+  expect grievance.host_knew()
 
   expect tale.play(:go_visiting)
   visit = tale.visits[1]
@@ -59,14 +59,14 @@ test "a guest goes by the letter that they sent, whether or not it was opened" {
   expect tale.play(serving(:pea_soup, [:stork, :tortoise, :crow], [:jar, :cup, :jug]))
   helping = helping_of(tale, :tortoise)
   expect helping.reaction == :offended(:out_of_reach(:cup), letter)
-  expect helping.host_knew == is_opened
+  expect helping.host_knew() == is_opened
 }
 
 test "hearing a letter quoted at the dinner doesn't mean that the host knew beforehand" {
   var tale = after_the_plate()
   expect tale.play(serving(:pea_soup, [:stork, :tortoise, :crow], [:jar, :cup, :jug]))
   expect tale.opened_letters == [:may_day] and not tale.play(:open_letter(:may_day))
-  expect not helping_of(tale, :tortoise).host_knew
+  expect not helping_of(tale, :tortoise).host_knew()
 }
 
 test "opening a letter after the dinner doesn't mean that the host knew" {
@@ -85,7 +85,7 @@ test "opening a letter after the dinner doesn't mean that the host knew" {
   })
 
   expect tale.play(:open_letter(:harvest))
-  expect not helping_of(tale, :tortoise).host_knew
+  expect not helping_of(tale, :tortoise).host_knew()
 }
 
 test "gossip from before an earlier dinner is still known" {
@@ -104,7 +104,7 @@ test "gossip from before an earlier dinner is still known" {
 
   expect tale.play(serving(:pea_soup, [:hare, :tortoise, :stork], [:crock, :plate, :jug]))
   helping = helping_of(tale, :hare)
-  expect helping.reaction == :forgiving(:out_of_reach(:crock)) and helping.host_knew
+  expect helping.reaction == :forgiving(:out_of_reach(:crock)) and helping.host_knew()
 }
 
 test "a host confides in a guest who doesn't accuse them" {
@@ -169,5 +169,5 @@ test "a player who reads their letters never gives offense unknowingly" (
   hero: Animal,
   choices: [(u8, u8, u8); 5],
 ) {
-  expect any_tale(hero, choices, true).helpings.all(it => it.host_knew or not it.is_grievance())
+  expect any_tale(hero, choices, true).helpings.all(it => it.host_knew() or not it.is_grievance())
 }

@@ -71,7 +71,7 @@ pub fn next_visit(hero: Animal, occasion: Occasion, helpings: [Helping], visits:
     not seen_by(result.host, visits).any(it => it.warns_of(trouble))
   }
 
-  repays = helpings.first_where(it => is_owed(it, helpings, visits))
+  repays = copy helpings.first_where(it => is_owed(it, helpings, visits))
   host = repays?.place.animal else next_in_turn(neighbors(hero), visits)
   place = match repays?.reaction {
     some(:offended(trouble, _)) => spiteful_place(host, hero, trouble)

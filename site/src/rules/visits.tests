@@ -6,12 +6,12 @@ fn slight(animal: Animal, occasion: Occasion) -> Helping {
     occasion,
     place: Place { ..own_place(animal), seat: animal.bad_seat },
     reaction: :offended(trouble, Memory { animal, trouble, source: :letter, occasion }),
-    host_knew: true,
+    known: [trouble],
   }
 }
 
 fn treat(animal: Animal, occasion: Occasion) -> Helping {
-  Helping { occasion, place: own_place(animal), reaction: :delighted, host_knew: false }
+  Helping { occasion, place: own_place(animal), reaction: :delighted, known: [] }
 }
 
 fn visits_after(hero: Animal, helpings: [Helping]) -> List<Visit> {

@@ -83,7 +83,7 @@ test "when a guest is half right, the storyteller says what the player knew and 
 
   ending = open_saved(:fox, reading_letters(dinners, left_sealed: :midsummer))
   expect ending.texts(css(".reckoning li"))
-    == ["14 served just right", "1 wrong when you knew better"]
+    == ["13 served just right", "1 wrong by honest accident", "1 wrong when you knew better"]
 }
 
 test "when the Magpie told of just one of a guest's troubles, the storyteller says which" {

@@ -1,6 +1,8 @@
 // What the storyteller says.
 import ../rules/judging { Helping }
 import ../rules/occasions { Occasion }
+import ../rules/troubles { Trouble }
+import ./speeches { subject }
 
 // "Stork", "Stork and Hare", or "Stork, Hare and Bear".
 pub fn listed(names: [Text]) -> Text {
@@ -21,15 +23,24 @@ pub table opening(occasion: Occasion) -> Str {
 // The storyteller speaks up when a guest is wrong about what the player knew.
 pub fn aside(helping: Helping) -> Text? {
   guest = helping.place.animal.title
+  known = listed(helping.known.map(topic))
   if helping.is_sly() {
-    return "You did know, for the Magpie had told you. {guest} has no idea."
+    which = if helping.known == helping.place.troubles() { "" } else { " about {known}" }
+    return "You did know{which}, for the Magpie had told you. {guest} has no idea."
   }
 
-  if helping.is_grievance() and not helping.host_knew {
-    return "You didn’t know, for you hadn’t opened the letter. {guest} thinks you had."
+  :offended(blamed, _) = helping.reaction else return none
+  if helping.known.has(blamed) { return none }
+  if helping.host_knew() {
+    return "You didn’t know about {topic(blamed)}, for you hadn’t opened the letter. But you did know about {known}."
   }
 
-  none
+  "You didn’t know, for you hadn’t opened the letter. {guest} thinks you had."
+}
+
+// The storyteller names a trouble as the guest does, but can't call a dislike their own.
+fn topic(trouble: Trouble) -> Text {
+  if trouble is :distaste(flavor) { "the {flavor.name}" } else { subject(trouble) }
 }
 
 pub fn dinner_summary(occasion: Occasion, helpings: [Helping]) -> Text {

@@ -2,7 +2,6 @@ import ../rules/animals { Animal }
 import ../rules/judging { Memory }
 import ../rules/notebook { known_troubles, sealed_letters }
 import ../rules/tale { Tale, setting_from, visit_politely }
-import ../rules/troubles { Trouble }
 
 table key_word(trouble: Trouble) -> Str {
   :out_of_reach(vessel) => vessel.name

@@ -25,7 +25,7 @@ test "a repayment names the dinner behind it, and the wrong that was done there"
       occasion: served,
       place,
       reaction: :offended(trouble, warning),
-      host_knew: true,
+      known: [trouble],
     },
   }
 

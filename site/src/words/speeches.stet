@@ -70,7 +70,7 @@ pub fn verdict(helping: Helping) -> Text {
   }
 }
 
-fn subject(trouble: Trouble) -> Text {
+pub fn subject(trouble: Trouble) -> Text {
   match trouble {
     :out_of_reach(vessel) | :too_shallow(vessel) => "the {vessel.name}"
     :distaste(flavor) => "my dislike of {flavor.name}"

@@ -47,7 +47,7 @@ test "an offended guest cites the dinner at which the host was warned" {
       source,
       occasion,
     }),
-    host_knew: true,
+    known: [:out_of_reach(:jar)],
   }
 
   dinner = dinner_names[Int(occasion)]
