@@ -94,3 +94,13 @@ test "when the Magpie told of just one of a guest's troubles, the storyteller sa
   expect at_seat(tab, 1, ".truth")
     == ["You did know about the crock, for the Magpie had told you. Hare has no idea."]
 }
+
+test "Stork says that it's the soup in the tall crock that's shallow" {
+  housewarming = serving(:grape_juice, [:stork, :bear, :hare], [:bowl, :crock, :cup])
+  may_day = serving(:pea_soup, [:stork, :tortoise, :crow], [:crock, :plate, :cup])
+  tab = open_saved(:fox, reading_letters([housewarming]) + [may_day])
+  expect at_seat(tab, 1, ".speech p") == [
+    "The soup in the crock is too shallow for my bill to drink.",
+    "And you knew about the shallow soup in the crock! You watched me struggle with the shallow soup in the bowl at your Housewarming, and this is no better.",
+  ]
+}

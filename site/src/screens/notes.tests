@@ -2,6 +2,7 @@ import test_tabs { BrowserTab, css }
 import ../game { open_saved, politely, reading_letters, sharp_eyed_dinners }
 import ../playing { at_seat, begin_as_fox, clumsy_housewarming, serve }
 import ../rules/tale { serving }
+import ../rules/things { Vessel }
 
 with test_tabs
 
@@ -121,4 +122,17 @@ test "of two grudges from one dinner, the one that has to wait can be mended, an
   expect at_seat(harvest, 3, ".amends")
     == ["After this, let us forget all about your Midsummer Dinner."]
   expect open_saved(:fox, reading_letters(dinners)).is_visible("The Tale of the Sorry Fox")
+}
+
+test "a note of shallow soup names the other vessels that it rules out" {
+  (vessel, note) = each(
+    (
+      Vessel.bowl,
+      "Soup is too shallow in the bowl you saw That rules out soup on the plate, in the cup and in the crock too",
+    ),
+    (Vessel.plate, "Soup is too shallow on the plate you saw"),
+  )
+  housewarming = serving(:grape_juice, [:stork, :bear, :hare], [vessel, :crock, :cup])
+  tab = open_saved(:fox, reading_letters([housewarming]))
+  expect at_seat(tab, 3, ".need") == [note, "Can’t stomach corn told you"]
 }
