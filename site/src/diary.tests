@@ -176,7 +176,11 @@ fn Diary.compare_notebook(self, tab: BrowserTab) {
     notes = tab.texts(css("{page} .need"))
     expect notes.size == Set.of(theirs.filter_map(it => it.trouble)).size
     for note in notes {
-      expect theirs.any(it => it.trouble == trouble_in(note) and note.ends_with(credit(it.source)))
+      (fact, _) = note.cut_text(" That rules out")
+      trouble = trouble_in(fact)
+      expect theirs.any(it => it.trouble == trouble and fact.ends_with(credit(it.source)))
+      expect Vessel.all.filter(it => note.contains(it.name))
+        == Vessel.all.filter(it => trouble == :out_of_reach(it) or trouble.warns_of(:too_shallow(it)))
     }
 
     expect tab.count(css("{page} .sealed")) == theirs.count(it => it.trouble is none)

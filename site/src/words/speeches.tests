@@ -17,7 +17,9 @@ pub fn trouble_in(words: Str) -> Trouble {
   var found = List<Trouble>()
   for vessel in Vessel.all {
     if said.contains("reach into the {vessel.name}") { found.push(:out_of_reach(vessel)) }
-    if said.contains("shallow") and said.contains(vessel.name) { found.push(:too_shallow(vessel)) }
+    if ["shallow", "soup", vessel.name].all(it => said.contains(it)) {
+      found.push(:too_shallow(vessel))
+    }
   }
 
   found.append(Flavor.all.filter(it => said.contains(it.name)).map(it => Trouble.distaste(it)))
@@ -63,7 +65,8 @@ test "an offended guest cites the dinner at which the host was warned" {
 test "an offended guest names the very thing that the host knew about" {
   for vessel in Vessel.all {
     expect subject(:out_of_reach(vessel)) == "the {vessel.name}"
-    expect subject(:too_shallow(vessel)) == "the {vessel.name}"
+    expect subject(:too_shallow(vessel))
+      == "the shallow soup {if vessel == :plate { "on" } else { "in" }} the {vessel.name}"
   }
 
   expect Flavor.all.all(it => trouble_in(subject(:distaste(it))) == :distaste(it))
