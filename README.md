@@ -29,9 +29,11 @@ you've opened their letter, and they don't know what the Magpie has whispered.
   such grounds always takes offense. They remember every struggle at your table, and none that didn't
   happen. They remember confiding only at their own table. Letters, gossip and confidences are true,
   and nothing that has happened is ever rewritten.
-- Guests expect you to reason that a narrower, deeper vessel is no better, and likewise a shallower
-  one. It's proved that whatever they expect you to foresee really would go wrong. That they expect
+- Guests expect you to reason that a narrower, deeper vessel is no better, and likewise shallower
+  soup. It's proved that whatever they expect you to foresee really would go wrong. That they expect
   all of it is only tested, for every pair of vessels.
+- Only tested: a note of shallow soup names every other vessel whose soup is no deeper, however you
+  learned of it. A note about reach names just its own vessel.
 - Proved: a guest's notes have every trouble of theirs that you've learned of, and none from a sealed
   letter.
 - Only tested: when news arrives, that the page shows you all that a guest remembers telling you, that

@@ -102,22 +102,18 @@ fn Diary.watch_guest(edit self, tab: BrowserTab, seat: Int, guest: Str) {
   // A guest who cites a sealed letter gives away what's in it.
   for edit heard in @heard {
     if heard.guest == guest and heard.trouble is none and cites(verdict, heard) {
-      heard.trouble = written_about(verdict, troubles)
+      heard.trouble = written_about(verdict)
     }
   }
 }
 
-// A vessel's name doesn't say what was wrong with it, but this dish is "no better".
-fn written_about(verdict: Str, troubles: [Trouble]) -> Trouble {
+// A vessel that's named with no word about its soup was out of reach.
+fn written_about(verdict: Str) -> Trouble {
   (accusation, some(reminder)) = verdict.cut('!') else panic("“{verdict}” has no reminder")
   topic = if reminder.contains("about it before") { accusation } else { reminder }
   vessel = Vessel.all.first_where(it => topic.contains("about the {it.name}"))
     else return trouble_in(topic)
-  if troubles.any(it => it is :too_shallow(_)) {
-    :too_shallow(vessel)
-  } else {
-    :out_of_reach(vessel)
-  }
+  :out_of_reach(vessel)
 }
 
 fn cites(verdict: Str, warning: Heard) -> Bool {
@@ -179,8 +175,9 @@ fn Diary.compare_notebook(self, tab: BrowserTab) {
       (fact, _) = note.cut_text(" That rules out")
       trouble = trouble_in(fact)
       expect theirs.any(it => it.trouble == trouble and fact.ends_with(credit(it.source)))
-      expect Vessel.all.filter(it => note.contains(it.name))
-        == Vessel.all.filter(it => trouble == :out_of_reach(it) or trouble.warns_of(:too_shallow(it)))
+      expect Vessel.all.filter(it => note.contains(it.name)) == Vessel.all.filter(
+        it => trouble == :out_of_reach(it) or trouble.warns_of(:too_shallow(it))
+      )
     }
 
     expect tab.count(css("{page} .sealed")) == theirs.count(it => it.trouble is none)

@@ -4,6 +4,7 @@
 .notes small { color: var(--muted-foreground); font-size: .78rem; font-style: italic; white-space: nowrap }
 .notes button { height: auto; min-height: 0; padding: 0; font: inherit; white-space: normal; text-align: start }
 .need svg, .grudge { color: var(--red) }
+.ruled-out { display: block }
 .grudge { font-weight: 700 }
 .grudge small { font-weight: 400 }
 .liking svg { color: var(--green) }

@@ -14,7 +14,7 @@ test "at the first dinner, every trouble is spoken of and forgiven" {
     == ["Peas. I can’t abide peas.", "By the fire, I roast in this coat."]
   expect at_seat(tab, 2, "h2") == ["Stork pea soup on the plate"]
   expect at_seat(tab, 2, ".speech p") == [
-    "The plate is too shallow for my bill to drink from.",
+    "The soup on the plate is too shallow for my bill to drink.",
     "Under the lantern, I bump my head.",
     "Still, you couldn’t have known, my dear.",
   ]
@@ -32,7 +32,7 @@ test "an offended guest says how the player knew, and the storyteller says if th
   tab = open_saved(:fox, clumsy_housewarming() + [dinner])
   expect tab.texts(css(".stamp")) == ["Insult", "Insult", "Accident"]
   expect tab.texts(css(".verdict"))[..2] == [
-    "And you knew about the plate! You watched me struggle with it at your Housewarming.",
+    "And you knew about the shallow soup on the plate! You watched me struggle with it at your Housewarming.",
     "And you knew about the jar! I wrote to you about the cup before your May Day Supper, and this is no better.",
   ]
   expect at_seat(tab, 1, ".truth") == []

@@ -14,7 +14,7 @@ pub view FittingRoom() {
   live caption = match @outcome {
     :eats => "{@animal.title} can eat from the {@vessel.name}."
     :out_of_reach => "{@animal.title} can’t reach into the {@vessel.name}."
-    :too_shallow => "{@animal.title} can’t drink from the {@vessel.name}. It’s too shallow."
+    :too_shallow => "{@animal.title} can’t drink from the {@vessel.name}. The soup is too shallow."
   }
 
   <div class="fitting-room">

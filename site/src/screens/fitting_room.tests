@@ -25,7 +25,8 @@ test "the caption says what can be seen, for every mouth in every vessel" {
       expect tab.texts(css("figcaption")) == [
         match picture.fit() {
           :out_of_reach => "{animal.title} can’t reach into the {vessel.name}."
-          :too_shallow => "{animal.title} can’t drink from the {vessel.name}. It’s too shallow."
+          :too_shallow =>
+            "{animal.title} can’t drink from the {vessel.name}. The soup is too shallow."
           :eats => "{animal.title} can eat from the {vessel.name}."
         },
       ]
@@ -56,7 +57,7 @@ test "the stork can pick morsels off the plate that she can't drink from" {
   tab = open_fitting_room()
   tab.click("Stork")
   tab.click("plate for Stork")
-  expect tab.is_visible("Stork can’t drink from the plate. It’s too shallow.")
+  expect tab.is_visible("Stork can’t drink from the plate. The soup is too shallow.")
   tab.click("Morsels")
   expect tab.is_visible("Stork can eat from the plate.")
 }

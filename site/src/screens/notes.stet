@@ -7,8 +7,10 @@ import ../rules/notebook {
   can_be_mended, good_vessels, grudges, known_favorite, known_troubles, sealed_letters,
 }
 import ../rules/tale { Move, Tale }
+import ../rules/things { Vessel }
 import ../rules/troubles { Trouble }
 import ../words/narration { listed }
+import ../words/speeches { served_in }
 
 pub view Notes(tale: Tale, animal: Animal, on.play: Move) {
   live troubles = known_troubles(tale, animal)
@@ -31,7 +33,10 @@ pub view Notes(tale: Tale, animal: Animal, on.play: Move) {
     for note in @troubles key note.trouble {
       <li class="need">
         <Icon name={icons.x}/>
-        <span>{need(note.trouble)} " " <small>{how_learned(note.source)}</small></span>
+        <span>
+          {need(note.trouble)} " " <small>{how_learned(note.source)}</small>
+          if ruled_out(note.trouble) is some(more) { " " <span class="ruled-out">{more}</span> }
+        </span>
       </li>
     }
     if not @vessels.is_empty() {
@@ -61,10 +66,18 @@ pub fn standing(tale: Tale, animal: Animal) -> Mood {
 fn need(trouble: Trouble) -> Text {
   match trouble {
     :out_of_reach(vessel) => "Can’t reach into the {vessel.name}"
-    :too_shallow(vessel) => "Can’t drink from the shallow {vessel.name}"
+    :too_shallow(vessel) => "Soup is too shallow {served_in(vessel)}"
     :distaste(flavor) => "Can’t stomach {flavor.name}"
     :discomfort(seat) => "Can’t sit {seat.label}"
   }
+}
+
+// A tall vessel may hold no deeper soup than a low one, so the note spells that out.
+fn ruled_out(trouble: Trouble) -> Text? {
+  :too_shallow(seen) = trouble else return none
+  others = Vessel.all.filter(it => it != seen and trouble.warns_of(:too_shallow(it)))
+  if others.is_empty() { return none }
+  "That rules out soup {listed(others.map(served_in))} too"
 }
 
 table how_learned(source: Source) -> Str {

@@ -16,7 +16,7 @@ test "the notes have what was watched, what was confided and what was seen to wo
   tab = open_saved(:fox, clumsy_housewarming())
   tab.click("Seat Stork by the fire")
   expect at_seat(tab, 1, ".notes li") == [
-    "Can’t drink from the shallow plate you saw",
+    "Soup is too shallow on the plate you saw",
     "Can’t sit under the lantern you saw",
     "Can’t stomach corn told you",
     "Drinks from the jar",

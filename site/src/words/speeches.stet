@@ -34,7 +34,7 @@ pub fn complaint(animal: Animal, trouble: Trouble) -> Text {
   match trouble {
     :out_of_reach(vessel) => "My {mouth_name(animal)} won’t reach into the {vessel.name}."
     :too_shallow(vessel) =>
-      "The {vessel.name} is too shallow for my {mouth_name(animal)} to drink from."
+      "The soup {served_in(vessel)} is too shallow for my {mouth_name(animal)} to drink."
     :distaste(_) => about_food(animal)
     :discomfort(_) => about_seat(animal)
   }
@@ -72,7 +72,8 @@ pub fn verdict(helping: Helping) -> Text {
 
 pub fn subject(trouble: Trouble) -> Text {
   match trouble {
-    :out_of_reach(vessel) | :too_shallow(vessel) => "the {vessel.name}"
+    :out_of_reach(vessel) => "the {vessel.name}"
+    :too_shallow(vessel) => "the shallow soup {served_in(vessel)}"
     :distaste(flavor) => "my dislike of {flavor.name}"
     :discomfort(seat) => "the {seat.name}"
   }
@@ -91,6 +92,8 @@ fn reminder(trouble: Trouble, warning: Memory) -> Text {
 }
 
 // "pea soup on the plate", or "pea soup in the jar".
-pub fn dish(place: Place) -> Text {
-  "{place.food.label} {if place.vessel == Vessel.plate { "on" } else { "in" }} the {place.vessel.name}"
+pub fn dish(place: Place) -> Text { "{place.food.label} {served_in(place.vessel)}" }
+
+pub fn served_in(vessel: Vessel) -> Text {
+  "{if vessel == :plate { "on" } else { "in" }} the {vessel.name}"
 }
