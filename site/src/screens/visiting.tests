@@ -1,4 +1,4 @@
-import test_tabs { css, wait }
+import test_tabs { BrowserTab, css, wait }
 import ../game { flawless_year, open_saved }
 import ../playing { at_seat, begin_as_fox, clumsy_housewarming, serve }
 import ../rules/animals { Animal }
@@ -136,4 +136,20 @@ test "an impatient second click, while the diners lean in, gives no answer" {
   tab.pointer_down()
   tab.pointer_up()
   expect tab.texts(css(".stamp")) == ["Accident"]
+}
+
+fn is_on_phone_screen(tab: BrowserTab, selector: Str) -> Bool {
+  tab.bounding_boxes(css(selector)).all(it => it.y >= 0.0 and it.y + it.height <= 800.0)
+}
+
+test "on a phone, Fox's first visit opens on his own dish and the question" {
+  tab = begin_as_fox()
+  tab.resize(390, 800)
+  serve(tab, "grape juice", [("Stork", "jar"), ("Bear", "bowl"), ("Hare", "cup")])
+  wait(2s)
+  tab.click("See who invites you")
+  wait(2s)
+  for part in [".window-seat .pottery.jar", ".complaint", "footer h2"] {
+    expect is_on_phone_screen(tab, part)
+  }
 }
