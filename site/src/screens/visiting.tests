@@ -153,3 +153,26 @@ test "on a phone, Fox's first visit opens on his own dish and the question" {
     expect is_on_phone_screen(tab, part)
   }
 }
+
+fn top_of(tab: BrowserTab, selector: Str) -> F64 { tab.bounding_box(css(selector)).y }
+
+test "on a phone, every visit has the player's dish first, then the question, then the others" {
+  set_time_limit(120s)
+  kind = Animal.all.map(it => (it, flawless_year(it), 2))
+  spiteful = [6, 10, 18].map(it => (Animal.fox, mixed_year(), it))
+  (hero, year, count) = each(kind + spiteful)
+  visit = Tale.replay(hero, year[..count]).visits.last() else panic("there's no visit")
+  tab = open_saved(hero, year[..count - 1])
+  tab.resize(390, 800)
+  tab.click("See who invites you")
+  expect is_on_phone_screen(tab, ".{visit.place.seat.name}-seat")
+  for place in visit.places() {
+    expect (top_of(tab, ".{place.seat.name}-seat") < top_of(tab, "footer"))
+      == (place.animal == hero)
+  }
+
+  // The host will expect the player to have heard their reply, so it comes before the way home.
+  tab.click(css("footer button:first-of-type"))
+  expect is_on_phone_screen(tab, ".verdict, .confidence")
+  expect top_of(tab, ".verdict") < top_of(tab, "footer")
+}
