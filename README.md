@@ -8,7 +8,8 @@ moral about you.
 
 Click to choose, and drag a guest or use the three buttons by their name to change seats. What
 you've learned is noted under each guest. The tale is saved in the browser after each move, but a
-half-laid table isn't.
+half-laid table isn't. On a phone, a visit has your own dish first and then the question, ahead of the
+other diners. Once you've answered, the host's reply comes before the way home.
 
 It's a page of HTML and SVG, written in Stet. Stet's pages are experimental, and this one has been
 tried only in Chromium.

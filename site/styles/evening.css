@@ -49,4 +49,13 @@
 @media (width < 46rem) {
   .evening .places { grid-template-columns: minmax(0, 1fr); justify-self: center; width: 100%; max-width: 27rem }
   .places > li + li .place-card { border-left: 0 }
+
+  /* A visit has the player's dish, then the host's reply once there is one, then what to do next. */
+  .visiting { grid-template: none / minmax(0, 27rem); justify-content: center }
+  .visiting .places { display: contents }
+  .visiting > :is(hgroup, footer) { grid-area: auto }
+  .visiting .places > li { order: 4; overflow: hidden; border: 2px solid var(--ink); border-radius: 16px }
+  .visiting .places > li.yours { order: 1 }
+  .visiting .places > li:has(.verdict) { order: 2 }
+  .visiting > footer { order: 3 }
 }

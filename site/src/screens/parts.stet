@@ -64,8 +64,9 @@ pub view ServedPlace(
   stamp: Stamp?,
   children: view(),
   is_eating: Bool = true,
+  is_yours: Bool = false,
 ) {
-  <li class="place {place.seat.name}-seat">
+  <li class="place {place.seat.name}-seat" class.yours={is_yours}>
     <Room host={host} occasion={occasion} seat={place.seat}>
       <Diner
         animal={place.animal}

@@ -24,6 +24,7 @@ pub view Visiting(tale: Tale, visit: Visit, on.play: Move) {
           place={place}
           name={if place.animal == tale.hero { "You" } else { place.animal.title }}
           is_eating={place.animal != visit.host or @answer is none}
+          is_yours={place.animal == tale.hero}
           mood={mood_of(place, visit, @answer)}
           stamp={
             if place.animal == tale.hero and @answer is not none {
