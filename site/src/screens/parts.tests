@@ -102,3 +102,17 @@ test "a guest who leans in slowly ends up just where the measured one is" {
 fn pose_at(tab: BrowserTab, seat: Int) -> Text? {
   tab.attribute(css(".places > li:nth-of-type({seat}) .face.trying"), "transform")
 }
+
+// Page tests skip the flicker, so this leaves 5 units for it, and for the diner's outline.
+fn is_clear_of_flames(tab: BrowserTab) -> Bool {
+  room = ".room:has(.fireguard)"
+  margin = tab.bounding_box(css(room)).width / 320.0 * 5.0
+  diner = tab.bounding_boxes(css("{room} :is(.figure, .face)"))
+  tab.bounding_boxes(css("{room} .flame"))
+    .all(flame => diner.all(part => flame.x + flame.width + margin < part.x))
+}
+
+test "Stork's tail isn't in the fire" {
+  tab = begin_as_fox()
+  expect at_seat(tab, 1, "h2") == ["Stork by the fire"] and is_clear_of_flames(tab)
+}
