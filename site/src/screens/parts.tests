@@ -116,3 +116,26 @@ test "Stork's tail isn't in the fire" {
   tab = begin_as_fox()
   expect at_seat(tab, 1, "h2") == ["Stork by the fire"] and is_clear_of_flames(tab)
 }
+
+test "every animal is clear of the flames, sitting up and leaning to each vessel" {
+  set_time_limit(120s)
+  animal = each(Animal.all)
+  hero = if animal == :fox { Animal.stork } else { Animal.fox }
+  for vessel in Vessel.all {
+    occasion = Occasion.all.first_where(
+      it => it.guests(hero).has(animal) and is_in_cupboard(it, vessel)
+    ) else panic("they never meet")
+    guests = occasion.guests(hero).sorted_by(it => it != animal)
+    vessels = Vessel.all.filter(it => is_in_cupboard(occasion, it)).sorted_by(it => it != vessel)
+    tab = open_saved(hero, flawless_year(hero)[..Int(occasion) * 4])
+    tab.click("Seat {animal.title} by the fire")
+    expect is_clear_of_flames(tab)
+    serve(
+      tab,
+      larder(occasion)[0].label,
+      List.filled_by(3, i => (guests[i].title, vessels[i].name)),
+    )
+    expect tab.count(css(".fire-seat .figure.{animal.name}")) == 1 and is_clear_of_flames(tab)
+    tab.close()
+  }
+}
