@@ -56,6 +56,7 @@ stop anyone eating.
   pair that can meet at your own table, nine neighbors' tables and the cover. On the buttons and on a
   half-laid table, they measure just the vessels. Nothing is measured while it moves, and a nibbling
   mouth bobs up to 3 units above where the rules have it.
+- They also check that every animal is clear of the flames, sitting up and leaning to each vessel.
 
 **Each grievance is repaid at most once, and names the dinner behind it.** Whoever has waited longest
 is your next host, and repays in kind. A guest who's delighted before their turn lets it go, and the

@@ -20,24 +20,22 @@ pub view Room(host: Animal, occasion: Occasion, seat: Seat, children: view()) {
   </svg>
 }
 
+// The hearth ends at 0, since the longest tails reach almost that far.
 view Fireplace() {
-  <circle class="glow" cx="8" cy="226" r="110"/>
-  <path class="stone" d="M -26 8 V 132 H -44 V 274 H 66 V 132 H 44 V 8"/>
+  <circle class="glow" cx="-12" cy="232" r="110"/>
+  <path class="stone" d="M -44 8 V 274 H 12 V 152 H 0 V 8"/>
   <path
     class="mortar"
-    d="M -26 44 h 70 m -70 30 h 70 m -70 30 h 70 M 0 14 v 30 m 20 0 v 30 m -26 0 v 30 m 24 0 v 28"
+    d="M -44 44 H 0 M -44 74 H 0 M -44 104 H 0 M -44 134 H 0 M -26 14 v 30 m 12 0 v 30 m -14 0 v 30 m 14 0 v 30"
   />
-  <path class="soot" d="M -30 274 V 200 a 40 40 0 0 1 80 0 V 274"/>
-  <rect class="beam" x="-44" y="128" width="118" height="11" rx="2"/>
+  <path class="soot" d="M -44 274 V 196 a 22 22 0 0 1 44 0 V 274"/>
+  <rect class="beam" x="-44" y="148" width="63" height="11" rx="2"/>
   <path
     class="flame"
-    d="M -18 268 C -32 236 -10 228 -10 204 C 0 212 2 220 2 226 C 10 212 6 196 16 180 C 22 210 52 228 38 268"
+    d="M -35 268 C -43 241 -32 234 -32 214 C -26 221 -25 227 -25 232 C -20 220 -23 207 -18 193 C -15 218 0 234 -8 268"
   />
-  <path class="flame inner" d="M -4 268 C -10 246 8 244 12 220 C 20 240 32 248 24 268"/>
-  <path
-    class="fireguard"
-    d="M -30 218 h 80 M -20 218 v 52 m 15 0 v -52 m 15 0 v 52 m 15 0 v -52 m 15 0 v 52"
-  />
+  <path class="flame inner" d="M -29 268 C -32 249 -22 248 -20 227 C -16 244 -9 251 -13 268"/>
+  <path class="fireguard" d="M -44 234 H 0 M -33 234 v 36 m 13 0 v -36 m 13 0 v 36"/>
   <rect class="beam" x="186" y="40" width="64" height="50" rx="3"/>
   <rect class="sky" x="193" y="47" width="50" height="36"/>
   <path class="hill" d="M 193 83 V 72 q 12 -16 24 -2 q 12 -10 26 2 V 83 Z"/>

@@ -107,7 +107,7 @@ fn pose_at(tab: BrowserTab, seat: Int) -> Text? {
 fn is_clear_of_flames(tab: BrowserTab) -> Bool {
   room = ".room:has(.fireguard)"
   margin = tab.bounding_box(css(room)).width / 320.0 * 5.0
-  diner = tab.bounding_boxes(css("{room} :is(.figure, .face)"))
+  diner = tab.bounding_boxes(css("{room} :is(.figure, .face) :not(g)"))
   tab.bounding_boxes(css("{room} .flame"))
     .all(flame => diner.all(part => flame.x + flame.width + margin < part.x))
 }
