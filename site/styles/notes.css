@@ -6,7 +6,7 @@
 .need svg, .grudge { color: var(--red) }
 .ruled-out { display: block }
 .grudge { font-weight: 700 }
-.grudge small { font-weight: 400 }
+.grudge small { display: inline-block; font-weight: 400; white-space: normal }
 .liking svg { color: var(--green) }
 
 .evening > aside { outline: none }
