@@ -19,6 +19,29 @@ tried only in Chromium.
     stet prove
     stet release        # writes the site to site/dist
 
+## Speaking up
+
+There are three things that you can say. All are optional, and Manners explains them.
+
+**Ask.** While laying each table, you may ask one guest about vessels, food or seats. They name that
+need as their letter would, and remember answering, so it's grounds for offense from that dinner on.
+Later news doesn't repeat it, and asking opens no letter.
+
+**Say sorry.** After each dinner, you may apologize to one guest who took offense at it. Each neighbor
+hears one apology a year, and it covers that dinner's grievance alone. An insult still counts as one.
+
+- The grievance leaves the line, and waits for the next dinner that they're asked to.
+- If they take no offense there, you've kept your word, and they let it go. For Sorry, that counts as
+  delighting them. It mends no other grudge.
+- If they take offense, you've broken it. The grievance rejoins the line at the back, just ahead of that
+  dinner's new ones. If two come back at one dinner, the older goes first.
+- If they have no later dinner, they let it go on trust, which doesn't count toward Sorry.
+
+**Tell.** After answering at any visit but the last, you may tell the host and the witness one of your
+own three needs. They remember it as if they'd watched you struggle. A host who takes care over it says
+so once you've answered, even if they'd seen it too, or got something else wrong. The evidence at a
+visit says which of your troubles the host had seen or been told of, and what became of any apology.
+
 ## The rules that it keeps
 
 **A guest takes offense only at a difficulty that they believe you knew about.** They believe it if
@@ -71,7 +94,9 @@ year can end with some still owed.
 
 **The page promises only what can happen.** The notes say that a favorite food might mend a grudge just
 if the guest is asked to a dinner that's yet to be served, and that comes before their turn to repay it.
-Otherwise they say that it's too late. The last dinner speaks of no next time.
+Otherwise they say that it's too late. Both go by the line as it stands, and while you can still
+apologize for a grudge, its note says that instead. The storyteller speaks of a next time only if a guest
+who forgave is asked again, and the year's last host promises none.
 
 - Only tested: after every move of generated years, a search plays on from each grudge, and finds a way
   to mend it just when the notes would say so.
