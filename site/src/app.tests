@@ -79,6 +79,18 @@ test "saved text that's damaged or against the rules can't break the page" {
   expect tab.texts(css("h1")) == [title]
 }
 
+test "a tale that was saved before the player could speak up still opens" {
+  tab = open_tab("/")
+  tab.store(
+    :local,
+    "tale",
+    `{"hero":"fox","moves":[{"serve":{"food":"grape_juice","guests":["stork","bear","hare"],"vessels":["jar","bowl","cup"]}},"go_visiting",{"answer":"accident"},"go_home",{"open_letter":"may_day"}]}`,
+  )
+  tab.reload()
+  expect tab.texts(css("h1")) == ["Your May Day Supper"]
+  expect tab.has_text(css(".letter"), "My beak won’t reach into the cup.")
+}
+
 test "the tale goes on when the browser won't save it" {
   tab = open_tab("/")
   tab.set_storage_full(true)

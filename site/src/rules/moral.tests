@@ -1,5 +1,8 @@
+import json { Json }
+import random
 import ./occasions { flawless_setting }
-import ./tale { any_tale }
+import ./tale { Answer, any_tale, setting_from }
+import ./visits { Visit }
 
 test "each moral has its occasion" {
   expect moral(Tally { pleased: 15 }) == :flawless
@@ -41,3 +44,34 @@ test "each helping is counted once" (
   counts = tally(any_tale(hero, choices, opens_letters))
   expect counts.pleased + counts.accidents + counts.sly + counts.oversights + counts.insults == 15
 }
+
+const flawless_settings = Animal.all.map(
+  hero => Occasion.all.map(it => flawless_setting(hero, it) else panic("there's no such table"))
+)
+
+// The numbers were taken before the player could ask, say sorry or tell.
+test "years in which the player says nothing have the verdicts, visits and morals that they had" {
+  var rng = random.new(14), checksum = u32(0), morals = List.filled(Moral.all.size, 0)
+  for year in 0..900 {
+    var tale = Tale(Animal.all[year % 6])
+    for suitable in flawless_settings[Int(tale.hero)] {
+      choice = (u8(rng.below(256)), u8(rng.below(256)), u8(rng.below(256)))
+      careless = setting_from(tale.hero, tale.occasion, choice)
+      answer: Answer = if rng.below(6) == 0 { :insult } else { :accident }
+      if rng.below(2) == 0 { _ = tale.play(:open_letter(tale.occasion)) }
+      expect tale.play(:serve(if rng.below(5) < year % 5 { suitable } else { careless }))
+      expect tale.play(:go_visiting) and (tale.play(:answer(answer)) or tale.play(:answer(:thanks)))
+      expect tale.play(:go_home)
+    }
+
+    morals[Int(moral(tally(tale)))] += 1
+    for byte in json.encode(Outcome { helpings: tale.helpings, visits: tale.visits }).bytes {
+      checksum = checksum *% 31 +% u32(byte)
+    }
+  }
+
+  expect "{checksum} {morals.map(it => "{it}").join(" ")}" == "1265257318 440 35 45 223 18 68 30 41"
+}
+
+data Outcome { helpings: List<Helping>, visits: List<Visit> }
+Outcome is Json
