@@ -121,7 +121,8 @@ fn cites(verdict: Str, warning: Heard) -> Bool {
   match warning.source {
     :watched => verdict.contains("You watched me") and verdict.contains("at your {dinner}")
     :letter => verdict.contains("I wrote to you") and verdict.contains("before your {dinner}")
-    :confided => verdict.contains("I told you")
+    :confided => verdict.contains("I told you") and verdict.contains("at my own table")
+    :asked => verdict.contains("when you asked, before your {dinner}")
     :gossip => false
   }
 }
@@ -213,6 +214,7 @@ table credit(source: Source) -> Str {
   :confided => "told you"
   :letter   => "wrote to you"
   :gossip   => "says Magpie"
+  :asked    => "you asked"
 }
 
 fn Diary.compare_ending(self, tab: BrowserTab) {

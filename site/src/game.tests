@@ -1,6 +1,6 @@
 import test_tabs { BrowserTab, open_blank_tab }
 import ./rules/occasions { Occasion, flawless_setting }
-import ./rules/tale { serving }
+import ./rules/tale { Stage, serving }
 
 // Opens the page partway through a tale. Nothing moves, so a picture can be measured at once.
 pub fn open_saved(hero: Animal, moves: [Move]) -> BrowserTab {
@@ -59,4 +59,31 @@ pub fn reading_letters(dinners: [Move], left_sealed: Occasion? = none) -> List<M
   }
 
   moves
+}
+
+// Like `reading_letters`, but Fox also says these things, each as soon as he may at its occasion.
+pub fn saying(dinners: [Move], words: [(Occasion, Move)]) -> List<Move> {
+  var story = Tale(:fox), moves = List<Move>()
+  for i, dinner in dinners {
+    speech = words.filter(it => Int(it.0) == i).map(it => it.1)
+    for step in [dinner, :go_visiting, :answer(:accident), :answer(:thanks), :go_home] {
+      for move in speech + [step, :open_letter(Occasion.all[min(i + 1, 4)])] {
+        if story.play(move) { moves.push(move) }
+      }
+    }
+  }
+
+  expect words.all(it => moves.has(it.1))
+  moves
+}
+
+// These moves, as far as the moment at which the tale comes to this stage of this occasion.
+pub fn until(moves: [Move], occasion: Occasion, stage: Stage) -> List<Move> {
+  var story = Tale(:fox)
+  for count, move in moves {
+    if (story.occasion, story.stage) == (occasion, stage) { return moves[..count] }
+    expect story.play(move)
+  }
+
+  panic("the tale never gets there")
 }

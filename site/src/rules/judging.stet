@@ -10,6 +10,7 @@ pub table Source | guest_remembers: Bool {
   confided       | true
   letter         | true
   gossip         | false
+  asked          | true
 }
 
 pub data Memory { animal: Animal, trouble: Trouble, source: Source, occasion: Occasion }
@@ -29,7 +30,7 @@ pub type Reaction =
 pub spec fn is_grounds(memory: Memory, place: Place, trouble: Trouble) -> Bool {
   place.suffers(trouble)
     and memory.animal == place.animal
-    and memory.source is :watched | :confided | :letter
+    and memory.source is :watched | :confided | :letter | :asked
     and memory.trouble.warns_of(trouble)
 }
 

@@ -9,7 +9,11 @@ test "a first mistake is forgiven" {
 }
 
 test "it's an insult if the guest was watched, or spoke or wrote of it" {
-  warning = memory(:fox, :out_of_reach(:jug), each(Source.watched, Source.confided, Source.letter))
+  warning = memory(
+    :fox,
+    :out_of_reach(:jug),
+    each(Source.watched, Source.confided, Source.letter, Source.asked),
+  )
   expect judge(fox_with_jar, [warning]) == :offended(:out_of_reach(:jar), warning)
 }
 

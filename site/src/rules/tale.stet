@@ -1,10 +1,10 @@
 // The whole tale so far. The claims on `Tale` are the brief's rules, and no move can break them.
 import ./animals { Animal }
-import ./judging { Helping, Memory, is_grounds, judge }
+import ./judging { Helping, Memory, Source, is_grounds, judge }
 import ./news { fresh_news, news_before }
 import ./occasions { Occasion }
 import ./setting { Setting }
-import ./troubles { Place, Trouble, is_true_of }
+import ./troubles { Place, Topic, Trouble, is_about, is_true_of, need }
 import ./visits { Visit, is_in_kind, next_visit, repeats_a_mistake }
 
 // Each occasion goes through the first four of these.
@@ -13,7 +13,13 @@ pub type Stage = laying | dining | visiting | parting | over
 // What the player says at a neighbor's table. Thanks are for when nothing was wrong.
 pub type Answer = accident | insult | thanks
 
-pub type Move = open_letter(Occasion) | serve(Setting) | go_visiting | answer(Answer) | go_home
+pub type Move =
+  | open_letter(Occasion)
+  | serve(Setting)
+  | go_visiting
+  | answer(Answer)
+  | go_home
+  | ask(guest: Animal, topic: Topic)
 
 pub type Tale {
   pub readonly hero: Animal,
@@ -112,8 +118,7 @@ pub type Tale {
         and @answers[at] != :insult
     }
   }
-  // An occasion has at most one letter, one rumor and one confidence. The page has room for no
-  // more.
+  // An occasion has at most one letter, one rumor, one question and one confidence.
   claim every later in 0..@memories.size {
     every earlier in 0..later {
       @memories[later].source == :watched
@@ -192,11 +197,11 @@ spec fn extends<T: Equal>(now: [T], before: [T]) -> Bool {
   before.size <= now.size and now[..before.size] == before
 }
 
-// Letters and gossip arrive ahead of their occasion's dinner, and the rest comes during or after
-// it.
+// Letters, gossip and questions come ahead of their occasion's dinner, and the rest comes during or
+// after it.
 spec fn came_before(memory: Memory, dinner: Occasion) -> Bool {
   Int(memory.occasion) < Int(dinner)
-    or (memory.occasion == dinner and memory.source is :letter | :gossip)
+    or (memory.occasion == dinner and memory.source is :letter | :gossip | :asked)
 }
 
 spec fn warns_against(memory: Memory, place: Place) -> Bool {
@@ -259,6 +264,16 @@ pub fn Tale.play(edit self, move: Move) -> Bool {
   claim @answers
     == if result and move is :answer(answer) { old @answers + [answer] } else { old @answers }
 
+  // A guest remembers answering just when they're asked, and the answer is to that question.
+  claim if result and move is :ask(guest, topic) {
+    @memories.size == (old @memories).size + 1
+      and @memories.last() is some(heard)
+      and (heard.animal, heard.source, heard.occasion) == (guest, Source.asked, @occasion)
+      and is_about(heard.trouble, topic)
+  } else {
+    @memories[(old @memories.size)..].all(it => it.source != :asked)
+  }
+
   // A letter stays sealed until the player opens it, or an offended guest quotes it.
   claim every letter: Occasion {
     @opened_letters.has(letter)
@@ -293,6 +308,12 @@ pub fn Tale.play(edit self, move: Move) -> Bool {
     :go_visiting => @go_visiting()
     :answer(answer) => @answer(answer)
     :go_home => @go_home()
+    :ask(guest, topic) => @memories.push(Memory {
+      animal: guest,
+      trouble: need(guest, topic),
+      source: :asked,
+      occasion: @occasion,
+    })
   }
 
   true
@@ -308,6 +329,8 @@ pub fn Tale.allows(self, move: Move) -> Bool {
       @stage == :visiting and (answer == :thanks) == visit.place.troubles().is_empty()
     }
     :go_home => @stage == :parting
+    :ask(guest, _) =>
+      @stage == :laying and @occasion.guests(@hero).has(guest) and @heard(:asked) is none
   }
 }
 
@@ -316,6 +339,11 @@ pub fn Tale.has_learned(self, memory: Memory) -> Bool {
   claim result == not is_sealed(memory, @opened_letters)
 
   memory.source != :letter or @opened_letters.has(memory.occasion)
+}
+
+// What has come the player's way like this on the present occasion.
+pub fn Tale.heard(self, source: Source) -> Memory? {
+  @memories.first_where(it => it.source == source and it.occasion == @occasion)
 }
 
 pub fn Tale.dinner(self, occasion: Occasion) -> List<Helping> {

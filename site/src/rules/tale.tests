@@ -132,6 +132,43 @@ test "a move that's out of turn, or made twice, is refused" {
   }
 }
 
+test "there's one question for each table, for one of its guests, while it's being laid" {
+  var tale = Tale(:fox)
+  expect not tale.play(:ask(:crow, :food)) and not tale.play(:ask(:fox, :food))
+  expect tale.play(:ask(:hare, :food))
+  expect not tale.play(:ask(:hare, :seats)) and not tale.play(:ask(:bear, :food))
+  expect tale.play(serving(:pea_soup, [:stork, :bear, :hare], [:jar, :bowl, :cup]))
+  visit_politely(edit tale)
+  expect tale.allows(:ask(:crow, :food))
+  expect tale.play(serving(:pea_soup, [:crow, :tortoise, :stork], [:jug, :plate, :jar]))
+  expect not tale.allows(:ask(:crow, :food))
+}
+
+test "asking opens no letter, and a guest still cites the letter that came before their answer" {
+  var tale = after_the_plate()
+  expect tale.play(:ask(:tortoise, :vessels)) and tale.opened_letters == []
+  expect tale.heard(:asked)?.trouble == tale.heard(:letter)?.trouble
+  expect tale.play(serving(:pea_soup, [:stork, :tortoise, :crow], [:jar, :cup, :jug]))
+  helping = helping_of(tale, :tortoise)
+  expect helping.reaction is :offended(_, Memory { source: :letter, .. }) and helping.host_knew()
+}
+
+test "later news never repeats an answer" (hero: Animal, evenings: [((u8, u8, u8), u8, Topic); 5]) {
+  var tale = Tale(hero)
+  for (choice, guest, topic) in evenings {
+    expect tale.play(:ask(tale.occasion.guests(hero)[guest % 3], topic))
+    expect tale.play(:serve(setting_from(hero, tale.occasion, choice)))
+    visit_politely(edit tale)
+  }
+
+  for at, news in tale.memories {
+    if news.source is :watched | :asked { continue }
+    expect not tale.memories[..at].any(
+      it => it.animal == news.animal and it.trouble == news.trouble
+    )
+  }
+}
+
 // Any three numbers choose an allowed table, so that generated tales get somewhere.
 pub fn setting_from(hero: Animal, occasion: Occasion, choice: (u8, u8, u8)) -> Setting {
   var guests = occasion.guests(hero)

@@ -76,9 +76,30 @@ pub fn vessel_trouble(animal: Animal) -> Trouble {
   :out_of_reach(vessel else panic("every animal has a vessel that defeats it"))
 }
 
+// What a question, or something that the player tells, can be about.
+pub type Topic = vessels | food | seats
+
+pub spec fn is_about(trouble: Trouble, topic: Topic) -> Bool {
+  match topic {
+    :vessels => trouble is :out_of_reach(_) | :too_shallow(_)
+    :food => trouble is :distaste(_)
+    :seats => trouble is :discomfort(_)
+  }
+}
+
+pub fn need(animal: Animal, topic: Topic) -> Trouble {
+  claim is_true_of(result, animal) and is_about(result, topic)
+
+  match topic {
+    :vessels => vessel_trouble(animal)
+    :food => :distaste(animal.hates)
+    :seats => :discomfort(animal.bad_seat)
+  }
+}
+
 // The three things that an animal might mention about itself.
 pub fn needs(animal: Animal) -> List<Trouble> {
   claim result.size == 3 and result.all(it => is_true_of(it, animal))
 
-  [vessel_trouble(animal), :distaste(animal.hates), :discomfort(animal.bad_seat)]
+  Topic.all.map(topic => need(animal, topic))
 }

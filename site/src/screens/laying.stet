@@ -3,14 +3,16 @@ import icons { Icon }
 import extra/sortable
 import ../art/diner { Diner }
 import ../art/room { Room }
+import ../rules/animals { Animal }
 import ../rules/occasions { is_in_cupboard, larder }
 import ../rules/setting { Draft, PlaceCard }
 import ../rules/tale { Move, Tale }
 import ../rules/things { Seat, Vessel }
 import ../words/narration { listed, opening }
+import ../words/speeches { complaint }
 import ./notes { Notes, standing }
 import ./parts { Heading }
-import ./pickers { FoodPicker, SeatPicker, VesselPicker }
+import ./pickers { FoodPicker, SeatPicker, TopicPicker, VesselPicker }
 import ./post { Post }
 
 pub view Laying(tale: Tale, on.play: Move) {
@@ -77,6 +79,7 @@ pub view Laying(tale: Tale, on.play: Move) {
               chosen={card.vessel}
               on.choose={@draft.give(card.animal, value)}
             />
+            <Question tale={tale} guest={card.animal} on.play={on.play(value)}/>
             <Notes tale={tale} animal={card.animal} on.play={on.play(value)}/>
           </div>
         </div>
@@ -94,6 +97,21 @@ pub view Laying(tale: Tale, on.play: Move) {
       <p class="muted" role="status">{still_to_do(@draft)}</p>
     </footer>
   </main>
+}
+
+// The evening's one question. The answer takes the focus from the button that asked it.
+view Question(tale: Tale, guest: Animal, on.play: Move) {
+  live heard = tale.heard(:asked)
+
+  if @heard is none or @heard?.animal == guest {
+    <div class="question" tabindex="-1">
+      if @heard is some(answer) {
+        <q>"Since you ask: {complaint(guest, answer.trouble)}"</q>
+      } else {
+        <TopicPicker lead="Ask {guest.title} about" on.choose={on.play(:ask(guest, value))}/>
+      }
+    </div>
+  }
 }
 
 fn still_to_do(draft: Draft) -> Text {

@@ -85,4 +85,5 @@ table how_learned(source: Source) -> Str {
   :confided => "told you"
   :letter   => "wrote to you"
   :gossip   => "says Magpie"
+  :asked    => "you asked"
 }

@@ -2,6 +2,7 @@ import icons { Icon }
 import ../art/thumbnails { FoodThumbnail, Portrait, VesselThumbnail }
 import ../rules/animals { Animal }
 import ../rules/things { Food, Seat, Vessel }
+import ../rules/troubles { Topic }
 
 pub view AnimalPicker(label: Str, chosen: Animal, on.choose: Animal) {
   <div class="picker animals" role="group" aria-label={label}>
@@ -63,6 +64,18 @@ pub view SeatPicker(diner: Animal, chosen: Seat, on.choose: Seat) {
           :lantern => <Icon name={icons.lamp_ceiling}/>
           :window => <Icon name={icons.wind}/>
         }
+      </button>
+    }
+  </div>
+}
+
+// Each button finishes the sentence that `lead` begins.
+pub view TopicPicker(lead: Str, on.choose: Topic) {
+  <div class="topics" role="group" aria-label={lead}>
+    <span>{lead}</span>
+    for topic in Topic.all {
+      <button class="small" aria-label="{lead} {topic.name}" on.click={on.choose(topic)}>
+        {topic.name}
       </button>
     }
   </div>

@@ -1,11 +1,11 @@
 // The news that arrives before a dinner: a guest's letter, and the Magpie's gossip.
 import ../art/thumbnails { Envelope, Portrait }
-import ../rules/judging { Memory }
+import ../rules/judging { Memory, Source }
 import ../rules/tale { Move, Tale }
 import ../words/speeches { complaint }
 
 pub view Post(tale: Tale, on.play: Move) {
-  for news in tale.memories.filter(it => it.occasion == tale.occasion) key news.source {
+  for news in [Source.letter, :gossip].filter_map(it => tale.heard(it)) key news.source {
     if news.source == :gossip {
       <Gossip news={news}/>
     } else if tale.has_learned(news) {

@@ -74,12 +74,9 @@ pub view Visiting(tale: Tale, visit: Visit, on.play: Move) {
 }
 
 view HostSpeech(tale: Tale, visit: Visit, answer: Answer?) {
-  live confided =
-    tale.memories.first_where(it => it.source == :confided and it.occasion == visit.occasion)
-
   if answer is some(given) {
     <p class="verdict" tabindex="-1" autofocus>{reply(visit, given)}</p>
-    if @confided is some(news) {
+    if tale.heard(:confided) is some(news) {
       <p class="confidence">
         "And since we’re friends, you should know this. {complaint(news.animal, news.trouble)}"
       </p>

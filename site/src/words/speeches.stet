@@ -85,6 +85,7 @@ fn reminder(trouble: Trouble, warning: Memory) -> Text {
     :watched => "You watched me struggle with {topic} at your {warning.occasion.title}"
     :confided => "I told you about {topic} at my own table"
     :letter => "I wrote to you about {topic} before your {warning.occasion.title}"
+    :asked => "I told you about {topic} when you asked, before your {warning.occasion.title}"
     :gossip => panic("a guest never hears the gossip about them")
   }
 

@@ -37,7 +37,7 @@ test "a complaint names the trouble that it's about, and no other" {
 }
 
 test "an offended guest cites the dinner at which the host was warned" {
-  (occasion, source) = (each(Occasion.all), each(Source.watched, Source.confided, Source.letter))
+  (occasion, source) = (each(Occasion.all), each(Source.all.filter(it => it != :gossip)))
   (seen, topic, ending) =
     each((Vessel.jar, "it", "."), (Vessel.jug, "the jug", ", and this is no better."))
   helping = Helping {
@@ -56,6 +56,7 @@ test "an offended guest cites the dinner at which the host was warned" {
   how = match source {
     :watched => "You watched me struggle with {topic} at your {dinner}"
     :letter => "I wrote to you about {topic} before your {dinner}"
+    :asked => "I told you about {topic} when you asked, before your {dinner}"
     else => "I told you about {topic} at my own table"
   }
 
