@@ -87,9 +87,12 @@ pub type Regard = aggrieved(Occasion) | wronged | reconciled | even | deceived |
 
 pub fn regard(tale: Tale, animal: Animal) -> Regard {
   spec theirs = tale.helpings.filter(it => it.place.animal == animal)
-  claim (result is :aggrieved(_)) == theirs.any(it => is_owed(it, tale.helpings, tale.visits))
+  claim (result is :aggrieved(_))
+    == theirs.any(it => is_owed(it, tale.helpings, tale.visits, tale.apologies))
   claim if result is :aggrieved(dinner) {
-    theirs.any(it => it.occasion == dinner and is_owed(it, tale.helpings, tale.visits))
+    theirs.any(
+      it => it.occasion == dinner and is_owed(it, tale.helpings, tale.visits, tale.apologies)
+    )
   }
 
   claim result is :aggrieved(_) or (result is :wronged) == was_wronged(tale, animal)

@@ -1,6 +1,6 @@
 import json { Json }
 import random
-import ./occasions { flawless_setting }
+import ./occasions { flawless_setting, flawless_settings }
 import ./tale { Answer, any_tale, setting_from }
 import ./visits { Visit }
 
@@ -44,10 +44,6 @@ test "each helping is counted once" (
   counts = tally(any_tale(hero, choices, opens_letters))
   expect counts.pleased + counts.accidents + counts.sly + counts.oversights + counts.insults == 15
 }
-
-const flawless_settings = Animal.all.map(
-  hero => Occasion.all.map(it => flawless_setting(hero, it) else panic("there's no such table"))
-)
 
 // The numbers were taken before the player could ask, say sorry or tell.
 test "years in which the player says nothing have the verdicts, visits and morals that they had" {

@@ -5,7 +5,7 @@ import ./occasions { Occasion }
 import ./tale { Tale }
 import ./things { Flavor, Vessel }
 import ./troubles { Place }
-import ./visits { is_owed }
+import ./visits { is_owed, line }
 
 // Each trouble is noted once. The player is shown all that they've learned, and nothing else.
 pub fn known_troubles(tale: Tale, animal: Animal) -> List<Memory> {
@@ -54,17 +54,18 @@ pub fn known_favorite(tale: Tale, animal: Animal) -> Flavor? {
   if is_known { animal.loves } else { none }
 }
 
-// The grievances that this animal has neither repaid nor let go.
+// The grievances that this animal has in the line.
 pub fn grudges(tale: Tale, animal: Animal) -> List<Helping> {
-  tale.helpings.filter(it => it.place.animal == animal and is_owed(it, tale.helpings, tale.visits))
+  tale.helpings.filter(
+    it => it.place.animal == animal and is_owed(it, tale.helpings, tale.visits, tale.apologies)
+  )
 }
 
 // Whether the guest is asked to a dinner that's yet to be served, before their turn to repay this.
-// Each visit repays one grievance and new ones join the end of the line, so no turn is ever put
-// off.
+// Each visit repays one grievance and others only join the end of the line, so no turn is ever put
+// off, except by an apology.
 pub fn can_be_mended(tale: Tale, grudge: Helping) -> Bool {
-  line = tale.helpings.filter(it => is_owed(it, tale.helpings, tale.visits))
-  ahead = line.find(grudge) else return false
+  ahead = line(tale.helpings, tale.visits, tale.apologies).find(grudge) else return false
   Occasion.all.any(
     it => tale.dinner(it).is_empty()
       and Int(it) <= tale.visits.size + ahead
@@ -72,11 +73,12 @@ pub fn can_be_mended(tale: Tale, grudge: Helping) -> Bool {
   )
 }
 
-// The grievances that this helping has just talked its guest out of repaying.
+// The grievances in the line that this helping has just talked its guest out of repaying.
 pub fn grudges_dropped(tale: Tale, helping: Helping) -> List<Helping> {
   if helping.reaction is not :delighted { return [] }
   earlier = tale.helpings.filter(it => Int(it.occasion) < Int(helping.occasion))
   earlier.filter(
-    it => it.place.animal == helping.place.animal and is_owed(it, earlier, tale.visits)
+    it => it.place.animal == helping.place.animal
+      and is_owed(it, earlier, tale.visits, tale.apologies)
   )
 }

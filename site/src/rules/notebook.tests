@@ -1,3 +1,4 @@
+import ./apologies { Evening, attempts }
 import ./judging { judge }
 import ./tale { Move, serving, setting_from, visit_politely }
 import ./visits { is_made_up }
@@ -65,6 +66,19 @@ test "after every move, a grudge can be mended just if some way of playing on me
       for grudge in Animal.all.flat_map(it => grudges(tale, it)) {
         expect can_be_mended(tale, grudge) == is_ever_let_go(tale, grudge)
       }
+    }
+  }
+}
+
+test "the same holds once the player has spoken up, if they say no more" (
+  hero: Animal,
+  evenings: [Evening; 5],
+) {
+  var tale = Tale(hero)
+  for move in attempts(hero, evenings) {
+    if not tale.play(move) { continue }
+    for grudge in Animal.all.flat_map(it => grudges(tale, it)) {
+      expect can_be_mended(tale, grudge) == is_ever_let_go(tale, grudge)
     }
   }
 }

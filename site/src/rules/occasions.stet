@@ -21,6 +21,18 @@ pub fn Occasion.guests(self, hero: Animal) -> List<Animal> {
   @invited.map(position => all[position])
 }
 
+// The first dinner after this one that the guest is asked to.
+pub fn Occasion.next_with(self, guest: Animal, hero: Animal) -> Occasion? {
+  claim if result is some(next) { Int(self) < Int(next) and next.guests(hero).has(guest) }
+  claim every later: Occasion {
+    if Int(self) < Int(later) and later.guests(hero).has(guest) {
+      result is some(next) and Int(next) <= Int(later)
+    }
+  }
+
+  Occasion.all.first_where(it => Int(self) < Int(it) and it.guests(hero).has(guest))
+}
+
 // There's always one food of each flavor, so some pot will suit any three guests.
 pub table larder(occasion: Occasion) -> [Food; 4] {
   :housewarming => [:fish_broth, :grape_juice, :pea_soup, :corn_chowder]

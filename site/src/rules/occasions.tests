@@ -38,6 +38,11 @@ pub fn flawless_setting(hero: Animal, occasion: Occasion) -> Setting? {
   none
 }
 
+// One for each hero and occasion.
+pub const flawless_settings = Animal.all.map(
+  hero => Occasion.all.map(it => flawless_setting(hero, it) else panic("there's no such table"))
+)
+
 test "no host is ever forced to be unkind" {
   expect flawless_setting(each(Animal.all), each(Occasion.all)) is not none
 }

@@ -1,5 +1,6 @@
 // The whole tale so far. The claims on `Tale` are the brief's rules, and no move can break them.
 import ./animals { Animal }
+import ./apologies { Apology, joins_line_at }
 import ./judging { Helping, Memory, Source, is_grounds, judge }
 import ./news { fresh_news, news_before }
 import ./occasions { Occasion }
@@ -20,6 +21,7 @@ pub type Move =
   | answer(Answer)
   | go_home
   | ask(guest: Animal, topic: Topic)
+  | apologize(guest: Animal)
 
 pub type Tale {
   pub readonly hero: Animal,
@@ -30,6 +32,7 @@ pub type Tale {
   pub readonly helpings: List<Helping> = [],
   pub readonly visits: List<Visit> = [],
   pub readonly answers: List<Answer> = [],  // These are in the order of the visits.
+  pub readonly apologies: List<Apology> = [],
 }
   // A guest takes offense only at a real difficulty, and only if they remember that the player was
   // warned of it before that dinner was served.
@@ -142,16 +145,38 @@ pub type Tale {
   // It was still owed, and it's repaid in kind.
   claim every i, visit in @visits {
     if visit.repays is some(grievance) {
-      was_owed(grievance, i, @helpings, @visits)
+      was_owed(grievance, i, @helpings, @visits, @apologies)
         and grievance.reaction is :offended(trouble, _)
         and is_in_kind(visit.place, trouble)
     }
   }
-  // While anything is owed, every visit is a repayment, and none passes over an older grievance.
+  // While anything is owed, every visit is a repayment, and none passes over a grievance that's
+  // ahead in the line.
   claim every i, visit in @visits {
     every helping in @helpings {
-      if was_owed(helping, i, @helpings, @visits) {
-        visit.repays is some(grievance) and Int(grievance.occasion) <= Int(helping.occasion)
+      if was_owed(helping, i, @helpings, @visits, @apologies) {
+        visit.repays is some(grievance) and not is_behind(grievance, helping, @apologies)
+      }
+    }
+  }
+  // An apology is for offense that was really taken, and waits for that guest's next dinner.
+  claim every apology in @apologies {
+    @helpings.any(it => apology.covers(it) and it.reaction is :offended(_, _))
+      and apology.due == apology.occasion.next_with(apology.guest, @hero)
+  }
+  // There's at most one after each dinner, and each neighbor hears at most one.
+  claim every later in 0..@apologies.size {
+    every earlier in 0..later {
+      @apologies[earlier].occasion != @apologies[later].occasion
+        and @apologies[earlier].guest != @apologies[later].guest
+    }
+  }
+  // Nobody is repaid for what they've said sorry for, unless they had broken their word by then.
+  claim every visit in @visits {
+    every apology in @apologies {
+      if visit.repays is some(grievance)
+          and (grievance.place.animal, grievance.occasion) == (apology.guest, apology.occasion) {
+        was_broken_by(apology, Int(visit.occasion), @helpings)
       }
     }
   }
@@ -184,6 +209,7 @@ pub type Tale {
       and extends(@helpings, old @helpings)
       and extends(@visits, old @visits)
       and extends(@answers, old @answers)
+      and extends(@apologies, old @apologies)
   }
   // Nobody remembers the future, or has dined in it.
   claim every helping in @helpings {
@@ -227,8 +253,14 @@ spec fn was_warned(place: Place, trouble: Trouble, memories: [Memory], opened: [
 }
 
 // Whether a guest had taken offense by the time of this visit, and had neither got even nor been
-// delighted since.
-spec fn was_owed(helping: Helping, visit: Int, helpings: [Helping], visits: [Visit]) -> Bool {
+// delighted since, nor had an apology that still stood.
+spec fn was_owed(
+  helping: Helping,
+  visit: Int,
+  helpings: [Helping],
+  visits: [Visit],
+  apologies: [Apology],
+) -> Bool {
   helping.reaction is :offended(_, _)
     and Int(helping.occasion) <= visit
     and every i, earlier in visits { i >= visit or earlier.repays != helping }
@@ -237,6 +269,26 @@ spec fn was_owed(helping: Helping, visit: Int, helpings: [Helping], visits: [Vis
         not (Int(helping.occasion) < Int(treat.occasion) <= visit)
       }
     }
+    and every apology in apologies {
+      if apology.covers(helping) { was_broken_by(apology, visit, helpings) }
+    }
+}
+
+// Whether the guest had come to the dinner that they were waiting for, and taken offense again.
+spec fn was_broken_by(apology: Apology, visit: Int, helpings: [Helping]) -> Bool {
+  any again in helpings {
+    again.place.animal == apology.guest
+      and apology.due == again.occasion
+      and Int(again.occasion) <= visit
+      and again.reaction is :offended(_, _)
+  }
+}
+
+// The line goes by the dinner at which each grievance joined it, and then by the one that it's for.
+spec fn is_behind(grievance: Helping, other: Helping, apologies: [Apology]) -> Bool {
+  (joined, other_joined) = (joins_line_at(grievance, apologies), joins_line_at(other, apologies))
+  Int(joined) > Int(other_joined)
+    or (joined == other_joined and Int(grievance.occasion) > Int(other.occasion))
 }
 
 spec fn was_seen_at(memory: Memory, helping: Helping) -> Bool {
@@ -263,6 +315,10 @@ pub fn Tale.play(edit self, move: Move) -> Bool {
     == if result and move is :serve(setting) { setting.places() } else { [] }
   claim @answers
     == if result and move is :answer(answer) { old @answers + [answer] } else { old @answers }
+
+  // Only the player says sorry, and it's for the dinner that's just been served.
+  claim @apologies[(old @apologies.size)..].map(it => (it.guest, it.occasion))
+    == if result and move is :apologize(guest) { [(guest, @occasion)] } else { [] }
 
   // A guest remembers answering just when they're asked, and the answer is to that question.
   claim if result and move is :ask(guest, topic) {
@@ -314,6 +370,7 @@ pub fn Tale.play(edit self, move: Move) -> Bool {
       source: :asked,
       occasion: @occasion,
     })
+    :apologize(guest) => @apologize(guest)
   }
 
   true
@@ -331,6 +388,9 @@ pub fn Tale.allows(self, move: Move) -> Bool {
     :go_home => @stage == :parting
     :ask(guest, _) =>
       @stage == :laying and @occasion.guests(@hero).has(guest) and @heard(:asked) is none
+    :apologize(guest) => @stage == :dining
+      and @dinner(@occasion).any(it => it.place.animal == guest and it.is_grievance())
+      and not @apologies.any(it => it.guest == guest or it.occasion == @occasion)
   }
 }
 
@@ -344,6 +404,11 @@ pub fn Tale.has_learned(self, memory: Memory) -> Bool {
 // What has come the player's way like this on the present occasion.
 pub fn Tale.heard(self, source: Source) -> Memory? {
   @memories.first_where(it => it.source == source and it.occasion == @occasion)
+}
+
+// The one apology that this neighbor has heard.
+pub fn Tale.apology_to(self, animal: Animal) -> Apology? {
+  @apologies.first_where(it => it.guest == animal)
 }
 
 pub fn Tale.dinner(self, occasion: Occasion) -> List<Helping> {
@@ -411,10 +476,16 @@ fn struggles_at(place: Place, occasion: Occasion) -> List<Memory> {
     .map(trouble => Memory { animal: place.animal, trouble, source: :watched, occasion })
 }
 
+fn Tale.apologize(edit self, guest: Animal) {
+  proved require @allows(:apologize(guest))
+
+  @apologies.push(Apology { guest, occasion: @occasion, due: @occasion.next_with(guest, @hero) })
+}
+
 fn Tale.go_visiting(edit self) {
   proved require @stage == :dining
 
-  @visits.push(next_visit(@hero, @occasion, @helpings, @visits))
+  @visits.push(next_visit(@hero, @occasion, @helpings, @visits, @apologies))
   @stage = :visiting
 }
 

@@ -40,7 +40,7 @@ test "the first plate is an accident, and the second is an insult that's repaid 
   expect tale.play(:go_visiting)
   visit = tale.visits[1]
   expect visit.host == :stork and visit.place.vessel == :jar and visit.repays == grievance
-  expect not is_owed(grievance, tale.helpings, tale.visits)
+  expect not is_owed(grievance, tale.helpings, tale.visits, tale.apologies)
 }
 
 test "a guest goes by the letter that they sent, whether or not it was opened" {

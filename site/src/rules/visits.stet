@@ -1,5 +1,6 @@
 // After each of the player's dinners, a neighbor returns the invitation.
 import ./animals { Animal }
+import ./apologies { Apology, joins_line_at }
 import ./hosting { kindly_place, own_place, spiteful_place }
 import ./judging { Helping }
 import ./occasions { Occasion, neighbors }
@@ -26,10 +27,25 @@ pub fn is_made_up(grievance: Helping, helpings: [Helping]) -> Bool {
   )
 }
 
-pub fn is_owed(helping: Helping, helpings: [Helping], visits: [Visit]) -> Bool {
+// Whether a grievance is in the line to be repaid.
+pub fn is_owed(
+  helping: Helping,
+  helpings: [Helping],
+  visits: [Visit],
+  apologies: [Apology],
+) -> Bool {
   helping.is_grievance()
     and not visits.any(it => it.settles(helping))
     and not is_made_up(helping, helpings)
+    and apologies.all(it => not it.covers(helping) or it.is_broken(helpings))
+}
+
+// The grievances that are owed, in the order that they'll be repaid. Of those that join at one
+// dinner, any that come back are older than the new ones, and so go first.
+pub fn line(helpings: [Helping], visits: [Visit], apologies: [Apology]) -> List<Helping> {
+  helpings
+    .filter(it => is_owed(it, helpings, visits, apologies))
+    .sorted_by(it => (Int(joins_line_at(it, apologies)), Int(it.occasion)))
 }
 
 // Whether a place has just one thing wrong with it, of the same kind as this trouble.
@@ -47,17 +63,23 @@ pub spec fn repeats_a_mistake(earlier: Visit, later: Visit) -> Bool {
   }
 }
 
-// Whoever has nursed a grievance the longest is the next host. If nobody has one, they take turns.
-pub fn next_visit(hero: Animal, occasion: Occasion, helpings: [Helping], visits: [Visit]) -> Visit {
+// Whoever is at the head of the line is the next host. If it's empty, the neighbors take turns.
+pub fn next_visit(
+  hero: Animal,
+  occasion: Occasion,
+  helpings: [Helping],
+  visits: [Visit],
+  apologies: [Apology],
+) -> Visit {
   claim result.occasion == occasion and result.place.animal == hero
-  claim (result.repays is none) == helpings.all(it => not is_owed(it, helpings, visits))
+  claim (result.repays is none) == helpings.all(it => not is_owed(it, helpings, visits, apologies))
   claim if result.repays is some(grievance) {
     helpings.has(grievance)
-      and is_owed(grievance, helpings, visits)
+      and is_owed(grievance, helpings, visits, apologies)
       and grievance.place.animal == result.host
   }
 
-  claim result.repays == helpings.first_where(it => is_owed(it, helpings, visits))
+  claim result.repays == line(helpings, visits, apologies).first()
   claim if result.repays?.reaction is some(:offended(trouble, _)) {
     is_in_kind(result.place, trouble)
   }
@@ -71,7 +93,7 @@ pub fn next_visit(hero: Animal, occasion: Occasion, helpings: [Helping], visits:
     not seen_by(result.host, visits).any(it => it.warns_of(trouble))
   }
 
-  repays = copy helpings.first_where(it => is_owed(it, helpings, visits))
+  repays = copy line(helpings, visits, apologies).first()
   host = repays?.place.animal else next_in_turn(neighbors(hero), visits)
   place = match repays?.reaction {
     some(:offended(trouble, _)) => spiteful_place(host, hero, trouble)

@@ -16,7 +16,10 @@ fn treat(animal: Animal, occasion: Occasion) -> Helping {
 
 fn visits_after(hero: Animal, helpings: [Helping]) -> List<Visit> {
   var visits = List<Visit>()
-  for occasion in Occasion.all { visits.push(next_visit(hero, occasion, helpings, visits)) }
+  for occasion in Occasion.all {
+    visits.push(next_visit(hero, occasion, helpings, visits, []))
+  }
+
   visits
 }
 
