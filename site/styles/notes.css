@@ -5,8 +5,9 @@
 .notes button { height: auto; min-height: 0; padding: 0; font: inherit; white-space: normal; text-align: start }
 .need svg, .grudge { color: var(--red) }
 .ruled-out { display: block }
-.grudge { font-weight: 700 }
-.grudge small { display: inline-block; font-weight: 400; white-space: normal }
+.promise { color: var(--blue) }
+.grudge, .promise { font-weight: 700 }
+:is(.grudge, .promise) small { display: inline-block; font-weight: 400; white-space: normal }
 .liking svg { color: var(--green) }
 
 .evening > aside { outline: none }

@@ -1,5 +1,6 @@
 // What the player has learned about a neighbor.
 import ./animals { Animal }
+import ./apologies { Apology }
 import ./judging { Helping, Memory }
 import ./occasions { Occasion }
 import ./tale { Tale }
@@ -81,4 +82,9 @@ pub fn grudges_dropped(tale: Tale, helping: Helping) -> List<Helping> {
     it => it.place.animal == helping.place.animal
       and is_owed(it, earlier, tale.visits, tale.apologies)
   )
+}
+
+// The apology that this helping has just made good, or shown to be hollow.
+pub fn apology_tried(tale: Tale, helping: Helping) -> Apology? {
+  tale.apologies.first_where(it => it.is_tried_by(helping))
 }

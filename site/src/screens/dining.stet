@@ -1,8 +1,8 @@
 // The guests try what the player has served, and say what they think of it.
-import ../rules/notebook { grudges_dropped }
+import ../rules/notebook { apology_tried, grudges_dropped }
 import ../rules/tale { Move, Tale }
 import ../words/narration { aside, dinner_summary }
-import ../words/speeches { verdict }
+import ../words/speeches { acceptance, verdict, word_kept_or_broken }
 import ./parts { Footer, Heading, ServedPlace, Stamp }
 
 pub view Dining(tale: Tale, on.play: Move) {
@@ -25,6 +25,9 @@ pub view Dining(tale: Tale, on.play: Move) {
           stamp={stamp}
         >
           <p class="verdict">{verdict(helping)}</p>
+          if apology_tried(tale, helping) is some(apology) {
+            <p class="word">{word_kept_or_broken(apology, helping)}</p>
+          }
           for grudge in grudges_dropped(tale, helping) key grudge.occasion {
             <p class="amends">
               "After this, let us forget all about your {grudge.occasion.title}."
@@ -36,7 +39,28 @@ pub view Dining(tale: Tale, on.play: Move) {
     </ul>
     <Footer>
       <p class="summary">{dinner_summary(tale.occasion, @helpings)}</p>
+      if @helpings.any(it => it.is_grievance()) {
+        <Apologies tale={tale} on.play={on.play(value)}/>
+      }
       <button class="primary large" on.click={on.play(:go_visiting)}>"See who invites you"</button>
     </Footer>
   </main>
+}
+
+// The guest's reply takes the focus from the button that apologized.
+view Apologies(tale: Tale, on.play: Move) {
+  <div class="apologies" tabindex="-1">
+    for helping in tale.dinner(tale.occasion) key helping.place.animal {
+      guest = helping.place.animal
+      if tale.allows(:apologize(guest)) {
+        <button on.click={on.play(:apologize(guest))}>"Apologize to {guest.title}"</button>
+      } else if helping.is_grievance() and tale.apology_to(guest) is some(apology) {
+        if apology.covers(helping) {
+          <p>"You run after {guest.title}, and say sorry. " <q>{acceptance(apology)}</q></p>
+        } else {
+          <p>"{guest.title} has heard one apology this year, and won’t hear a second."</p>
+        }
+      }
+    }
+  </div>
 }

@@ -22,11 +22,22 @@ pub view Notes(tale: Tale, animal: Animal, on.play: Move) {
         <Icon name={icons.cloud_lightning}/>
         <span>
           "Still cross about your {grudge.occasion.title} "
-          if can_be_mended(tale, grudge) {
+          if grudge.occasion == tale.occasion and tale.allows(:apologize(animal)) {
+            <small>"you can still apologize"</small>
+          } else if can_be_mended(tale, grudge) {
             <small>"a favorite food might mend it"</small>
           } else {
             <small>"it’s too late for a dish to mend it"</small>
           }
+        </span>
+      </li>
+    }
+    if tale.apology_to(animal) is some(apology) and apology.fate(tale.helpings) is :waiting(due) {
+      <li class="promise">
+        <Icon name={icons.hourglass}/>
+        <span>
+          "Heard your apology for your {apology.occasion.title} "
+          <small>"waiting to see you keep your word at your {due.title}"</small>
         </span>
       </li>
     }

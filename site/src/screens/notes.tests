@@ -113,10 +113,14 @@ test "of two grudges from one dinner, the one that has to wait can be mended, an
   dinners[2] = serving(:grape_juice, [:crow, :hare, :bear], [:crock, :cup, :bowl])
   midsummer = open_saved(:fox, reading_letters(dinners[..2]) + [dinners[2]])
   midsummer.click("Notebook")
+  expect midsummer.texts(css("dialog .grudge"))
+    == List.filled(2, "Still cross about your Midsummer Dinner you can still apologize")
+  midsummer.click("Close")
+  midsummer.click("See who invites you")
+  midsummer.click("Notebook")
+  expect midsummer.texts(css("h1")) == ["Dinner at Crow’s"]
   expect noted(midsummer, "Hare", ".grudge")
     == ["Still cross about your Midsummer Dinner a favorite food might mend it"]
-  expect noted(midsummer, "Crow", ".grudge")
-    == ["Still cross about your Midsummer Dinner it’s too late for a dish to mend it"]
 
   harvest = open_saved(:fox, reading_letters(dinners[..3]) + [dinners[3]])
   expect at_seat(harvest, 3, ".amends")

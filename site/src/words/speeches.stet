@@ -1,5 +1,6 @@
 // What the animals say at the table.
 import ../rules/animals { Animal }
+import ../rules/apologies { Apology }
 import ../rules/judging { Helping, Memory }
 import ../rules/things { Vessel }
 import ../rules/troubles { Place, Trouble }
@@ -68,6 +69,22 @@ pub fn verdict(helping: Helping) -> Text {
     :offended(trouble, warning) =>
       "And you knew about {subject(trouble)}! {reminder(trouble, warning)}"
   }
+}
+
+// What a guest says on hearing an apology.
+pub fn acceptance(apology: Apology) -> Text {
+  due = apology.due else return "I am not to dine with you again this year, so I shall take it on trust. It is forgotten."
+  "Very well. I shall wait for your {due.title}, and see whether you mean it."
+}
+
+// What they say at the dinner that they were waiting for.
+pub fn word_kept_or_broken(apology: Apology, helping: Helping) -> Text {
+  dinner = apology.occasion.title
+  if helping.is_grievance() {
+    return "You said that you were sorry for your {dinner}, but you broke your word."
+  }
+
+  "You have kept your word. Let us forget all about your {dinner}."
 }
 
 pub fn subject(trouble: Trouble) -> Text {

@@ -1,0 +1,141 @@
+// Saying sorry, from the apology to the moral.
+import test_tabs { BrowserTab, css }
+import ./game { open_saved, saying, sharp_eyed_dinners, until }
+import ./playing { at_seat, serve }
+import ./rules/occasions { Occasion }
+import ./rules/tale { Move, serving }
+
+with test_tabs
+
+// The notebook's grudges and promises, a neighbor at a time.
+fn standings(tab: BrowserTab) -> List<Text> {
+  tab.click("Notebook")
+  notes = tab.texts(css("dialog :is(.grudge, .promise)"))
+  tab.click("Close")
+  notes
+}
+
+// Tortoise and Stork both take offense at May Day, and Fox apologizes to Tortoise.
+pub fn word_kept() -> List<Move> {
+  var dinners = sharp_eyed_dinners()
+  dinners[1] = serving(:corn_chowder, [:crow, :tortoise, :stork], [:crock, :cup, :jar])
+  saying(dinners, [(:may_day, :apologize(:tortoise))])
+}
+
+// Tortoise is given the cup at May Day, hears an apology, and is given it again at Harvest.
+pub fn word_broken() -> List<Move> {
+  var dinners = sharp_eyed_dinners()
+  dinners[1] = serving(:pea_soup, [:crow, :tortoise, :stork], [:crock, :cup, :jar])
+  dinners[3] = serving(:pea_soup, [:stork, :tortoise, :hare], [:jug, :cup, :plate])
+  saying(dinners, [(:may_day, :apologize(:tortoise))])
+}
+
+// Crow is given grape juice at Midsummer, hears an apology, and is delighted at Midwinter.
+pub fn word_more_than_kept() -> List<Move> {
+  var dinners = sharp_eyed_dinners()
+  dinners[2] = serving(:grape_juice, [:hare, :crow, :bear], [:cup, :crock, :bowl])
+  saying(dinners, [(:midsummer, :apologize(:crow))])
+}
+
+// Tortoise is given the cup at the last dinner, and hears an apology.
+pub fn word_trusted() -> List<Move> {
+  var dinners = sharp_eyed_dinners()
+  dinners[4] = serving(:corn_chowder, [:crow, :tortoise, :bear], [:jug, :cup, :crock])
+  saying(dinners, [(:midwinter, :apologize(:tortoise))])
+}
+
+test "one guest hears an apology and waits, and the other gets even" {
+  tab = open_saved(:fox, until(word_kept(), :may_day, :dining))
+  expect tab.texts(css(".apologies button")) == ["Apologize to Tortoise", "Apologize to Stork"]
+  expect standings(tab)
+    == List.filled(2, "Still cross about your May Day Supper you can still apologize")
+
+  tab.click("Apologize to Tortoise")
+  expect tab.is_focused(css(".apologies"))
+  tab.reload()
+  expect tab.texts(css(".apologies > *")) == [
+    "You run after Tortoise, and say sorry. Very well. I shall wait for your Harvest Supper, and see whether you mean it.",
+  ]
+  expect tab.texts(css(".stamp")) == ["Delighted", "Insult", "Insult"]
+  expect standings(tab) == [
+    "Still cross about your May Day Supper it’s too late for a dish to mend it",
+    "Heard your apology for your May Day Supper waiting to see you keep your word at your Harvest Supper",
+  ]
+
+  tab.click("See who invites you")
+  tab.click("An accident")
+  expect tab.texts(css("h1")) == ["Dinner at Stork’s"]
+  expect tab.has_text(css(".verdict"), "That is for your May Day Supper,")
+}
+
+test "a guest who takes no offense lets it go, even if they have something to forgive" {
+  (food, stamp) = each(("pea soup", "Content"), ("fish broth", "Accident"))
+  tab = open_saved(:fox, until(word_kept(), :harvest, :laying))
+  expect tab.count(css(".promise")) == 1 and tab.count(css(".grudge")) == 0
+  serve(tab, food, [("Stork", "jug"), ("Tortoise", "plate"), ("Hare", "cup")])
+  expect at_seat(tab, 2, ".stamp") == [stamp]
+  expect tab.texts(css(".word"))
+    == ["You have kept your word. Let us forget all about your May Day Supper."]
+  expect standings(tab) == []
+}
+
+test "a broken word brings the grievance back, ahead of the new one" {
+  year = word_broken()
+  expect open_saved(:fox, until(year, :may_day, :visiting)).is_visible("Dinner at Hare’s")
+
+  tab = open_saved(:fox, until(year, :harvest, :dining))
+  expect at_seat(tab, 2, ".word")
+    == ["You said that you were sorry for your May Day Supper, but you broke your word."]
+  expect tab.texts(css(".apologies > *"))
+    == ["Tortoise has heard one apology this year, and won’t hear a second."]
+  expect standings(tab) == [
+    "Still cross about your May Day Supper it’s too late for a dish to mend it",
+    "Still cross about your Harvest Supper a favorite food might mend it",
+  ]
+
+  for (visit, dinner) in [(Occasion.harvest, "May Day"), (:midwinter, "Harvest")] {
+    repayment = open_saved(:fox, until(year, visit, :parting))
+    expect repayment.is_visible("Dinner at Tortoise’s")
+    expect repayment.has_text(css(".verdict"), "That is for your {dinner} Supper,")
+  }
+}
+
+test "a guest who's waiting takes their ordinary turn as host, and means well" {
+  year = word_more_than_kept()
+  midsummer = open_saved(:fox, until(year, :midsummer, :dining))
+  midsummer.click("Apologize to Crow")
+  expect midsummer.has_text(css(".apologies"), "I shall wait for your Midwinter Feast,")
+  midsummer.click("See who invites you")
+  expect midsummer.is_visible("Dinner at Bear’s")
+
+  harvest = open_saved(:fox, until(year, :harvest, :parting))
+  expect harvest.texts(css("h1, .yours :is(h2, .stamp)"))
+    == ["Dinner at Crow’s", "Accident", "You corn chowder in the jug"]
+}
+
+test "a guest who's delighted lets the grievance go just once" {
+  tab = open_saved(:fox, until(word_more_than_kept(), :midwinter, :dining))
+  expect at_seat(tab, 1, ".speech p") == [
+    "My favorite! There’s nothing I love like corn.",
+    "You have kept your word. Let us forget all about your Midsummer Dinner.",
+  ]
+}
+
+test "a guest with no later dinner lets it go on trust" {
+  tab = open_saved(:fox, until(word_trusted(), :midwinter, :dining))
+  tab.click("Apologize to Tortoise")
+  expect tab.texts(css(".apologies q"))
+    == ["I am not to dine with you again this year, so I shall take it on trust. It is forgotten."]
+  expect standings(tab) == []
+  tab.click("See who invites you")
+  tab.click("An accident")
+  expect tab.texts(css("h1, .stamp")) == ["Dinner at Tortoise’s", "Accident"]
+}
+
+test "two tabs share the one apology" {
+  first = open_saved(:fox, until(word_kept(), :may_day, :dining))
+  second = open_saved(:fox, until(word_kept(), :may_day, :dining))
+  second.click("Apologize to Stork")
+  expect first.has_text(css(".apologies"), "You run after Stork")
+  expect first.count(css(".apologies button")) == 0
+}
