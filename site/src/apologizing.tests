@@ -139,3 +139,23 @@ test "two tabs share the one apology" {
   expect first.has_text(css(".apologies"), "You run after Stork")
   expect first.count(css(".apologies button")) == 0
 }
+
+test "a kept word counts toward Sorry, but not a broken one, or one that's taken on trust" {
+  (year, epithet, insults) = each(
+    (word_kept(), "Sorry", 2),
+    (word_more_than_kept(), "Sorry", 1),
+    (word_broken(), "Forgetful", 2),
+    (word_trusted(), "Forgetful", 1),
+  )
+  tab = open_saved(:fox, year)
+  expect tab.texts(css("h1")) == ["The Tale of the {epithet} Fox"]
+  expect tab.texts(css(".reckoning li")).last() == "{insults} wrong when you knew better"
+}
+
+test "a kept word doesn't make the player Sorry if they knew better at that very dinner" {
+  // Only the Magpie has said that Hare can't sit under the lantern, so Hare forgives it.
+  var dinners = word_kept().filter(it => it is :serve(_))
+  dinners[3] = serving(:pea_soup, [:tortoise, :hare, :stork], [:plate, :cup, :jug])
+  tab = open_saved(:fox, saying(dinners, [(:may_day, :apologize(:tortoise))]))
+  expect tab.texts(css("h1")) == ["The Tale of the Forgetful Fox"]
+}

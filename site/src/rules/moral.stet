@@ -1,5 +1,6 @@
 // What the neighbors make of the player, once the year is over.
 import ./animals { Animal }
+import ./apologies { Apology }
 import ./judging { Helping }
 import ./notebook { grudges }
 import ./occasions { Occasion }
@@ -34,15 +35,16 @@ pub fn tally(tale: Tale) -> Tally {
     sly: helpings.count(it => it.is_sly()),
     oversights: helpings.count(it => it.is_grievance() and not it.host_knew()),
     insults: helpings.count(it => it.is_grievance() and it.host_knew()),
-    amends: helpings.count(it => makes_amends(it, helpings)),
+    amends: helpings.count(it => makes_amends(it, helpings, tale.apologies)),
     false_accusations: wronged_hosts(tale).size,
   }
 }
 
-// Whether this helping delighted a guest whom the player had knowingly insulted, and came after the
-// last dinner at which they knew better.
-fn makes_amends(treat: Helping, helpings: [Helping]) -> Bool {
-  treat.reaction is :delighted
+// Whether this helping delighted a guest whom the player had knowingly insulted, or kept their word
+// to one, and came after the last dinner at which they knew better.
+fn makes_amends(treat: Helping, helpings: [Helping], apologies: [Apology]) -> Bool {
+  keeps_word = not treat.is_grievance() and apologies.any(it => it.is_tried_by(treat))
+  (treat.reaction is :delighted or keeps_word)
     and helpings.any(
       it => it.place.animal == treat.place.animal and it.is_grievance() and it.host_knew()
     )
@@ -67,13 +69,20 @@ spec fn was_wronged(tale: Tale, host: Animal) -> Bool {
   }
 }
 
-// Whether a guest who was knowingly insulted was delighted after the player had last known better.
+// For the moral, keeping your word to a guest counts as delighting them.
+spec fn is_treat(helping: Helping, apologies: [Apology]) -> Bool {
+  helping.reaction is :delighted
+    or (helping.reaction is not :offended(_, _)
+      and apologies.any(it => it.guest == helping.place.animal and it.due == helping.occasion))
+}
+
+// Whether a guest who was knowingly insulted had a treat after the player had last known better.
 spec fn made_amends(tale: Tale) -> Bool {
   any treat in tale.helpings {
     any slight in tale.helpings {
       slight.reaction is :offended(_, _)
         and slight.host_knew()
-        and treat.reaction is :delighted
+        and is_treat(treat, tale.apologies)
         and treat.place.animal == slight.place.animal
         and every lapse in tale.helpings {
           if lapse.host_knew() { Int(lapse.occasion) < Int(treat.occasion) }
@@ -177,12 +186,12 @@ pub proof fn the_moral_is_deserved(tale: Tale) {
   claim if lesson is :mended | :forgetful { (lesson is :mended) == made_amends(tale) }
 
   // Whoever is called sorry followed each dish that they knew was wrong with a dinner that had
-  // none, and that delighted someone whom they'd knowingly insulted before it.
+  // none, and that was a treat for someone whom they'd knowingly insulted before it.
   claim every lapse in tale.helpings {
     if lesson is :mended and lapse.host_knew() {
       any treat in tale.helpings {
         Int(lapse.occasion) < Int(treat.occasion)
-          and treat.reaction is :delighted
+          and is_treat(treat, tale.apologies)
           and tale.helpings.all(it => it.occasion != treat.occasion or not it.host_knew())
           and tale.helpings.any(
             it => it.place.animal == treat.place.animal
