@@ -25,10 +25,13 @@
 .speech .truth { padding: .35rem .55rem; border-radius: 8px; background: #efe6f3; font-size: .92rem; font-style: italic }
 .summary { padding: .2rem 0 .5rem; font-size: 1.1rem; font-style: italic }
 .speech .verdict { outline: none }
-.apologies { display: grid; gap: .4rem; margin-bottom: .4rem; outline: none; line-height: 1.3 }
+.apologies, .telling { display: grid; gap: .4rem; margin-bottom: .4rem; outline: none; line-height: 1.3 }
 .apologies button { border-color: var(--blue); background: var(--paper); color: var(--blue); font-size: 1rem }
 .apologies button:hover { background: #ffe9ad }
-.apologies q { font-weight: 700 }
+:is(.apologies, .telling) q { font-weight: 700 }
+.telling:empty { display: none }
+.telling .topics { justify-content: center }
+.telling .topics span { flex-basis: 100% }
 .evidence { display: grid; gap: .3rem; margin: .2rem 0 .5rem; padding: 0; list-style: none; font-style: italic; line-height: 1.3 }
 .answers { display: grid; grid-template-columns: repeat(auto-fit, minmax(9rem, 1fr)); gap: .5rem }
 .answers button { border-color: var(--tone); background: var(--tone) }

@@ -49,6 +49,7 @@ pub data Evening {
   opens_letter: Bool,
   question: (u8, Topic)?,
   sorry_for: u8?,
+  tells: Topic?,
 }
 
 // Every move that the player tries in such a year. Those that don't fit are refused.
@@ -71,7 +72,9 @@ pub fn attempts(hero: Animal, evenings: [Evening]) -> List<Move> {
       }
     }
 
-    moves.append([:go_visiting, :answer(:accident), :answer(:thanks), :go_home])
+    moves.append([:go_visiting, :answer(:accident), :answer(:thanks)])
+    if evening.tells is some(topic) { moves.push(:tell(topic)) }
+    moves.push(:go_home)
   }
 
   moves

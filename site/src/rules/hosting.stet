@@ -13,7 +13,7 @@ pub table own_place(animal: Animal) -> Place {
   :tortoise => Place { animal: :tortoise, seat: :fire, food: :grape_juice, vessel: :bowl }
 }
 
-// A kind host offers what they'd like best themselves, unless they've seen reason not to.
+// A kind host offers what they'd like best themselves, unless they know of a reason not to.
 pub fn kindly_place(host: Animal, guest: Animal, seen: [Trouble]) -> Place {
   claim result.animal == guest
   claim every trouble: Trouble {

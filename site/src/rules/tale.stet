@@ -6,7 +6,7 @@ import ./news { fresh_news, news_before }
 import ./occasions { Occasion }
 import ./setting { Setting }
 import ./troubles { Place, Topic, Trouble, is_about, is_true_of, need }
-import ./visits { Visit, is_in_kind, next_visit, repeats_a_mistake }
+import ./visits { Telling, Visit, ignores_a_telling, is_in_kind, next_visit, repeats_a_mistake }
 
 // Each occasion goes through the first four of these.
 pub type Stage = laying | dining | visiting | parting | over
@@ -22,6 +22,7 @@ pub type Move =
   | go_home
   | ask(guest: Animal, topic: Topic)
   | apologize(guest: Animal)
+  | tell(Topic)
 
 pub type Tale {
   pub readonly hero: Animal,
@@ -33,6 +34,7 @@ pub type Tale {
   pub readonly visits: List<Visit> = [],
   pub readonly answers: List<Answer> = [],  // These are in the order of the visits.
   pub readonly apologies: List<Apology> = [],
+  pub readonly tellings: List<Telling> = [],
 }
   // A guest takes offense only at a real difficulty, and only if they remember that the player was
   // warned of it before that dinner was served.
@@ -186,6 +188,25 @@ pub type Tale {
       @visits[later].repays is not none or not repeats_a_mistake(@visits[earlier], @visits[later])
     }
   }
+  // Nor one that they were told of, as the host or the witness of an earlier visit.
+  claim every later in 0..@visits.size {
+    every earlier in 0..later {
+      every telling in @tellings {
+        @visits[later].repays is not none
+          or not ignores_a_telling(telling, @visits[earlier], @visits[later])
+      }
+    }
+  }
+  // The player tells only the truth, after answering, and at any visit but the last.
+  claim every telling in @tellings {
+    is_true_of(telling.need, @hero)
+      and Int(telling.occasion) < @answers.size
+      and telling.occasion != :midwinter
+  }
+  // They tell of at most one need at each.
+  claim every later in 0..@tellings.size {
+    every earlier in 0..later { @tellings[earlier].occasion != @tellings[later].occasion }
+  }
   // The helpings are in the order of their dinners, and nobody has two at one dinner.
   claim every later in 0..@helpings.size {
     every earlier in 0..later {
@@ -210,6 +231,7 @@ pub type Tale {
       and extends(@visits, old @visits)
       and extends(@answers, old @answers)
       and extends(@apologies, old @apologies)
+      and extends(@tellings, old @tellings)
   }
   // Nobody remembers the future, or has dined in it.
   claim every helping in @helpings {
@@ -320,6 +342,10 @@ pub fn Tale.play(edit self, move: Move) -> Bool {
   claim @apologies[(old @apologies.size)..].map(it => (it.guest, it.occasion))
     == if result and move is :apologize(guest) { [(guest, @occasion)] } else { [] }
 
+  // The table is told just what the player chose to tell it.
+  claim @tellings[(old @tellings.size)..].map(it => (it.occasion, it.need))
+    == if result and move is :tell(topic) { [(@occasion, need(@hero, topic))] } else { [] }
+
   // A guest remembers answering just when they're asked, and the answer is to that question.
   claim if result and move is :ask(guest, topic) {
     @memories.size == (old @memories).size + 1
@@ -371,6 +397,7 @@ pub fn Tale.play(edit self, move: Move) -> Bool {
       occasion: @occasion,
     })
     :apologize(guest) => @apologize(guest)
+    :tell(topic) => @tellings.push(Telling { occasion: @occasion, need: need(@hero, topic) })
   }
 
   true
@@ -391,6 +418,7 @@ pub fn Tale.allows(self, move: Move) -> Bool {
     :apologize(guest) => @stage == :dining
       and @dinner(@occasion).any(it => it.place.animal == guest and it.is_grievance())
       and not @apologies.any(it => it.guest == guest or it.occasion == @occasion)
+    :tell(_) => @stage == :parting and @occasion != :midwinter and @told() is none
   }
 }
 
@@ -405,6 +433,9 @@ pub fn Tale.has_learned(self, memory: Memory) -> Bool {
 pub fn Tale.heard(self, source: Source) -> Memory? {
   @memories.first_where(it => it.source == source and it.occasion == @occasion)
 }
+
+// What the player has told the table at the present visit.
+pub fn Tale.told(self) -> Trouble? { @tellings.first_where(it => it.occasion == @occasion)?.need }
 
 // The one apology that this neighbor has heard.
 pub fn Tale.apology_to(self, animal: Animal) -> Apology? {
@@ -485,7 +516,7 @@ fn Tale.apologize(edit self, guest: Animal) {
 fn Tale.go_visiting(edit self) {
   proved require @stage == :dining
 
-  @visits.push(next_visit(@hero, @occasion, @helpings, @visits, @apologies))
+  @visits.push(next_visit(@hero, @occasion, @helpings, @visits, @apologies, @tellings))
   @stage = :visiting
 }
 

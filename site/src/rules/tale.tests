@@ -169,6 +169,20 @@ test "later news never repeats an answer" (hero: Animal, evenings: [((u8, u8, u8
   }
 }
 
+test "the player tells one need after answering, at any visit but the last" {
+  var tale = Tale(:fox)
+  for occasion in Occasion.all {
+    for move in [Move.serve(setting_from(:fox, occasion, (0, 0, 0))), :go_visiting] {
+      expect not tale.allows(:tell(:food)) and tale.play(move)
+    }
+
+    expect not tale.allows(:tell(:food))
+    expect tale.play(:answer(:insult)) or tale.play(:answer(:thanks))
+    expect tale.play(:tell(:food)) == (occasion != :midwinter)
+    expect not tale.allows(:tell(:seats)) and tale.play(:go_home)
+  }
+}
+
 // Any three numbers choose an allowed table, so that generated tales get somewhere.
 pub fn setting_from(hero: Animal, occasion: Occasion, choice: (u8, u8, u8)) -> Setting {
   var guests = occasion.guests(hero)

@@ -12,6 +12,9 @@ import ./troubles { Place, Trouble }
 // served.
 pub data Visit { occasion: Occasion, host: Animal, witness: Animal, place: Place, repays: Helping? }
 
+// One of the player's own needs, which they told the table at the visit that followed `occasion`.
+pub data Telling { occasion: Occasion, need: Trouble }
+
 // A guest comes to a dinner only once, so the dinner and the guest identify a grievance.
 pub fn Visit.settles(self, grievance: Helping) -> Bool {
   repaid = @repays else return false
@@ -63,6 +66,15 @@ pub spec fn repeats_a_mistake(earlier: Visit, later: Visit) -> Bool {
   }
 }
 
+// Whether the host of `later` had been told at `earlier` of something that's wrong with the place.
+pub spec fn ignores_a_telling(telling: Telling, earlier: Visit, later: Visit) -> Bool {
+  telling.occasion == earlier.occasion
+    and (later.host == earlier.host or later.host == earlier.witness)
+    and any trouble: Trouble {
+      later.place.suffers(trouble) and telling.need.warns_of(trouble)
+    }
+}
+
 // Whoever is at the head of the line is the next host. If it's empty, the neighbors take turns.
 pub fn next_visit(
   hero: Animal,
@@ -70,6 +82,7 @@ pub fn next_visit(
   helpings: [Helping],
   visits: [Visit],
   apologies: [Apology],
+  tellings: [Telling],
 ) -> Visit {
   claim result.occasion == occasion and result.place.animal == hero
   claim (result.repays is none) == helpings.all(it => not is_owed(it, helpings, visits, apologies))
@@ -85,6 +98,8 @@ pub fn next_visit(
   }
 
   claim result.repays is not none or visits.all(it => not repeats_a_mistake(it, result))
+  claim result.repays is not none
+    or every telling in tellings { visits.all(it => not ignores_a_telling(telling, it, result)) }
 
   // A repayment can be felt, and a host with no grievance causes no trouble that they could
   // foresee.
@@ -97,7 +112,7 @@ pub fn next_visit(
   host = repays?.place.animal else next_in_turn(neighbors(hero), visits)
   place = match repays?.reaction {
     some(:offended(trouble, _)) => spiteful_place(host, hero, trouble)
-    else => kindly_place(host, hero, seen_by(host, visits))
+    else => kindly_place(host, hero, seen_by(host, visits) + told_to(host, visits, tellings))
   }
 
   // Two who dislike different seats can always share the two seats that are left.
@@ -118,6 +133,21 @@ pub fn seen_by(animal: Animal, visits: [Visit]) -> List<Trouble> {
   }
 
   visits.filter(it => it.host == animal or it.witness == animal).flat_map(it => it.place.troubles())
+}
+
+// The player's needs that this neighbor was there to hear.
+pub fn told_to(animal: Animal, visits: [Visit], tellings: [Telling]) -> List<Trouble> {
+  claim every need: Trouble {
+    result.has(need) == any telling in tellings {
+      telling.need == need
+        and visits.any(
+          it => it.occasion == telling.occasion and (it.host == animal or it.witness == animal)
+        )
+    }
+  }
+
+  attended = visits.filter(it => it.host == animal or it.witness == animal)
+  tellings.filter(telling => attended.any(it => it.occasion == telling.occasion)).map(it => it.need)
 }
 
 // The whole table, in the order of its seats. The two old neighbors know how to suit each other.

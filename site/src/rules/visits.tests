@@ -1,4 +1,7 @@
+import ./apologies { Evening, attempts }
 import ./judging { Memory }
+import ./tale { Tale }
+import ./troubles { need }
 
 fn slight(animal: Animal, occasion: Occasion) -> Helping {
   trouble = Trouble.discomfort(animal.bad_seat)
@@ -17,7 +20,7 @@ fn treat(animal: Animal, occasion: Occasion) -> Helping {
 fn visits_after(hero: Animal, helpings: [Helping]) -> List<Visit> {
   var visits = List<Visit>()
   for occasion in Occasion.all {
-    visits.push(next_visit(hero, occasion, helpings, visits, []))
+    visits.push(next_visit(hero, occasion, helpings, visits, [], []))
   }
 
   visits
@@ -57,5 +60,30 @@ test "every table has three different diners, and only the player is ever in tro
     expect places.map(it => it.seat) == Seat.all
     expect Set.of(places.map(it => it.animal)).size == 3
     expect places.all(it => it.animal == hero or it.troubles().is_empty())
+  }
+}
+
+test "a kind host goes by what they've seen or been told, and by nothing else" (
+  hero: Animal,
+  evenings: [Evening; 5],
+) {
+  var tale = Tale(hero), knowledge = List<(Animal, Trouble)>()
+  for move in attempts(hero, evenings) {
+    if not tale.play(move) { continue }
+    visit = tale.visits.last() else continue
+    if move == :go_visiting and visit.repays is none {
+      known = knowledge.filter(it => it.0 == visit.host).map(it => it.1)
+      expect visit.place == kindly_place(visit.host, hero, known)
+    }
+
+    learned: List<Trouble> = match move {
+      :go_visiting => visit.place.troubles()
+      :tell(topic) => [need(hero, topic)]
+      else => []
+    }
+
+    for trouble in learned {
+      knowledge.append([(visit.host, trouble), (visit.witness, trouble)])
+    }
   }
 }

@@ -6,6 +6,7 @@ import ../rules/visits { Visit }
 import ../words/replies { appraisal, history, reply, welcome }
 import ../words/speeches { complaint }
 import ./parts { Footer, Heading, ServedPlace, Stamp }
+import ./pickers { TopicPicker }
 
 pub view Visiting(tale: Tale, visit: Visit, on.play: Move) {
   live answer = if tale.stage == :parting { tale.answers.last() } else { none }
@@ -47,6 +48,7 @@ pub view Visiting(tale: Tale, visit: Visit, on.play: Move) {
     <Footer>
       if @answer is some(given) {
         <p class="summary">{appraisal(visit, given)}</p>
+        <Telling tale={tale} visit={visit} on.play={on.play(value)}/>
         <button class="primary large" on.click={on.play(:go_home)}>
           if visit.occasion == :midwinter { "Hear the moral" } else { "Go home" }
         </button>
@@ -73,9 +75,24 @@ pub view Visiting(tale: Tale, visit: Visit, on.play: Move) {
   </main>
 }
 
+// What the player says takes the focus from the button that said it.
+view Telling(tale: Tale, visit: Visit, on.play: Move) {
+  <div class="telling" tabindex="-1">
+    if tale.told() is some(need) {
+      <p>
+        <q>{complaint(tale.hero, need)}</q>
+        " {visit.host.title} and {visit.witness.title} will remember that you told them."
+      </p>
+    } else if tale.allows(:tell(:vessels)) {
+      <p>"{visit.host.title} and {visit.witness.title} might like to know what you need."</p>
+      <TopicPicker lead="Tell them about" on.choose={on.play(:tell(value))}/>
+    }
+  </div>
+}
+
 view HostSpeech(tale: Tale, visit: Visit, answer: Answer?) {
   if answer is some(given) {
-    <p class="verdict" tabindex="-1" autofocus>{reply(visit, given)}</p>
+    <p class="verdict" tabindex="-1" autofocus>{reply(tale, visit, given)}</p>
     if tale.heard(:confided) is some(news) {
       <p class="confidence">
         "And since we’re friends, you should know this. {complaint(news.animal, news.trouble)}"

@@ -111,11 +111,11 @@ test "the evidence tells a grievance that's still owed from one that's repaid" {
   expect tab.has_text(css(".verdict"), "your Midwinter Feast, where you sat me by the fire.")
 }
 
-// Go home appears exactly where the thanks were.
-test "a double click on the thanks doesn't go home too" {
+// Other buttons appear where the thanks were.
+test "a double click on the thanks doesn't go home too, or tell anything" {
   tab = open_saved(:bear, flawless_year(:bear)[..2])
   tab.double_click("Thank Fox")
-  expect tab.is_visible("Go home")
+  expect tab.is_visible("Go home") and tab.is_visible("Tell them about food")
 }
 
 // An accident is offered exactly where the invitation was.

@@ -39,7 +39,7 @@ pub fn aside(helping: Helping) -> Text? {
 }
 
 // The storyteller names a trouble as the guest does, but can't call a dislike their own.
-fn topic(trouble: Trouble) -> Text {
+pub fn topic(trouble: Trouble) -> Text {
   if trouble is :distaste(flavor) { "the {flavor.name}" } else { subject(trouble) }
 }
 

@@ -3,7 +3,9 @@ import ../rules/animals { Animal }
 import ../rules/hosting { kindly_place }
 import ../rules/judging { Helping }
 import ../rules/tale { Answer, Tale }
-import ../rules/visits { Visit, is_made_up }
+import ../rules/troubles { Trouble }
+import ../rules/visits { Visit, is_made_up, seen_by, told_to }
+import ./narration { listed, topic }
 import ./speeches { dish }
 
 // A host says the same whatever they intend.
@@ -16,19 +18,40 @@ pub table welcome(host: Animal) -> Str {
   :tortoise => "I began cooking this last Tuesday, just for you."
 }
 
-pub fn reply(visit: Visit, answer: Answer) -> Text {
+pub fn reply(tale: Tale, visit: Visit, answer: Answer) -> Text {
   if visit.repays is some(grievance) {
     opening = if answer == :insult { "Quite so." } else { "It was no accident." }
     return "{opening} That is for your {grievance.occasion.title}, where you {wrong_done(grievance)}. I’ll say no more about it."
   }
 
+  earlier = tale.visits[..Int(visit.occasion)]
+  has_seen = not heeded(visit, seen_by(visit.host, earlier)).is_empty()
+  told = listed(heeded(visit, told_to(visit.host, earlier, tale.tellings)).map(topic))
+  care = if told.is_empty() { "" } else { " You told me about {told}, so I did take care there." }
   match answer {
-    :insult => "An insult? I had never seen you struggle with such a thing. How could I have known?"
-    :accident => "Oh, I am sorry! I had no idea. I’ll know better another time."
-    :thanks if visit.place != kindly_place(visit.host, visit.place.animal, []) =>
-      "I have seen what gives you trouble, so I took care."
-    :thanks => "I just gave you what I like best myself. How lucky!"
+    :insult =>
+      "An insult? I had never seen you struggle with such a thing. How could I have known?{care}"
+    :accident => "Oh, I am sorry! I had no idea. I’ll know better another time.{care}"
+    :thanks => match (has_seen, not told.is_empty()) {
+      (true, true) =>
+        "I have seen what gives you trouble, and you told me about {told}, so I took care."
+      (true, false) => "I have seen what gives you trouble, so I took care."
+      (false, true) => "You told me about {told}, so I took care."
+      (false, false) => "I just gave you what I like best myself. How lucky!"
+    }
   }
+}
+
+// Those of these troubles that made a kind host change their usual place, each named once.
+fn heeded(visit: Visit, known: [Trouble]) -> List<Trouble> {
+  (host, hero) = (visit.host, visit.place.animal)
+  var troubles = List<Trouble>()
+  for trouble in known {
+    is_a_change = kindly_place(host, hero, [trouble]) != kindly_place(host, hero, [])
+    if is_a_change and not troubles.has(trouble) { troubles.push(trouble) }
+  }
+
+  troubles
 }
 
 // This follows "you".

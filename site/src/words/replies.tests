@@ -1,6 +1,7 @@
+import ../rules/apologies { Evening, attempts }
 import ../rules/judging { Memory }
 import ../rules/occasions { Occasion }
-import ../rules/troubles { Place, Trouble }
+import ../rules/troubles { Place, Topic, Trouble, need }
 import ../screens/ending { mixed_year }
 import ./epilogue { last_word, visit_summary }
 import ./speeches { dinner_names }
@@ -31,7 +32,8 @@ test "a repayment names the dinner behind it, and the wrong that was done there"
 
   dinner = dinner_names[Int(served)]
   for answer in [Answer.accident, :insult] {
-    expect reply(visit, answer).contains(" That is for your {dinner}, where you {wrong}. ")
+    expect reply(Tale(:fox), visit, answer)
+      .contains(" That is for your {dinner}, where you {wrong}. ")
     expect visit_summary(visit, answer) == "Then Stork paid you back for your {dinner}."
   }
 
@@ -44,4 +46,29 @@ test "the evidence tells of a grievance that was made up" {
     "Hare left your Midsummer Dinner offended, but you made up.",
     "Hare left your Harvest Supper happy.",
   ]
+}
+
+test "a kind host names just the told needs that changed the place, whatever the answer" (
+  hero: Animal,
+  evenings: [Evening; 5],
+) {
+  tale = Tale.replay(hero, attempts(hero, evenings.map(it => Evening { ..it, is_careful: true })))
+  for at, visit in tale.visits {
+    usual = kindly_place(visit.host, hero, []).troubles()
+    var expected = Set<Text>()
+    for i, earlier in tale.visits[..at] {
+      told = need(hero, evenings[i].tells else continue)
+      if [earlier.host, earlier.witness].has(visit.host) and usual.any(it => told.warns_of(it)) {
+        expected.add(topic(told))
+      }
+    }
+
+    for answer in Answer.all {
+      words = reply(tale, visit, answer)
+      expect words.contains("ou told me about") == (expected.size > 0)
+      for name in Topic.all.map(it => topic(need(hero, it))) {
+        expect words.contains(name) == expected.has(name)
+      }
+    }
+  }
 }

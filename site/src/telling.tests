@@ -1,0 +1,50 @@
+// Telling a table what the player needs, and what later hosts make of it.
+import test_tabs { css }
+import ./apologizing { word_trusted }
+import ./game { open_saved, reading_letters, saying, sharp_eyed_dinners, until }
+import ./rules/occasions { Occasion }
+
+with test_tabs
+
+test "the player can tell one need, once they've answered" {
+  tab = open_saved(:fox, until(reading_letters(sharp_eyed_dinners()), :midsummer, :visiting))
+  expect tab.count(css(".telling")) == 0
+  tab.click("An accident")
+  reply = tab.texts(css(".verdict"))
+  expect tab.texts(css(".telling button")) == ["vessels", "food", "seats"]
+  tab.click("Tell them about vessels")
+  expect tab.is_focused(css(".telling"))
+  for _ in 0..2 {
+    expect tab.texts(css(".telling"))
+      == ["My snout won’t reach into the jug. Bear and Crow will remember that you told them."]
+    expect tab.texts(css(".verdict")) == reply
+    tab.reload()
+  }
+}
+
+test "a witness who was told takes care and says why, and one who wasn't there doesn't" {
+  (told_at, dish, reply) = each(
+    (Occasion.midsummer, "on the plate", "You told me about the jug, so I took care."),
+    (
+      Occasion.may_day,
+      "in the jug",
+      "Oh, I am sorry! I had no idea. I’ll know better another time.",
+    ),
+  )
+  year = saying(sharp_eyed_dinners(), [(told_at, :tell(:vessels))])
+  tab = open_saved(:fox, until(year, :harvest, :parting))
+  expect tab.texts(css("h1, .yours h2")) == ["Dinner at Crow’s", "You corn chowder {dish}"]
+  expect tab.texts(css(".verdict")) == [reply]
+}
+
+test "a host doesn't claim to have heeded what they're told only afterward" {
+  year = reading_letters(sharp_eyed_dinners())
+  tab = open_saved(:fox, until(year, :housewarming, :parting) + [:tell(:vessels)])
+  expect tab.texts(css(".verdict"))
+    == ["Oh, I am sorry! I had no idea. I’ll know better another time."]
+}
+
+test "nothing can be told at the last visit" {
+  tab = open_saved(:fox, until(word_trusted(), :midwinter, :parting))
+  expect tab.texts(css("footer button")) == ["Hear the moral"]
+}
