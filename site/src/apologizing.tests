@@ -113,6 +113,30 @@ test "a guest who's waiting takes their ordinary turn as host, and means well" {
     == ["Dinner at Crow’s", "Accident", "You corn chowder in the jug"]
 }
 
+test "the evidence mentions an apology, and leaves out the dish that's on the table" {
+  tab = open_saved(:fox, until(word_more_than_kept(), :harvest, :visiting))
+  expect tab.texts(css(".evidence li")) == [
+    "Crow left your May Day Supper happy.",
+    "Crow left your Midsummer Dinner offended.",
+    "You made an apology for that, and Crow is waiting for your Midwinter Feast.",
+    "Crow saw your trouble with grapes at Bear’s.",
+  ]
+}
+
+test "the evidence says what became of an apology" {
+  var dinners = word_broken().filter(it => it is :serve(_))
+  dinners[3] = sharp_eyed_dinners()[3]
+  kept = saying(dinners, [(:may_day, :apologize(:tortoise))])
+  (year, visit, sequel) = each(
+    (kept, Occasion.midwinter, "and kept your word at your Harvest Supper"),
+    (word_broken(), Occasion.harvest, "but broke your word at your Harvest Supper"),
+    (word_trusted(), Occasion.midwinter, "and Tortoise took it on trust"),
+  )
+  expect open_saved(:fox, until(year, visit, :visiting))
+    .texts(css(".evidence li"))
+    .has("You made an apology for that, {sequel}.")
+}
+
 test "a guest who's delighted lets the grievance go just once" {
   tab = open_saved(:fox, until(word_more_than_kept(), :midwinter, :dining))
   expect at_seat(tab, 1, ".speech p") == [

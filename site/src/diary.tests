@@ -20,12 +20,16 @@ data Heard { guest: Text, trouble: Trouble?, source: Source, dinner: Int }
 type Mood = happy | forgiving | owed | repaid | made_up
 data Parting { guest: Text, dinner: Int, mood: Mood, host_knew: Bool, is_delighted: Bool }
 
+// One of the player's own troubles, as a neighbor learned of it at `host`'s table.
+data Lesson { neighbor: Text, trouble: Trouble, how: Text, host: Text }
+
 data Diary {
   hero: Animal,
   dinner: Int = 0,
   heard: List<Heard> = [],
   partings: List<Parting> = [],
   has_wronged_a_host: Bool = false,
+  lessons: List<Lesson> = [],
 }
 
 fn Diary.hear(edit self, guest: Str, trouble: Trouble?, source: Source) {
@@ -130,7 +134,13 @@ fn cites(verdict: Str, warning: Heard) -> Bool {
 fn Diary.pay_visit(edit self, tab: BrowserTab, accuses: Bool) {
   host = tab.texts(css("h1"))[0].replace("Dinner at ", "").replace("’s", "")
   is_awkward = tab.count(css(".complaint")) > 0
-  if is_awkward { expect tab.texts(css(".evidence li")) == @evidence(host) }
+  if is_awkward {
+    expect tab.texts(css(".evidence li")) == @evidence(host) + @knowledge(host)
+  }
+
+  troubles = tab.texts(css(".complaint")).map(it => trouble_in(it))
+  witness =
+    tab.texts(css(".places .muted"))[0].replace(" says nothing, and notices everything.", "")
   tab.click(
     if not is_awkward { "Thank {host}" } else if accuses { "An insult" } else { "An accident" }
   )
@@ -146,7 +156,38 @@ fn Diary.pay_visit(edit self, tab: BrowserTab, accuses: Bool) {
     @has_wronged_a_host = true
   }
 
+  if oldest is none {
+    expect not @lessons.any(
+      it => it.neighbor == host and troubles.any(now => it.trouble.warns_of(now))
+    )
+  }
+
+  for trouble in troubles { @teach(host, witness, trouble, "saw") }
   for confidence in tab.texts(css(".confidence")) { @hear(host, trouble_in(confidence), :confided) }
+}
+
+fn Diary.teach(edit self, host: Str, witness: Str, trouble: Trouble, how: Str) {
+  for neighbor in [host, witness] {
+    lesson = Lesson { neighbor, trouble, how, host }
+    if not @lessons.has(lesson) { @lessons.push(lesson) }
+  }
+}
+
+fn Diary.knowledge(self, host: Str) -> List<Text> {
+  lines = @lessons.filter(it => it.neighbor == host).map(lesson => {
+    cause = match lesson.trouble {
+      :out_of_reach(vessel) => "the {vessel.name}"
+      :too_shallow(vessel) =>
+        "the shallow soup {if vessel == :plate { "on" } else { "in" }} the {vessel.name}"
+      :distaste(flavor) => flavor.name
+      :discomfort(seat) => "the {seat.name}"
+    }
+
+    at = if lesson.host == host { "their own table" } else { "{lesson.host}’s" }
+    "{host} {lesson.how} your trouble with {cause} at {at}."
+  })
+
+  if lines.is_empty() { ["{host} knew of none of your troubles."] } else { lines }
 }
 
 fn Diary.evidence(self, host: Str) -> List<Text> {

@@ -48,3 +48,12 @@ test "nothing can be told at the last visit" {
   tab = open_saved(:fox, until(word_trusted(), :midwinter, :parting))
   expect tab.texts(css("footer button")) == ["Hear the moral"]
 }
+
+test "the evidence says what the host has seen and been told, and at whose table" {
+  year = saying(sharp_eyed_dinners(), [(:midsummer, :tell(:seats))])
+  tab = open_saved(:fox, until(year, :harvest, :visiting))
+  expect tab.texts(css(".evidence li"))[2..] == [
+    "Crow saw your trouble with grapes at Bear’s.",
+    "Crow was told of your trouble with the fire at Bear’s.",
+  ]
+}

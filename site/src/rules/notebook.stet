@@ -1,6 +1,6 @@
 // What the player has learned about a neighbor.
 import ./animals { Animal }
-import ./apologies { Apology }
+import ./apologies { Apology, Fate }
 import ./judging { Helping, Memory }
 import ./occasions { Occasion }
 import ./tale { Tale }
@@ -82,6 +82,11 @@ pub fn grudges_dropped(tale: Tale, helping: Helping) -> List<Helping> {
     it => it.place.animal == helping.place.animal
       and is_owed(it, earlier, tale.visits, tale.apologies)
   )
+}
+
+// What has come of the player's apology for this helping, if they made one.
+pub fn fate_of_apology(tale: Tale, helping: Helping) -> Fate? {
+  tale.apologies.first_where(it => it.covers(helping))?.fate(tale.helpings)
 }
 
 // The apology that this helping has just made good, or shown to be hollow.

@@ -3,7 +3,7 @@ import ../art/heads { Mood }
 import ../rules/tale { Answer, Move, Tale }
 import ../rules/troubles { Place }
 import ../rules/visits { Visit }
-import ../words/replies { appraisal, history, reply, welcome }
+import ../words/replies { appraisal, evidence, reply, welcome }
 import ../words/speeches { complaint }
 import ./parts { Footer, Heading, ServedPlace, Stamp }
 import ./pickers { TopicPicker }
@@ -55,7 +55,7 @@ pub view Visiting(tale: Tale, visit: Visit, on.play: Move) {
       } else if @is_awkward {
         <h2>"Was it an accident, or an insult?"</h2>
         <ul class="evidence">
-          for line in history(tale, visit.host) { <li>{line}</li> }
+          for line in evidence(tale, visit) { <li>{line}</li> }
         </ul>
         <div class="answers">
           <button class="primary large accident" on.click={on.play(:answer(:accident))}>

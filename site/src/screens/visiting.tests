@@ -13,7 +13,8 @@ test "the stork's first jar is an accident, and she confides in a fox who sees t
   expect tab.texts(css("h1")) == ["Dinner at Stork’s"]
   expect at_seat(tab, 3, "h2") == ["You fish broth in the jar"]
   expect tab.texts(css(".complaint")) == ["My snout won’t reach into the jar."]
-  expect tab.texts(css(".evidence li")) == ["Stork left your Housewarming having forgiven you."]
+  expect tab.texts(css(".evidence li"))
+    == ["Stork left your Housewarming having forgiven you.", "Stork knew of none of your troubles."]
   expect tab.count(css(".stamp")) == 0
 
   tab.click("An accident")
@@ -41,6 +42,7 @@ test "a repayment names the dinner behind it, whatever the player answers" {
   expect tab.texts(css(".evidence li")) == [
     "Stork left your Housewarming having forgiven you.",
     "Stork left your May Day Supper offended.",
+    "Stork saw your trouble with the jar at their own table.",
   ]
   tab.click(button)
   expect tab.texts(css(".stamp")) == ["Insult"]
@@ -105,6 +107,8 @@ test "the evidence tells a grievance that's still owed from one that's repaid" {
     "Bear left your Housewarming having forgiven you.",
     "Bear left your Midsummer Dinner offended, and has repaid it.",
     "Bear left your Midwinter Feast offended.",
+    "Bear saw your trouble with the jar at Stork’s.",
+    "Bear saw your trouble with the fire at their own table.",
   ]
   expect tab.texts(css(".complaint")) == ["My fur is far too thick to sit by the fire."]
   tab.click("An insult")
@@ -118,17 +122,17 @@ test "a double click on the thanks doesn't go home too, or tell anything" {
   expect tab.is_visible("Go home") and tab.is_visible("Tell them about food")
 }
 
-// An accident is offered exactly where the invitation was.
+// The second click lands just where an accident is about to be offered.
 test "an impatient second click, while the diners lean in, gives no answer" {
-  tab = begin_as_fox()
-  serve(tab, "pea soup", [("Stork", "jar"), ("Bear", "bowl"), ("Hare", "cup")])
+  spot = open_saved(:fox, clumsy_housewarming()[..2]).bounding_box("An accident")
+  tab = open_saved(:fox, clumsy_housewarming()[..1])
+  tab.set_reduced_motion(false)
+  tab.click("See who invites you")
+  wait(700ms)
+  tab.point_at(css(".book"), spot.x + 100.0, spot.y + 20.0)
+  tab.pointer_down()
+  tab.pointer_up()
   wait(2s)
-  tab.point_at("See who invites you", 100.0, 20.0)
-  for pause in [700ms, 2s] {
-    tab.pointer_down()
-    tab.pointer_up()
-    wait(pause)
-  }
 
   expect tab.texts(css("footer h2")) == ["Was it an accident, or an insult?"]
 

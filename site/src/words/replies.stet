@@ -1,7 +1,9 @@
 // What's said when the player is the guest.
 import ../rules/animals { Animal }
+import ../rules/apologies { Fate }
 import ../rules/hosting { kindly_place }
 import ../rules/judging { Helping }
+import ../rules/notebook { fate_of_apology }
 import ../rules/tale { Answer, Tale }
 import ../rules/troubles { Trouble }
 import ../rules/visits { Visit, is_made_up, seen_by, told_to }
@@ -76,10 +78,16 @@ pub fn appraisal(visit: Visit, answer: Answer) -> Text {
   }
 }
 
-// How the host has left each of the player's dinners, which is the evidence of their intentions.
-pub fn history(tale: Tale, host: Animal) -> List<Text> {
-  earlier_visits = tale.visits[..tale.visits.size - 1]
-  lines = tale.helpings.filter(it => it.place.animal == host).map(helping => {
+// The evidence of a host's intentions. It leaves out the present visit, which would give them away.
+pub fn evidence(tale: Tale, visit: Visit) -> List<Text> {
+  earlier_visits = tale.visits[..Int(visit.occasion)]
+  history(tale, visit.host, earlier_visits) + knowledge(tale, visit.host, earlier_visits)
+}
+
+// How the host has left each of the player's dinners.
+fn history(tale: Tale, host: Animal, earlier_visits: [Visit]) -> List<Text> {
+  var lines = List<Text>()
+  for helping in tale.helpings.filter(it => it.place.animal == host) {
     feeling = match helping.reaction {
       :delighted | :content => "happy"
       :forgiving(_) => "having forgiven you"
@@ -89,8 +97,41 @@ pub fn history(tale: Tale, host: Animal) -> List<Text> {
       :offended(_, _) => "offended"
     }
 
-    "{host.title} left your {helping.occasion.title} {feeling}."
-  })
+    lines.push("{host.title} left your {helping.occasion.title} {feeling}.")
+    if fate_of_apology(tale, helping) is some(fate) {
+      lines.push("You made an apology for that, {sequel(host, fate)}.")
+    }
+  }
 
   if lines.is_empty() { ["{host.title} hasn’t dined with you yet."] } else { lines }
+}
+
+fn sequel(host: Animal, fate: Fate) -> Text {
+  match fate {
+    :trusted => "and {host.title} took it on trust"
+    :waiting(due) => "and {host.title} is waiting for your {due.title}"
+    :kept(due) => "and kept your word at your {due.title}"
+    :broken(due) => "but broke your word at your {due.title}"
+  }
+}
+
+// Which of the player's troubles the host has seen or been told of, and at whose table.
+fn knowledge(tale: Tale, host: Animal, earlier_visits: [Visit]) -> List<Text> {
+  var lines = List<Text>()
+  for visit in earlier_visits {
+    at = if visit.host == host { "their own table" } else { "{visit.host.title}’s" }
+    seen = seen_by(host, [visit]).map(it => "saw your trouble with {cause(it)}")
+    told =
+      told_to(host, [visit], tale.tellings).map(it => "was told of your trouble with {cause(it)}")
+    for fact in seen + told {
+      line = "{host.title} {fact} at {at}."
+      if not lines.has(line) { lines.push(line) }
+    }
+  }
+
+  if lines.is_empty() { ["{host.title} knew of none of your troubles."] } else { lines }
+}
+
+fn cause(trouble: Trouble) -> Text {
+  if trouble is :distaste(flavor) { flavor.name } else { topic(trouble) }
 }

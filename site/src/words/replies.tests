@@ -41,7 +41,8 @@ test "a repayment names the dinner behind it, and the wrong that was done there"
 }
 
 test "the evidence tells of a grievance that was made up" {
-  expect history(Tale.replay(:fox, mixed_year()[..14]), :hare) == [
+  tale = Tale.replay(:fox, mixed_year()[..14])
+  expect history(tale, :hare, tale.visits[..3]) == [
     "Hare left your Housewarming having forgiven you.",
     "Hare left your Midsummer Dinner offended, but you made up.",
     "Hare left your Harvest Supper happy.",
