@@ -319,8 +319,9 @@ fn play_year(hero: Animal, evenings: [Evening]) {
     }
 
     stamps = tab.texts(css(".stamp"))
+    asked_again = Occasion.all[dinner + 1..].flat_map(it => it.guests(hero))
     expect tab.has_text(css(".summary"), "Next time")
-      == (dinner < 4 and stamps.has("Accident") and not stamps.has("Insult"))
+      == ([0, 1, 2].any(i => stamps[i] == "Accident" and asked_again.has(setting.guests[i])) and not stamps.has("Insult"))
     tab.click("See who invites you")
     diary.pay_visit(tab, evening.accuses)
     diary.compare_notebook(tab)

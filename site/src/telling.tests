@@ -44,9 +44,10 @@ test "a host doesn't claim to have heeded what they're told only afterward" {
     == ["Oh, I am sorry! I had no idea. I’ll know better another time."]
 }
 
-test "nothing can be told at the last visit" {
+test "nothing can be told at the last visit, and its host promises no other time" {
   tab = open_saved(:fox, until(word_trusted(), :midwinter, :parting))
   expect tab.texts(css("footer button")) == ["Hear the moral"]
+  expect tab.texts(css(".verdict")) == ["Oh, I am sorry! I had no idea."]
 }
 
 test "the evidence says what the host has seen and been told, and at whose table" {

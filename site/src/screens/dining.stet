@@ -38,7 +38,7 @@ pub view Dining(tale: Tale, on.play: Move) {
       }
     </ul>
     <Footer>
-      <p class="summary">{dinner_summary(tale.occasion, @helpings)}</p>
+      <p class="summary">{dinner_summary(tale.hero, tale.occasion, @helpings)}</p>
       if @helpings.any(it => it.is_grievance()) {
         <Apologies tale={tale} on.play={on.play(value)}/>
       }

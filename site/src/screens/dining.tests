@@ -69,6 +69,16 @@ test "a forgiven slip is to be remembered next time, except at the last dinner" 
   expect open_saved(:fox, reading_letters(dinners)).is_visible("The Tale of the Kindly Fox")
 }
 
+test "there's no next time for a guest who forgives, and isn't asked again" {
+  var dinners = sharp_eyed_dinners()
+  dinners[3] = serving(:pea_soup, [:tortoise, :stork, :hare], [:plate, :jug, :cup])
+  tab = open_saved(:fox, reading_letters(dinners[..3]) + [dinners[3]])
+  expect at_seat(tab, 2, ".speech p")
+    == ["Under the lantern, I bump my head.", "Still, you couldn’t have known, my dear."]
+  expect tab.texts(css(".summary")) == ["Not everything went right, but nobody blames you."]
+  expect open_saved(:fox, reading_letters(dinners)).is_visible("The Tale of the Kindly Fox")
+}
+
 test "when a guest is half right, the storyteller says what the player knew and what they didn't" {
   var dinners = sharp_eyed_dinners()
   dinners[1] = serving(:pea_soup, [:stork, :tortoise, :crow], [:jar, :plate, :cup])

@@ -1,4 +1,5 @@
 // What the storyteller says.
+import ../rules/animals { Animal }
 import ../rules/judging { Helping }
 import ../rules/occasions { Occasion }
 import ../rules/troubles { Trouble }
@@ -43,15 +44,16 @@ pub fn topic(trouble: Trouble) -> Text {
   if trouble is :distaste(flavor) { "the {flavor.name}" } else { subject(trouble) }
 }
 
-pub fn dinner_summary(occasion: Occasion, helpings: [Helping]) -> Text {
+pub fn dinner_summary(hero: Animal, occasion: Occasion, helpings: [Helping]) -> Text {
   offended = helpings.filter(it => it.is_grievance()).map(it => Text(it.place.animal.title))
   if not offended.is_empty() {
     return "{listed(offended)} went home without saying good night."
   }
 
-  if helpings.any(it => it.reaction is :forgiving(_)) {
+  forgivers = helpings.filter(it => it.reaction is :forgiving(_)).map(it => it.place.animal)
+  if not forgivers.is_empty() {
     pardon = "Not everything went right, but nobody blames you."
-    if occasion == :midwinter { return pardon }
+    if forgivers.all(it => occasion.next_with(it, hero) is none) { return pardon }
     return "{pardon} Next time, they will expect you to remember."
   }
 

@@ -33,6 +33,7 @@ pub fn reply(tale: Tale, visit: Visit, answer: Answer) -> Text {
   match answer {
     :insult =>
       "An insult? I had never seen you struggle with such a thing. How could I have known?{care}"
+    :accident if visit.occasion == :midwinter => "Oh, I am sorry! I had no idea.{care}"
     :accident => "Oh, I am sorry! I had no idea. I’ll know better another time.{care}"
     :thanks => match (has_seen, not told.is_empty()) {
       (true, true) =>
