@@ -2,7 +2,7 @@
 import ./animals { Animal }
 import ./apologies { Apology }
 import ./judging { Helping }
-import ./notebook { grudges }
+import ./notebook { fate_of_apology, grudges }
 import ./occasions { Occasion }
 import ./tale { Tale, gave_notice, is_sealed }
 import ./troubles { Trouble }
@@ -92,7 +92,7 @@ spec fn made_amends(tale: Tale) -> Bool {
 }
 
 // How one neighbor feels about the player in the end.
-pub type Regard = aggrieved(Occasion) | wronged | reconciled | even | deceived | fond
+pub type Regard = aggrieved(Occasion) | wronged | reconciled | word_kept | trusting | even | deceived | fond
 
 pub fn regard(tale: Tale, animal: Animal) -> Regard {
   spec theirs = tale.helpings.filter(it => it.place.animal == animal)
@@ -113,6 +113,16 @@ pub fn regard(tale: Tale, animal: Animal) -> Regard {
     theirs.any(it => it.reaction is :offended(_, _) and is_made_up(it, tale.helpings))
   }
 
+  claim if result is :word_kept {
+    tale.apologies.any(
+      apology => apology.guest == animal and theirs.any(it => apology.due == it.occasion and it.reaction is not :offended(_, _))
+    )
+  }
+
+  claim if result is :trusting {
+    tale.apologies.any(apology => apology.guest == animal and theirs.all(it => apology.due != it.occasion))
+  }
+
   claim if result is :deceived | :fond {
     theirs.all(it => it.reaction is not :offended(_, _))
       and (result is :deceived) == theirs.any(it => it.host_knew())
@@ -122,7 +132,11 @@ pub fn regard(tale: Tale, animal: Animal) -> Regard {
   if wronged_hosts(tale).has(animal) { return :wronged }
   helpings = tale.helpings.filter(it => it.place.animal == animal)
   if helpings.last_where(it => it.is_grievance()) is some(grievance) {
-    return if is_made_up(grievance, helpings) { :reconciled } else { :even }
+    return match fate_of_apology(tale, grievance) {
+      some(:kept(_)) => :word_kept
+      some(:trusted | :waiting(_)) => :trusting
+      else => if is_made_up(grievance, helpings) { :reconciled } else { :even }
+    }
   }
 
   if helpings.any(it => it.is_sly()) { :deceived } else { :fond }

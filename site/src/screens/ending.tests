@@ -91,7 +91,7 @@ test "each neighbor's last word is about their own year" {
     "You got it wrong, and then you put it right.",
     "We are even, you and I. Let us leave it there.",
     "I haven’t forgotten your Midwinter Feast. Do come to dinner next year.",
-    "I haven’t forgotten your Midwinter Feast. Do come to dinner next year.",
+    "I haven’t forgotten your Midwinter Feast. I am slow, but I get there.",
   ]
 }
 

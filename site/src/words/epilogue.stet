@@ -14,14 +14,79 @@ table praise(animal: Animal) -> Str {
   :tortoise => "I shall remember you fondly for a hundred years."
 }
 
+table threat(animal: Animal) -> Str {
+  :fox      => "I have something clever in mind for next year."
+  :stork    => "You must dine with me in the spring, my dear."
+  :hare     => "Just you wait, just you wait!"
+  :bear     => "I shall think about it all winter."
+  :crow     => "Do come to dinner next year."
+  :tortoise => "I am slow, but I get there."
+}
+
+table hurt(animal: Animal) -> Str {
+  :fox      => "For once I was up to nothing, and you called it an insult."
+  :stork    => "I did my best for you, and you called it an insult."
+  :hare     => "An insult, you said! And I tried so hard!"
+  :bear     => "I meant well. You called it an insult. That hurt."
+  :crow     => "You accused me of an insult, and I was innocent."
+  :tortoise => "All those days of cooking, and you called it an insult."
+}
+
+table peace(animal: Animal) -> Str {
+  :fox      => "You won me back with my favorite dish. Very cunning."
+  :stork    => "You made it up to me beautifully, my dear."
+  :hare     => "You got it wrong, and then you put it right."
+  :bear     => "Bad dinner. Then a very good one. Friends."
+  :crow     => "You gave offense, and then made amends. Case closed."
+  :tortoise => "It took a while, but you made it up to me."
+}
+
+table respect(animal: Animal) -> Str {
+  :fox      => "You said sorry and kept your word. I never saw that coming."
+  :stork    => "You apologized, my dear, and you kept your word."
+  :hare     => "You said sorry, and you kept your word, you really did!"
+  :bear     => "You said sorry. You kept your word. Good."
+  :crow     => "The record shows that you apologized, and kept your word."
+  :tortoise => "I waited to see if you would keep your word, and you did."
+}
+
+table trust(animal: Animal) -> Str {
+  :fox      => "I took your apology on trust, which is most unlike me."
+  :stork    => "You said sorry, my dear, and I take that on trust."
+  :hare     => "You said sorry, so I trust you! All forgotten!"
+  :bear     => "You said sorry. I trust you."
+  :crow     => "I have no proof of your apology, but I take it on trust."
+  :tortoise => "You said sorry, and at my age one takes that on trust."
+}
+
+table truce(animal: Animal) -> Str {
+  :fox      => "Tit for tat. I do like to be even."
+  :stork    => "One dish deserved another, my dear, and now we are even."
+  :hare     => "You got me, and I got you, so we’re even!"
+  :bear     => "We are even, you and I. Let us leave it there."
+  :crow     => "I have balanced the books, and we are even."
+  :tortoise => "I got even in the end. I generally do."
+}
+
+table innocence(animal: Animal) -> Str {
+  :fox      => "An honest slip, I’m sure. Nobody could fool me."
+  :stork    => "You never meant any harm, my dear. I can always tell."
+  :hare     => "Such a kind soul. You would never do it on purpose."
+  :bear     => "You didn’t know. I’m sure of it."
+  :crow     => "I find you innocent, on all the evidence that I have."
+  :tortoise => "In all my years, I have never met a more innocent host."
+}
+
+// Each neighbor has their own way of saying each thing.
 pub fn last_word(animal: Animal, regard: Regard) -> Text {
   match regard {
-    :aggrieved(occasion) =>
-      "I haven’t forgotten your {occasion.title}. Do come to dinner next year."
-    :wronged => "I did my best for you, and you called it an insult."
-    :reconciled => "You got it wrong, and then you put it right."
-    :even => "We are even, you and I. Let us leave it there."
-    :deceived => "Such a kind soul. You would never do it on purpose."
+    :aggrieved(occasion) => "I haven’t forgotten your {occasion.title}. {threat(animal)}"
+    :wronged => hurt(animal)
+    :reconciled => peace(animal)
+    :word_kept => respect(animal)
+    :trusting => trust(animal)
+    :even => truce(animal)
+    :deceived => innocence(animal)
     :fond => praise(animal)
   }
 }
