@@ -176,6 +176,27 @@ test "a kept word counts toward Sorry, but not a broken one, or one that's taken
   expect tab.texts(css(".reckoning li")).last() == "{insults} wrong when you knew better"
 }
 
+test "the chronicle says what was wrong, and what became of the apology" {
+  (year, entry) = each(
+    (word_kept(), "accepted your apology, and you kept your word at Harvest"),
+    (word_broken(), "heard your apology, but you broke your word at Harvest; repaid after Harvest"),
+    (word_trusted(), "accepted your apology on trust"),
+  )
+  tab = open_saved(:fox, year)
+  expect tab.texts(css(".entry")).filter(it => it.contains("apology"))
+    == ["Tortoise: Insult couldn’t reach into the cup {entry}"]
+  expect Set.of(tab.texts(css(".last-words q"))).size == 5
+}
+
+test "a guest's last words tell a kept word from a trusted one, and from a broken one" {
+  (year, words) = each(
+    (word_kept(), "I waited to see if you would keep your word, and you did."),
+    (word_broken(), "I got even in the end. I generally do."),
+    (word_trusted(), "You said sorry, and at my age one takes that on trust."),
+  )
+  expect open_saved(:fox, year).texts(css(".last-words q"))[4] == words
+}
+
 test "a kept word doesn't make the player Sorry if they knew better at that very dinner" {
   // Only the Magpie has said that Hare can't sit under the lantern, so Hare forgives it.
   var dinners = word_kept().filter(it => it is :serve(_))

@@ -5,7 +5,7 @@ import ../rules/judging { Helping }
 import ../rules/moral { Regard, moral, regard, tally }
 import ../rules/occasions { Occasion, neighbors }
 import ../rules/tale { Tale }
-import ../words/epilogue { last_word, outcome, reckoning, visit_summary }
+import ../words/epilogue { last_word, mishaps, outcome, reckoning, visit_summary }
 import ./fitting_room { FittingRoom }
 import ./parts { Stamp }
 
@@ -77,6 +77,9 @@ view Entry(tale: Tale, helping: Helping) {
     <VesselThumbnail vessel={helping.place.vessel} food={helping.place.food}/>
     <span>
       "{helping.place.animal.title}: " <b>{@stamp.label}</b>
+      if not helping.place.troubles().is_empty() {
+        " " <small class="mishaps">{mishaps(helping)}</small>
+      }
       if helping.is_grievance() { " " <small>{outcome(tale, helping)}</small> }
       if helping.is_sly() { " " <small>"but you knew"</small> }
     </span>

@@ -29,21 +29,21 @@ pub fn mixed_year() -> List<Move> {
 test "the chronicle tells what became of each helping, and the counts agree with it" {
   tab = open_saved(:fox, mixed_year())
   expect tab.texts(css(".entry")) == [
-    "Bear: Accident",
-    "Stork: Accident",
-    "Hare: Accident",
+    "Bear: Accident couldn’t sit by the fire",
+    "Stork: Accident couldn’t sit under the lantern",
+    "Hare: Accident couldn’t stomach fish",
     "Crow: Content",
-    "Tortoise: Insult repaid after May Day",
+    "Tortoise: Insult couldn’t reach into the cup repaid after May Day",
     "Stork: Content",
-    "Bear: Insult repaid after Midsummer",
+    "Bear: Insult couldn’t sit by the fire repaid after Midsummer",
     "Crow: Content",
-    "Hare: Insult made up for",
+    "Hare: Insult couldn’t stomach fish made up for",
     "Hare: Delighted",
     "Tortoise: Content",
-    "Stork: Accident",
-    "Bear: Insult repaid after Midwinter",
-    "Tortoise: Insult never repaid",
-    "Crow: Insult never repaid",
+    "Stork: Accident found the soup too shallow in the crock",
+    "Bear: Insult couldn’t sit by the fire repaid after Midwinter",
+    "Tortoise: Insult couldn’t reach into the cup never repaid",
+    "Crow: Insult couldn’t stomach grapes and couldn’t sit by the window never repaid",
   ]
   expect tab.texts(css(".reckoning li")) == [
     "5 served just right",
@@ -79,8 +79,10 @@ test "the chronicle tells the dinner behind a repayment from the one that it fol
   ]
   rest = flawless_year(:fox).filter(it => it is :serve(_))
   tab = open_saved(:fox, politely(:fox, dinners + rest[2..]))
-  expect tab.texts(css(".entry.insult"))
-    == ["Stork: Insult repaid after May Day", "Tortoise: Insult repaid after Midsummer"]
+  expect tab.texts(css(".entry.insult")) == [
+    "Stork: Insult found the soup too shallow on the plate repaid after May Day",
+    "Tortoise: Insult couldn’t reach into the cup repaid after Midsummer",
+  ]
   expect tab.texts(css(".afterward"))[2] == "Then Tortoise paid you back for your May Day Supper."
 }
 
@@ -110,7 +112,8 @@ test "one secret unkindness in a perfect year is enough to be called sly" {
   tab = open_saved(:fox, politely(:fox, dinners))
   expect tab.texts(css("h1")) == ["The Tale of the Sly Fox"]
   expect tab.texts(css(".reckoning li")) == ["14 served just right", "1 forgiven, though you knew"]
-  expect tab.texts(css(".entry.accident")) == ["Hare: Accident but you knew"]
+  expect tab.texts(css(".entry.accident"))
+    == ["Hare: Accident couldn’t reach into the crock but you knew"]
   expect tab.texts(css(".last-words q"))[1] == "Such a kind soul. You would never do it on purpose."
 }
 
@@ -165,7 +168,8 @@ test "amends don't count at a dinner where another guest is knowingly served wro
   var dinners = making_up_with_tortoise()
   dinners[3] = serving(:grapes, [:tortoise, :hare, :stork], [:plate, :cup, :jug])
   tab = open_saved(:fox, reading_letters(dinners))
-  expect tab.texts(css(".entry"))[9..11] == ["Tortoise: Delighted", "Hare: Accident but you knew"]
+  expect tab.texts(css(".entry"))[9..11]
+    == ["Tortoise: Delighted", "Hare: Accident couldn’t sit under the lantern but you knew"]
   expect tab.texts(css(".moral :is(h1, p)")) == [
     "The Tale of the Forgetful Fox",
     "Moral: It is no use knowing better, unless you do better.",

@@ -3,7 +3,10 @@ import ../rules/animals { Animal }
 import ../rules/moral { Regard, Tally }
 import ../rules/tale { Answer, Tale }
 import ../rules/judging { Helping }
+import ../rules/notebook { fate_of_apology }
 import ../rules/visits { Visit, is_made_up }
+import ./narration { listed }
+import ./speeches { served_in }
 
 table praise(animal: Animal) -> Str {
   :fox      => "I never once caught you at it. I begin to think you are simply nice."
@@ -103,8 +106,29 @@ pub fn reckoning(tally: Tally) -> List<(Int, Str)> {
   lines.filter(line => line.0 > 0)
 }
 
-// What became of a grievance.
+// All that was wrong with a helping.
+pub fn mishaps(helping: Helping) -> Text {
+  listed(helping.place.troubles().map(trouble => match trouble {
+    :out_of_reach(vessel) => "couldn’t reach into the {vessel.name}"
+    :too_shallow(vessel) => "found the soup too shallow {served_in(vessel)}"
+    :distaste(flavor) => "couldn’t stomach {flavor.name}"
+    :discomfort(seat) => "couldn’t sit {seat.label}"
+  }))
+}
+
+// What became of a grievance, and of any apology for it.
 pub fn outcome(tale: Tale, grievance: Helping) -> Text {
+  match fate_of_apology(tale, grievance) {
+    none => settlement(tale, grievance)
+    some(:trusted) => "accepted your apology on trust"
+    some(:kept(due)) => "accepted your apology, and you kept your word at {due.short_title}"
+    some(:broken(due)) =>
+      "heard your apology, but you broke your word at {due.short_title}; {settlement(tale, grievance)}"
+    some(:waiting(_)) => panic("the year is over, so every dinner has been served")
+  }
+}
+
+fn settlement(tale: Tale, grievance: Helping) -> Text {
   if tale.visits.first_where(it => it.settles(grievance)) is some(visit) {
     return "repaid after {visit.occasion.short_title}"
   }
