@@ -98,5 +98,17 @@ view Manners() {
       <b>"An insult is repaid only once. "</b>
       "An offended guest will have you to dinner, and do the same to you. Delight them before their turn comes, and they’ll let it go."
     </li>
+    <li>
+      <b>"You may ask. "</b>
+      "While you lay each table, you may ask one guest about vessels, food or seats. They’ll answer truly, and expect you to remember from that dinner on."
+    </li>
+    <li>
+      <b>"You may say sorry. "</b>
+      "After each dinner, you may apologize to one guest who took offense at it, but each neighbor hears just one apology a year. They’ll wait for the next dinner that they’re asked to. Give no offense there, and they’ll let it go. Offend them again, and both grievances join the back of the line. If they aren’t asked again, they’ll take your word on trust."
+    </li>
+    <li>
+      <b>"You may tell. "</b>
+      "Once you’ve answered your host, at any visit but the last, you may tell the table one of your own needs. Only those two will remember it, and they’ll take care if they mean well."
+    </li>
   </ul>
 }
