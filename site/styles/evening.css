@@ -50,6 +50,19 @@
   .evening .places { grid-template-columns: minmax(0, 1fr); justify-self: center; width: 100%; max-width: 27rem }
   .places > li + li .place-card { border-left: 0 }
 
+  /* While the table is laid, each guest's picture has their name and the question beside it. */
+  .laying .place { grid-template: "room name" auto "room question" 1fr "vessels vessels" "notes notes" / minmax(0, 1fr) 10rem; padding-bottom: .5rem }
+  .laying .places > li + li { border-top: 2px solid var(--ink) }
+  .laying .place-card { display: contents }
+  .laying .place > .room { grid-area: room; border: solid var(--ink); border-width: 0 2px 2px 0; border-bottom-right-radius: 12px }
+  .laying .sortable-handle { top: .5rem; left: .2rem }
+  .laying .place-card > header { grid-area: name; flex-direction: column; gap: .3rem; align-items: start; padding: .5rem }
+  .laying .question { grid-area: question; padding-inline: .5rem .2rem }
+  .laying .topics span { flex-basis: 100% }
+  .laying .vessels { grid-area: vessels; padding: .2rem .5rem }
+  .laying .notes { grid-area: notes; margin-inline: .7rem }
+  .laying .foods { grid-template-columns: repeat(4, auto) }
+
   /* A visit has the player's dish, then the host's reply once there is one, then what to do next. */
   .visiting { grid-template: none / minmax(0, 27rem); justify-content: center }
   .visiting .places { display: contents }

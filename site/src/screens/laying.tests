@@ -2,6 +2,7 @@ import test_tabs { BrowserTab, css }
 import ../game { flawless_year, open_saved }
 import ../measuring { scale_of_dish }
 import ../playing { begin_as_fox }
+import ../rules/occasions { Occasion }
 
 with test_tabs
 
@@ -70,4 +71,31 @@ test "the vessels to choose from share one scale, and the table shows the one th
     expect (scale_of_dish(tab, room, vessel) - room_scale).abs() < 0.01
     expect tab.count(css("{room} .head.stork")) == 1
   }
+}
+
+test "on a phone, the Housewarming is laid in 1,400 pixels, with everything still to scale" {
+  set_time_limit(120s)
+  hero = each(Animal.all)
+  guests = Occasion.housewarming.guests(hero)
+  tab = open_saved(hero, [])
+  tab.resize(390, 800)
+  expect tab.count(css(".question button")) == 9 and is_compact(tab)
+  tab.click("corn chowder")
+  expect is_compact(tab)
+
+  for i, vessel in [Vessel.plate, :crock, :jar] {
+    tab.click("{vessel.name} for {guests[i].title}")
+    room = ".places > li:nth-of-type({i + 1}) .room"
+    room_scale = tab.bounding_box(css("{room} .cloth")).width / 324.0
+    expect room_scale > 0.55 and (scale_of_dish(tab, room, vessel) - room_scale).abs() < 0.01
+  }
+
+  widths = tab.bounding_boxes(css(".room")).map(it => it.width)
+  expect widths.all(it => it == widths[0]) and is_compact(tab)
+  tab.click("Ask {guests[0].title} about vessels")
+  expect is_compact(tab)
+}
+
+fn is_compact(tab: BrowserTab) -> Bool {
+  tab.bounding_box(css("html")).height <= 1400.0 and not tab.overflows_horizontally(css("html"))
 }
