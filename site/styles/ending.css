@@ -26,6 +26,6 @@
 .entry { display: flex; gap: .4rem; align-items: center; font-size: .95rem; line-height: 1.15 }
 .entry svg { flex: none; width: 2.6rem }
 .entry b { color: var(--tone) }
-.entry small { display: block; font-style: italic }
+.entry small { display: block; font-size: .88rem; font-style: italic }
 .entry .mishaps { font-style: normal }
 .afterward { flex: 1; margin-top: .4rem; padding-top: .4rem; border-top: 1px dashed #cdb991; font-size: .92rem; font-style: italic; line-height: 1.3 }

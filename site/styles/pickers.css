@@ -38,7 +38,7 @@
 
 .topics { display: flex; flex-wrap: wrap; gap: .25rem; align-items: center; font-size: .92rem }
 .topics span { margin-inline-end: auto; font-style: italic }
-.topics button { padding-inline: .45rem; border-color: #cdb991; background: #fff; font-size: .85rem }
+.topics button { padding-inline: .45rem; border: 1px solid #cdb991; background: #fff; font-size: .85rem }
 .topics button:hover { background: #ffe9ad }
 .question { outline: none }
 .question q { display: block; font-size: .92rem; font-style: italic; line-height: 1.25 }

@@ -26,7 +26,7 @@
 .summary { padding: .2rem 0 .5rem; font-size: 1.1rem; font-style: italic }
 .speech .verdict { outline: none }
 .apologies, .telling { display: grid; gap: .4rem; margin-bottom: .4rem; outline: none; line-height: 1.3 }
-.apologies button { border-color: var(--blue); background: var(--paper); color: var(--blue); font-size: 1rem }
+.apologies button { border: 1.5px solid; background: var(--paper); color: var(--blue); font-size: 1rem }
 .apologies button:hover { background: #ffe9ad }
 :is(.apologies, .telling) q { font-weight: 700 }
 .telling:empty { display: none }

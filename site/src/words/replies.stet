@@ -70,7 +70,7 @@ pub fn wrong_done(grievance: Helping) -> Text {
 pub fn appraisal(visit: Visit, answer: Answer) -> Text {
   host = visit.host.title
   match (answer, visit.repays is not none) {
-    (:thanks, _) => "You walk home full and happy."
+    (:thanks, _) => "You sit back, full and happy."
     (:insult, true) => "You judged rightly. That grievance is paid, and can’t be paid again."
     (:accident, true) =>
       "You judged too kindly. Still, that grievance is paid, and can’t be paid again."
