@@ -8,7 +8,7 @@ import ./rules/judging { Source }
 import ./rules/occasions { Occasion, flawless_setting }
 import ./rules/tale { setting_from }
 import ./rules/things { Vessel }
-import ./rules/troubles { Trouble }
+import ./rules/troubles { Topic, Trouble }
 import ./words/narration { said_of }
 import ./words/speeches { dinner_names, trouble_in }
 
@@ -17,8 +17,18 @@ with test_tabs
 // A letter that's still sealed has no trouble.
 data Heard { guest: Text, trouble: Trouble?, source: Source, dinner: Int }
 
-type Mood = happy | forgiving | owed | repaid | made_up
-data Parting { guest: Text, dinner: Int, mood: Mood, host_knew: Bool, is_delighted: Bool }
+// A grievance is `excused` while it waits on an apology, and once it's been let go for one.
+type Mood = happy | forgiving | owed | repaid | made_up | excused
+type Word = trusted | waiting(dinner: Int) | kept(dinner: Int) | broken(dinner: Int)
+
+data Parting {
+  guest: Text,
+  dinner: Int,
+  mood: Mood,
+  host_knew: Bool,
+  is_delighted: Bool,
+  word: Word? = none,
+}
 
 // One of the player's own troubles, as a neighbor learned of it at `host`'s table.
 data Lesson { neighbor: Text, trouble: Trouble, how: Text, host: Text }
@@ -49,6 +59,46 @@ fn Diary.read_post(edit self, tab: BrowserTab, opens_letter: Bool) {
       else panic("the rumor is about nobody")
     @hear(guest.title, trouble_in(rumor), :gossip)
   }
+}
+
+fn Diary.ask(edit self, tab: BrowserTab, guest: Str, topic: Topic) {
+  tab.click("Ask {guest} about {topic.name}")
+  [answer] = tab.texts(css(".question")) else panic("there should be just one answer")
+  @hear(guest, trouble_in(answer), :asked)
+}
+
+// The positions of the partings that are owed. One that has come back is older than any other that
+// joined the line that evening, so the sort leaves it ahead of them.
+fn Diary.line(self) -> List<Int> {
+  List
+    .filled_by(@partings.size, i => i)
+    .filter(i => @partings[i].mood == :owed)
+    .sorted_by(i => if @partings[i].word is some(:broken(dinner)) {
+      dinner
+    } else {
+      @partings[i].dinner
+    })
+}
+
+fn Diary.apologize(edit self, tab: BrowserTab, choice: Int) {
+  offended = @line().filter(i => @partings[i].dinner == @dinner)
+  willing = offended.filter(
+    i => not @partings.any(it => it.guest == @partings[i].guest and it.word is not none)
+  )
+  expect tab.texts(css(".apologies button"))
+    == willing.map(i => "Apologize to {@partings[i].guest}")
+  expect tab.count(css(".apologies p")) == offended.size - willing.size
+  if willing.is_empty() { return }
+
+  at = willing[choice % willing.size]
+  guest = copy @partings[at].guest
+  due = Occasion.all.find_where(
+    it => Int(it) > @dinner and it.guests(@hero).any(animal => animal.title == guest)
+  )
+  tab.click("Apologize to {guest}")
+  expect tab.has_text(css(".apologies q"), due.map(it => Text(dinner_names[it])) else "on trust")
+  @partings[at].mood = :excused
+  @partings[at].word = if due is some(dinner) { Word.waiting(dinner) } else { Word.trusted }
 }
 
 fn Diary.watch_guest(edit self, tab: BrowserTab, seat: Int, guest: Str) {
@@ -93,6 +143,17 @@ fn Diary.watch_guest(edit self, tab: BrowserTab, seat: Int, guest: Str) {
   }
 
   expect at_seat(tab, seat, ".amends") == dropped
+  word = at_seat(tab, seat, ".word").join("")
+  match @partings.find_where(it => it.guest == guest and it.word is some(:waiting(_))) {
+    none => expect word == ""
+    some(at) => {
+      expect word.contains("your {dinner_names[@partings[at].dinner]}")
+      expect word.contains(if mood == :owed { "broke your word" } else { "kept your word" })
+      @partings[at].word = if mood == :owed { Word.broken(@dinner) } else { Word.kept(@dinner) }
+      if mood == :owed { @partings[at].mood = :owed }
+    }
+  }
+
   @partings.push(Parting {
     guest,
     dinner: @dinner,
@@ -131,7 +192,7 @@ fn cites(verdict: Str, warning: Heard) -> Bool {
   }
 }
 
-fn Diary.pay_visit(edit self, tab: BrowserTab, accuses: Bool) {
+fn Diary.pay_visit(edit self, tab: BrowserTab, accuses: Bool, tells: Topic?) {
   host = tab.texts(css("h1"))[0].replace("Dinner at ", "").replace("’s", "")
   is_awkward = tab.count(css(".complaint")) > 0
   if is_awkward {
@@ -145,7 +206,7 @@ fn Diary.pay_visit(edit self, tab: BrowserTab, accuses: Bool) {
     if not is_awkward { "Thank {host}" } else if accuses { "An insult" } else { "An accident" }
   )
 
-  oldest = @partings.find_where(it => it.mood == :owed)
+  oldest = copy @line().first()
   expect tab.texts(css(".stamp"))
     == [if oldest is not none { "Insult" } else if is_awkward { "Accident" } else { "Content" }]
   if oldest is some(at) {
@@ -164,6 +225,11 @@ fn Diary.pay_visit(edit self, tab: BrowserTab, accuses: Bool) {
 
   for trouble in troubles { @teach(host, witness, trouble, "saw") }
   for confidence in tab.texts(css(".confidence")) { @hear(host, trouble_in(confidence), :confided) }
+  expect tab.count(css(".telling button")) == if @dinner < 4 { 3 } else { 0 }
+  if @dinner < 4 and tells is some(topic) {
+    tab.click("Tell them about {topic.name}")
+    @teach(host, witness, trouble_in(tab.texts(css(".telling q"))[0]), "was told of")
+  }
 }
 
 fn Diary.teach(edit self, host: Str, witness: Str, trouble: Trouble, how: Str) {
@@ -191,18 +257,38 @@ fn Diary.knowledge(self, host: Str) -> List<Text> {
 }
 
 fn Diary.evidence(self, host: Str) -> List<Text> {
-  lines = @partings
-    .filter(it => it.guest == host)
-    .map(it => "{host} left your {dinner_names[it.dinner]} {feeling(it.mood)}.")
+  lines = @partings.filter(it => it.guest == host).flat_map(it => @account_of(it))
   if lines.is_empty() { ["{host} hasn’t dined with you yet."] } else { lines }
 }
 
+fn Diary.account_of(self, parting: Parting) -> List<Text> {
+  guest = parting.guest
+  was_delighted_since =
+    @partings.any(it => it.guest == guest and it.dinner > parting.dinner and it.is_delighted)
+  mood: Mood = if parting.mood == :excused and was_delighted_since {
+    :made_up
+  } else {
+    parting.mood
+  }
+
+  leaving = "{guest} left your {dinner_names[parting.dinner]} {feeling(mood)}."
+  word = parting.word else return [leaving]
+  sequel = match word {
+    :trusted => "and {guest} took it on trust"
+    :waiting(dinner) => "and {guest} is waiting for your {dinner_names[dinner]}"
+    :kept(dinner) => "and kept your word at your {dinner_names[dinner]}"
+    :broken(dinner) => "but broke your word at your {dinner_names[dinner]}"
+  }
+
+  [leaving, "You made an apology for that, {sequel}."]
+}
+
 table feeling(mood: Mood) -> Str {
-  :happy     => "happy"
-  :forgiving => "having forgiven you"
-  :owed      => "offended"
-  :repaid    => "offended, and has repaid it"
-  :made_up   => "offended, but you made up"
+  :happy            => "happy"
+  :forgiving        => "having forgiven you"
+  :owed or :excused => "offended"
+  :repaid           => "offended, and has repaid it"
+  :made_up          => "offended, but you made up"
 }
 
 // The notebook has all that the player was shown, and nothing that they weren't.
@@ -224,6 +310,8 @@ fn Diary.compare_notebook(self, tab: BrowserTab) {
 
     expect tab.count(css("{page} .sealed")) == theirs.count(it => it.trouble is none)
     expect tab.texts(css("{page} .grudge")) == @grudges(guest)
+    expect tab.count(css("{page} .promise"))
+      == @partings.count(it => it.guest == guest and it.word is some(:waiting(_)))
   }
 
   tab.click("Close")
@@ -232,7 +320,7 @@ fn Diary.compare_notebook(self, tab: BrowserTab) {
 // Once a visit is over, each grievance in the line has one more dinner to wait than the one ahead.
 fn Diary.grudges(self, guest: Str) -> List<Text> {
   var notes = List<Text>(), dines_first = false
-  for ahead, parting in @partings.filter(it => it.mood == :owed) {
+  for ahead, parting in @line().map(i => @partings[i]) {
     if Occasion.all.get(@dinner + 1 + ahead) is some(dinner) {
       dines_first = dines_first or dinner.guests(@hero).any(it => it.title == guest)
     }
@@ -258,9 +346,13 @@ table credit(source: Source) -> Str {
   :asked    => "you asked"
 }
 
+fn Diary.kept_word_at(self, parting: Parting) -> Bool {
+  @partings.any(it => it.guest == parting.guest and it.word == Word.kept(parting.dinner))
+}
+
 fn Diary.compare_ending(self, tab: BrowserTab) {
   forgiven = @partings.filter(it => it.mood == :forgiving)
-  offended = @partings.filter(it => it.mood is :owed | :repaid | :made_up)
+  offended = @partings.filter(it => it.mood is :owed | :repaid | :made_up | :excused)
   counts = [
     "{@partings.count(it => it.mood == :happy)} served just right",
     "{forgiven.count(it => not it.host_knew)} wrong by honest accident",
@@ -269,6 +361,10 @@ fn Diary.compare_ending(self, tab: BrowserTab) {
     "{offended.count(it => it.host_knew)} wrong when you knew better",
   ]
   expect tab.texts(css(".reckoning li")) == counts.filter(it => not it.starts_with("0 "))
+
+  expect tab.texts(css(".entry")).map(it => it.contains("apology"))
+    == @partings.map(it => it.word is not none)
+  expect Set.of(tab.texts(css(".last-words q"))).size == 5
 
   title = tab.texts(css("h1"))[0]
   knew_better = @partings.any(it => it.host_knew)
@@ -280,13 +376,23 @@ fn Diary.compare_ending(self, tab: BrowserTab) {
     last_lapse = @partings.last_where(it => it.host_knew) else panic("they never knew better")
     insulted = offended.filter(it => it.host_knew).map(it => it.guest)
     expect title.contains("Sorry") == @partings.any(
-      it => it.is_delighted and it.dinner > last_lapse.dinner and insulted.has(it.guest)
+      it => (it.is_delighted or @kept_word_at(it))
+        and it.dinner > last_lapse.dinner
+        and insulted.has(it.guest)
     )
   }
 }
 
 // A careless host lays any table at all, and a careful one lays a table that suits everyone.
-data Evening { table_choice: (u8, u8, u8), is_careful: Bool, opens_letter: Bool, accuses: Bool }
+data Evening {
+  table_choice: (u8, u8, u8),
+  is_careful: Bool,
+  opens_letter: Bool,
+  accuses: Bool,
+  question: (Int, Topic)? = none,
+  apology_choice: Int? = none,
+  tells: Topic? = none,
+}
 
 fn play_year(hero: Animal, evenings: [Evening]) {
   tab = open_blank_tab()
@@ -305,6 +411,7 @@ fn play_year(hero: Animal, evenings: [Evening]) {
 
     diary.dinner = dinner
     diary.read_post(tab, evening.opens_letter)
+    if evening.question is some((seat, topic)) { diary.ask(tab, setting.guests[seat].title, topic) }
     serve(
       tab,
       setting.food.label,
@@ -321,9 +428,11 @@ fn play_year(hero: Animal, evenings: [Evening]) {
     stamps = tab.texts(css(".stamp"))
     asked_again = Occasion.all[dinner + 1..].flat_map(it => it.guests(hero))
     expect tab.has_text(css(".summary"), "Next time")
-      == ([0, 1, 2].any(i => stamps[i] == "Accident" and asked_again.has(setting.guests[i])) and not stamps.has("Insult"))
+      == ([0, 1, 2].any(i => stamps[i] == "Accident" and asked_again.has(setting.guests[i]))
+        and not stamps.has("Insult"))
+    if evening.apology_choice is some(choice) { diary.apologize(tab, choice) }
     tab.click("See who invites you")
-    diary.pay_visit(tab, evening.accuses)
+    diary.pay_visit(tab, evening.accuses, evening.tells)
     diary.compare_notebook(tab)
     tab.click(if dinner < 4 { "Go home" } else { "Hear the moral" })
   }
@@ -342,5 +451,20 @@ test "guests and storyteller hold the player to just what the page has shown the
     is_careful: rng.below(5) < care,
     opens_letter: rng.below(2) == 0,
     accuses: rng.below(3) == 0,
+  }))
+}
+
+test "and to what they've asked, said sorry for and told" {
+  set_time_limit(120s)
+  (hero, care) = (each(Animal.all), each(1, 3))
+  var rng = random.new(Int(hero) * 5 + care)
+  play_year(hero, List.filled_by(5, _ => Evening {
+    table_choice: (u8(rng.below(256)), u8(rng.below(256)), u8(rng.below(256))),
+    is_careful: rng.below(5) < care,
+    opens_letter: rng.below(2) == 0,
+    accuses: rng.below(3) == 0,
+    question: (rng.below(3), Topic.all[rng.below(3)]),
+    apology_choice: rng.below(6),
+    tells: Topic.all[rng.below(3)],
   }))
 }
