@@ -30,6 +30,19 @@ pub fn Apology.fate(self, helpings: [Helping]) -> Fate {
 // The dinner at which a grievance takes its place in the line. After an apology, that can only be
 // the one at which the player breaks their word.
 pub fn joins_line_at(grievance: Helping, apologies: [Apology]) -> Occasion {
+  claim if apologies.all(it => not it.covers(grievance)) {
+    result == grievance.occasion
+  } else {
+    apologies.any(it => it.covers(grievance) and (it.due is none or it.due == result))
+  }
+
   apology = apologies.first_where(it => it.covers(grievance)) else return grievance.occasion
   apology.due else grievance.occasion
+}
+
+// The line goes by the dinner at which each grievance joined it, and then by the one that it's for.
+pub spec fn is_behind(grievance: Helping, other: Helping, apologies: [Apology]) -> Bool {
+  (joined, other_joined) = (joins_line_at(grievance, apologies), joins_line_at(other, apologies))
+  Int(joined) > Int(other_joined)
+    or (joined == other_joined and Int(grievance.occasion) > Int(other.occasion))
 }

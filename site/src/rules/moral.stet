@@ -92,7 +92,15 @@ spec fn made_amends(tale: Tale) -> Bool {
 }
 
 // How one neighbor feels about the player in the end.
-pub type Regard = aggrieved(Occasion) | wronged | reconciled | word_kept | trusting | even | deceived | fond
+pub type Regard =
+  | aggrieved(Occasion)
+  | wronged
+  | reconciled
+  | word_kept
+  | trusting
+  | even
+  | deceived
+  | fond
 
 pub fn regard(tale: Tale, animal: Animal) -> Regard {
   spec theirs = tale.helpings.filter(it => it.place.animal == animal)
@@ -115,12 +123,15 @@ pub fn regard(tale: Tale, animal: Animal) -> Regard {
 
   claim if result is :word_kept {
     tale.apologies.any(
-      apology => apology.guest == animal and theirs.any(it => apology.due == it.occasion and it.reaction is not :offended(_, _))
+      apology => apology.guest == animal
+        and theirs.any(it => apology.due == it.occasion and it.reaction is not :offended(_, _))
     )
   }
 
   claim if result is :trusting {
-    tale.apologies.any(apology => apology.guest == animal and theirs.all(it => apology.due != it.occasion))
+    tale.apologies.any(
+      apology => apology.guest == animal and theirs.all(it => apology.due != it.occasion)
+    )
   }
 
   claim if result is :deceived | :fond {

@@ -1,6 +1,6 @@
 // The whole tale so far. The claims on `Tale` are the brief's rules, and no move can break them.
 import ./animals { Animal }
-import ./apologies { Apology, joins_line_at }
+import ./apologies { Apology, is_behind }
 import ./judging { Helping, Memory, Source, is_grounds, judge }
 import ./news { fresh_news, news_before }
 import ./occasions { Occasion }
@@ -304,13 +304,6 @@ spec fn was_broken_by(apology: Apology, visit: Int, helpings: [Helping]) -> Bool
       and Int(again.occasion) <= visit
       and again.reaction is :offended(_, _)
   }
-}
-
-// The line goes by the dinner at which each grievance joined it, and then by the one that it's for.
-spec fn is_behind(grievance: Helping, other: Helping, apologies: [Apology]) -> Bool {
-  (joined, other_joined) = (joins_line_at(grievance, apologies), joins_line_at(other, apologies))
-  Int(joined) > Int(other_joined)
-    or (joined == other_joined and Int(grievance.occasion) > Int(other.occasion))
 }
 
 spec fn was_seen_at(memory: Memory, helping: Helping) -> Bool {

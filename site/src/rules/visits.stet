@@ -1,6 +1,6 @@
 // After each of the player's dinners, a neighbor returns the invitation.
 import ./animals { Animal }
-import ./apologies { Apology, joins_line_at }
+import ./apologies { Apology, is_behind, joins_line_at }
 import ./hosting { kindly_place, own_place, spiteful_place }
 import ./judging { Helping }
 import ./occasions { Occasion, neighbors }
@@ -46,6 +46,11 @@ pub fn is_owed(
 // The grievances that are owed, in the order that they'll be repaid. Of those that join at one
 // dinner, any that come back are older than the new ones, and so go first.
 pub fn line(helpings: [Helping], visits: [Visit], apologies: [Apology]) -> List<Helping> {
+  claim is_permutation(result, helpings.filter(it => is_owed(it, helpings, visits, apologies)))
+  claim every later in 0..result.size {
+    every earlier in 0..later { not is_behind(result[earlier], result[later], apologies) }
+  }
+
   helpings
     .filter(it => is_owed(it, helpings, visits, apologies))
     .sorted_by(it => (Int(joins_line_at(it, apologies)), Int(it.occasion)))
@@ -93,6 +98,12 @@ pub fn next_visit(
   }
 
   claim result.repays == line(helpings, visits, apologies).first()
+  claim every helping in helpings {
+    if is_owed(helping, helpings, visits, apologies) {
+      result.repays is some(grievance) and not is_behind(grievance, helping, apologies)
+    }
+  }
+
   claim if result.repays?.reaction is some(:offended(trouble, _)) {
     is_in_kind(result.place, trouble)
   }

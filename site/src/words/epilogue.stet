@@ -122,8 +122,7 @@ pub fn outcome(tale: Tale, grievance: Helping) -> Text {
     none => settlement(tale, grievance)
     some(:trusted) => "accepted your apology on trust"
     some(:kept(due)) => "accepted your apology, and you kept your word at {due.short_title}"
-    some(:broken(due)) =>
-      "heard your apology, but you broke your word at {due.short_title}; {settlement(tale, grievance)}"
+    some(:broken(due)) => "heard your apology, but you broke your word at {due.short_title}; {settlement(tale, grievance)}"
     some(:waiting(_)) => panic("the year is over, so every dinner has been served")
   }
 }

@@ -73,7 +73,8 @@ pub fn verdict(helping: Helping) -> Text {
 
 // What a guest says on hearing an apology.
 pub fn acceptance(apology: Apology) -> Text {
-  due = apology.due else return "I am not to dine with you again this year, so I shall take it on trust. It is forgotten."
+  due = apology.due
+    else return "I am not to dine with you again this year, so I shall take it on trust. It is forgotten."
   "Very well. I shall wait for your {due.title}, and see whether you mean it."
 }
 
