@@ -8,8 +8,9 @@ moral about you.
 
 Click to choose, and drag a guest or use the three buttons by their name to change seats. What
 you've learned is noted under each guest. The tale is saved in the browser after each move, but a
-half-laid table isn't. On a phone, a visit has your own dish first and then the question, ahead of the
-other diners. Once you've answered, the host's reply comes before the way home.
+half-laid table isn't. On a phone, the Housewarming is laid in under 1,400 pixels, and a visit has your
+own dish first and then the question, ahead of the other diners. Once you've answered, the host's reply
+comes before the way home.
 
 It's a page of HTML and SVG, written in Stet. Stet's pages are experimental, and this one has been
 tried only in Chromium.
@@ -42,17 +43,24 @@ own three needs. They remember it as if they'd watched you struggle. A host who 
 so once you've answered, even if they'd seen it too, or got something else wrong. The evidence at a
 visit says which of your troubles the host had seen or been told of, and what became of any apology.
 
+- Proved: there's at most one question, one apology and one telling for each dinner, and each neighbor
+  hears at most one apology. An apology is for offense that was really taken, and what you tell is true.
+- Only tested: that each is offered whenever it should be, and that later news repeats no answer. Also
+  that 900 years in which you say nothing have the verdicts, visits and morals that they had before you
+  could speak.
+
 ## The rules that it keeps
 
 **A guest takes offense only at a difficulty that they believe you knew about.** They believe it if
-they saw you watch them struggle, told you, or wrote to you. Belief isn't truth: they assume that
-you've opened their letter, and they don't know what the Magpie has whispered.
+they saw you watch them struggle, told you, answered you, or wrote to you. Belief isn't truth: they assume
+that you've opened their letter, and they don't know what the Magpie has whispered.
 
 - Proved, for any series of moves: every offense is at a difficulty that the guest really had, and
   rests on that guest's own memory from before the dinner, which is never gossip. A guest who has
   such grounds always takes offense. They remember every struggle at your table, and none that didn't
-  happen. They remember confiding only at their own table. Letters, gossip and confidences are true,
-  and nothing that has happened is ever rewritten.
+  happen. They remember confiding only at their own table, and answering just when you asked. Letters,
+  gossip, confidences and answers are true, an answer is on the topic that you asked about, and nothing
+  that has happened is ever rewritten.
 - Guests expect you to reason that a narrower, deeper vessel is no better, and likewise shallower
   soup. It's proved that whatever they expect you to foresee really would go wrong. That they expect
   all of it is only tested, for every pair of vessels.
@@ -81,16 +89,23 @@ stop anyone eating.
   mouth bobs up to 3 units above where the rules have it.
 - They also check that every animal is clear of the flames, sitting up and leaning to each vessel.
 
-**Each grievance is repaid at most once, and names the dinner behind it.** Whoever has waited longest
-is your next host, and repays in kind. A guest who's delighted before their turn lets it go, and the
-year can end with some still owed.
+**Each grievance is repaid at most once, and names the dinner behind it.** Whoever is at the head of the
+line is your next host, and repays in kind. A guest who's delighted before their turn lets it go, and
+the year can end with some still owed.
 
 - Proved, for any series of moves: no guest gets even twice for the same dinner. Each repayment
   carries its host's own grievance from a dinner that you had really given, and is a vessel for a
-  vessel, a food for a food or a seat for a seat. While anything is owed, each visit repays a
-  grievance from the earliest such dinner, and never one that was let go. A host with nothing to repay
-  causes no trouble that they could have foreseen from watching you.
-- Only tested: the words that name the dinner, and the grudges that the notes and the ending show.
+  vessel, a food for a food or a seat for a seat. While anything is in the line, each visit repays
+  a grievance that joined it at the earliest dinner, the oldest of those first, and never one that was
+  let go.
+- Proved: a grievance that you've apologized for is repaid only once that guest has come to their next
+  dinner and taken offense there. So it's never repaid while it waits, or after you've kept your word or
+  been trusted.
+- Proved: a host with nothing to repay causes no trouble that they could have foreseen from watching
+  you, or from what you told a table that they were at.
+- Only tested: that the line is that of a plain queue after every move, that nobody else learns what
+  you tell, the words that name the dinner, the evidence, and the grudges and apologies that the notes
+  and the chronicle show. No two neighbors have the same last words, which is tested for every pair.
 
 **The page promises only what can happen.** The notes say that a favorite food might mend a grudge just
 if the guest is asked to a dinner that's yet to be served, and that comes before their turn to repay it.
@@ -98,8 +113,8 @@ Otherwise they say that it's too late. Both go by the line as it stands, and whi
 apologize for a grudge, its note says that instead. The storyteller speaks of a next time only if a guest
 who forgave is asked again, and the year's last host promises none.
 
-- Only tested: after every move of generated years, a search plays on from each grudge, and finds a way
-  to mend it just when the notes would say so.
+- Only tested: after every move of generated years, a search plays on from each grudge with no more
+  apologies, and finds a way to mend it just when the line says that there is one.
 
 **The moral goes by what you really knew,** which includes gossip and leaves out a sealed letter. Once
 an offended guest has told you what their letter said, it counts as opened.
@@ -111,8 +126,8 @@ an offended guest has told you what their letter said, it counts as opened.
   letter, and never accused a host who meant well. You're called unkind just if you knew better. The
   ending counts each helping once.
 - Proved: of Sorry and Forgetful, you're Sorry just if a guest whom you knowingly insulted was
-  delighted at a dinner after the last one at which you knew better about any dish, even a forgiven
-  one. One such guest is enough, and they may already have got even.
+  delighted, or saw you keep your word, at a dinner after the last one at which you knew better about
+  any dish, even a forgiven one. One such guest is enough, and they may already have got even.
 - Only tested: the size of each count, and when it's enough to be called spiteful or sly.
 
 **Whatever the storyteller says that you knew, or didn't, is true.** If a guest blames you for a trouble
@@ -132,8 +147,9 @@ don't say which moves are allowed, so it's only tested that a year can be played
 every dinner, as every animal, has a way to suit all three guests. That a saved table has three guests
 and three vessels is checked as it's read.
 
-To join the rules to the page, diary.tests plays 18 whole years in Chromium. It writes down only what
-the screen shows, and checks each verdict, repayment, noted trouble and final count against that.
+To join the rules to the page, diary.tests plays 30 whole years in Chromium, and speaks up in 12 of
+them. It writes down only what the screen shows, and checks each verdict, repayment, noted trouble,
+piece of evidence and final count against that.
 
 ## The code
 
@@ -144,6 +160,7 @@ the screen shows, and checks each verdict, repayment, noted trouble and final co
 | words/ | What the animals and the storyteller say |
 | screens/ | The cover, laying the table, dinner, a visit and the ending |
 | game.stet | Saves the moves, and replays them |
+| asking.tests, apologizing.tests, telling.tests | Each thing that the player can say, from the button to the moral |
 | measuring.tests | Measures a picture, for the screens' tests |
 
 The page uses Stet's look, icons, dialogs, tooltips and extra/sortable. It's always light, like a
