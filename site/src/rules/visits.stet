@@ -51,9 +51,20 @@ pub fn line(helpings: [Helping], visits: [Visit], apologies: [Apology]) -> List<
     every earlier in 0..later { not is_behind(result[earlier], result[later], apologies) }
   }
 
+  // Those that are level keep their order, which is that of the seats.
+  claim keeps_ties(
+    result,
+    helpings.filter(it => is_owed(it, helpings, visits, apologies)),
+    (a, b) => turn_of(a, apologies) < turn_of(b, apologies),
+  )
+
   helpings
     .filter(it => is_owed(it, helpings, visits, apologies))
-    .sorted_by(it => (Int(joins_line_at(it, apologies)), Int(it.occasion)))
+    .sorted_by(it => turn_of(it, apologies))
+}
+
+fn turn_of(grievance: Helping, apologies: [Apology]) -> (Int, Int) {
+  (Int(joins_line_at(grievance, apologies)), Int(grievance.occasion))
 }
 
 // Whether a place has just one thing wrong with it, of the same kind as this trouble.
