@@ -58,7 +58,6 @@
   .laying .sortable-handle { top: .5rem; left: .2rem }
   .laying .place-card > header { grid-area: name; flex-direction: column; gap: .3rem; align-items: start; padding: .5rem }
   .laying .question { grid-area: question; padding-inline: .5rem .2rem }
-  .laying .topics span { flex-basis: 100% }
   .laying .vessels { grid-area: vessels; padding: .2rem .5rem }
   .laying .notes { grid-area: notes; margin-inline: .7rem }
   .laying .foods { grid-template-columns: repeat(4, auto) }

@@ -36,7 +36,7 @@
 .picker.seats button { justify-content: center; height: 2rem; padding: 0 }
 .picker.seats svg { width: 1.1rem }
 
-.topics { display: flex; flex-wrap: wrap; gap: .25rem; align-items: center; font-size: .92rem }
+.topics, .topics div { display: flex; flex-wrap: wrap; gap: .25rem; align-items: center; font-size: .92rem }
 .topics span { margin-inline-end: auto; font-style: italic }
 .topics button { padding-inline: .45rem; border: 1px solid #cdb991; background: #fff; font-size: .85rem }
 .topics button:hover { background: #ffe9ad }

@@ -73,10 +73,12 @@ pub view SeatPicker(diner: Animal, chosen: Seat, on.choose: Seat) {
 pub view TopicPicker(lead: Str, on.choose: Topic) {
   <div class="topics" role="group" aria-label={lead}>
     <span>{lead}</span>
-    for topic in Topic.all {
-      <button class="small" aria-label="{lead} {topic.name}" on.click={on.choose(topic)}>
-        {topic.name}
-      </button>
-    }
+    <div>
+      for topic in Topic.all {
+        <button class="small" aria-label="{lead} {topic.name}" on.click={on.choose(topic)}>
+          {topic.name}
+        </button>
+      }
+    </div>
   </div>
 }

@@ -104,11 +104,11 @@ view Manners() {
     </li>
     <li>
       <b>"You may say sorry. "</b>
-      "After each dinner, you may apologize to one guest who took offense at it, but each neighbor hears just one apology a year. They’ll wait for the next dinner that they’re asked to. Give no offense there, and they’ll let it go. Offend them again, and both grievances join the back of the line. If they aren’t asked again, they’ll take your word on trust."
+      "After each dinner, you may apologize to one guest who took offense at it, but each neighbor hears just one apology a year. They’ll wait for the next dinner that they’re asked to. Give no offense there, and they’ll let it go. Offend them again, and they’ll have both dinners to repay. If they aren’t asked again, they’ll take your word on trust."
     </li>
     <li>
       <b>"You may tell. "</b>
-      "Once you’ve answered your host, at any visit but the last, you may tell the table one of your own needs. Only those two will remember it, and they’ll take care if they mean well."
+      "Once you’ve answered your host, at any visit but the last, you may tell the table one of your own needs. Only your host and their other guest will remember it, and they’ll take care over it whenever they mean well."
     </li>
   </ul>
 }
