@@ -49,6 +49,19 @@ visit says which of your troubles the host had seen or been told of, and what be
   that 900 years in which you say nothing have the verdicts, visits and morals that they had before you
   could speak.
 
+## Checking the table
+
+"Check my table" can be pressed whenever "Serve dinner" can, as often as you like, and Manners explains
+it. The storyteller names each guest who would take offense, in the order of the seats, with the one
+trouble that they'd blame you for and how you were warned. It adds if you'd break your word to them.
+Otherwise it says "Nobody will take offense." It never speaks of what would be forgiven, or of delight.
+
+- The answer is scrolled into view. It goes when you change the food, a seat or a vessel, or ask a
+  question, and doesn't come back if you undo the change. It isn't saved.
+- A guest takes offense over a sealed letter too, so the check has to name that trouble. That tells you
+  what the letter said, so **the check opens any sealed letter that it cites,** and says so. If you serve
+  anyway, you knew better. It opens no other letter, and changes nothing else.
+
 ## The rules that it keeps
 
 **A guest takes offense only at a difficulty that they believe you knew about.** They believe it if
@@ -117,7 +130,7 @@ who forgave is asked again, and the year's last host promises none.
   apologies, and finds a way to mend it just when the line says that there is one.
 
 **The moral goes by what you really knew,** which includes gossip and leaves out a sealed letter. Once
-an offended guest has told you what their letter said, it counts as opened.
+an offended guest or a check of your table has told you what a letter said, it counts as opened.
 
 - Proved, for any series of moves: you knew better just if, when dinner was served, you had seen,
   heard or read a warning of something wrong with that dish, however long before. That includes any
