@@ -3,12 +3,13 @@ import ./rules/occasions { Occasion, flawless_setting }
 import ./rules/tale { Stage, serving }
 
 // Opens the page partway through a tale. Nothing moves, so a picture can be measured at once.
-pub fn open_saved(hero: Animal, moves: [Move]) -> BrowserTab {
+pub fn open_saved(hero: Animal, moves: [Move], has_touch_screen: Bool = false) -> BrowserTab {
   var story = Tale(hero)
   for move in moves { expect story.play(move) }
 
   tab = open_blank_tab()
   tab.set_reduced_motion(true)
+  if has_touch_screen { tab.add_touch_screen() }
   tab.visit("/")
   tab.store(:local, "tale", json.encode(Saved { hero, moves }))
   tab.reload()

@@ -27,3 +27,8 @@ dialog.reference { width: min(36rem, 100vw - 1.5rem); max-width: none; backgroun
   .top-bar { gap: .3rem; padding-inline: .5rem }
   .tools button { padding-inline: .55rem }
 }
+
+/* The narrowest phones have no room for the player's portrait beside "Housewarming". */
+@media (width < 22.5rem) {
+  .name .portrait { display: none }
+}

@@ -1,5 +1,5 @@
 import test_tabs { css }
-import ../game { open_saved }
+import ../game { flawless_year, open_saved }
 import ../playing { clumsy_housewarming }
 
 with test_tabs
@@ -37,4 +37,18 @@ test "starting over asks first, and then forgets everything" {
   tab.click("Start a new tale")
   tab.click("Begin as Fox")
   expect tab.is_visible("Your Housewarming") and tab.count(css(".need")) == 0
+}
+
+test "at 320 pixels wide, the three buttons are wholly in view all year" {
+  set_time_limit(120s)
+  has_touch_screen = each(false, true)
+  year = flawless_year(:fox)
+  for played in 0..=year.size {
+    tab = open_saved(:fox, year[..played], has_touch_screen: has_touch_screen)
+    tab.resize(320, 568)
+    buttons = tab.bounding_boxes(css(".top-bar button"))
+    expect buttons.size == 3 and buttons.all(it => it.x >= 0.0 and it.x + it.width <= 320.0)
+    expect not tab.overflows_horizontally(css("html, .top-bar, .year"))
+    tab.close()
+  }
 }
