@@ -9,13 +9,16 @@ pub fn begin_as_fox() -> BrowserTab {
 }
 
 // Each place is a guest and their vessel, in the order of the seats.
-pub fn serve(tab: BrowserTab, food: Str, places: [(Str, Str)]) {
+pub fn lay(tab: BrowserTab, food: Str, places: [(Str, Str)]) {
   tab.click(food)
   for i, (guest, vessel) in places {
     tab.click("Seat {guest} {["by the fire", "under the lantern", "by the window"][i]}")
     tab.click("{vessel} for {guest}")
   }
+}
 
+pub fn serve(tab: BrowserTab, food: Str, places: [(Str, Str)]) {
+  lay(tab, food, places)
   tab.click("Serve dinner")
 }
 
@@ -32,4 +35,10 @@ pub fn clumsy_housewarming() -> List<Move> {
 // The text of one part of a guest's place, counting seats from the fire.
 pub fn at_seat(tab: BrowserTab, seat: Int, part: Str) -> List<Text> {
   tab.texts(css(".places > li:nth-of-type({seat}) {part}"))
+}
+
+// Presses "Check my table", and returns what the storyteller says.
+pub fn check_table(tab: BrowserTab) -> List<Text> {
+  tab.click("Check my table")
+  tab.texts(css(".check p"))
 }

@@ -32,6 +32,11 @@
 .telling:empty { display: none }
 .telling .topics { justify-content: center }
 .telling .topics span { flex-basis: 100% }
+.check { display: grid }
+.check button { border: 1.5px solid; background: var(--paper); color: var(--blue); font-size: 1rem }
+.check button:enabled:hover { background: #ffe9ad }
+.check [role=status] { scroll-margin: .5rem }
+.check p { margin-top: .4rem; padding: .35rem .55rem; border-inline-start: 4px solid var(--tone); border-radius: 8px; background: var(--paper); font-style: italic; line-height: 1.3; text-align: start }
 .evidence { display: grid; gap: .3rem; margin: .2rem 0 .5rem; padding: 0; list-style: none; font-style: italic; line-height: 1.3 }
 .answers { display: grid; grid-template-columns: repeat(auto-fit, minmax(9rem, 1fr)); gap: .5rem }
 .answers button { border-color: var(--tone); background: var(--tone) }

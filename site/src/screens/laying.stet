@@ -4,11 +4,12 @@ import extra/sortable
 import ../art/diner { Diner }
 import ../art/room { Room }
 import ../rules/animals { Animal }
+import ../rules/checking { Offense, offenses }
 import ../rules/occasions { is_in_cupboard, larder }
-import ../rules/setting { Draft, PlaceCard }
+import ../rules/setting { Draft, PlaceCard, Setting }
 import ../rules/tale { Move, Tale }
 import ../rules/things { Seat, Vessel }
-import ../words/narration { listed, opening }
+import ../words/narration { forewarning, listed, opening }
 import ../words/speeches { complaint }
 import ./notes { Notes, standing }
 import ./parts { Heading }
@@ -86,6 +87,13 @@ pub view Laying(tale: Tale, on.play: Move) {
       }
     </sortable.Column>
     <footer>
+      // The key is all that an answer depends on, so the answer goes when any of it changes.
+      <Check
+        key={(@draft, tale.memories, tale.apologies)}
+        tale={tale}
+        setting={@draft.finished()}
+        on.play={on.play(value)}
+      />
       <button
         class="primary large"
         disabled={@draft.finished() is none}
@@ -97,6 +105,35 @@ pub view Laying(tale: Tale, on.play: Move) {
       <p class="muted" role="status">{still_to_do(@draft)}</p>
     </footer>
   </main>
+}
+
+// The answer comes between the two buttons, so that scrolling to it can't bring "Serve dinner" under
+// a finger that presses twice.
+view Check(tale: Tale, setting: Setting?, on.play: Move) {
+  var answer: List<Offense>? = none
+
+  fn check() {
+    found = offenses(tale, setting else return)
+    for offense in found {
+      if offense.is_unread { on.play(:open_letter(offense.warning.occasion)) }
+    }
+
+    @answer = found
+    Window.scroll_into_view("forewarnings")
+  }
+
+  <div class="check">
+    <button disabled={setting is none} on.click={check()}>
+      <Icon name={icons.search_check}/>
+      "Check my table"
+    </button>
+    <div id="forewarnings" role="status">
+      if @answer is some(found) {
+        if found.is_empty() { <p class="content">"Nobody will take offense."</p> }
+        for offense in found { <p class="insult">{forewarning(offense)}</p> }
+      }
+    </div>
+  </div>
 }
 
 // The evening's one question. The answer takes the focus from the button that asked it.

@@ -1,5 +1,6 @@
 // What the storyteller says.
 import ../rules/animals { Animal }
+import ../rules/checking { Offense }
 import ../rules/judging { Helping }
 import ../rules/occasions { Occasion }
 import ../rules/troubles { Trouble }
@@ -42,6 +43,31 @@ pub fn aside(helping: Helping) -> Text? {
 // The storyteller names a trouble as the guest does, but can't call a dislike their own.
 pub fn topic(trouble: Trouble) -> Text {
   if trouble is :distaste(flavor) { "the {flavor.name}" } else { subject(trouble) }
+}
+
+// What a check of the table says about one guest.
+pub fn forewarning(offense: Offense) -> Text {
+  (guest, warning) = (offense.guest.title, offense.warning)
+  how = match warning.source {
+    :watched => "you watched {guest} struggle with at your {warning.occasion.title}"
+    :confided => "{guest} told you of at their own table"
+    :letter => "{guest} wrote of in their {warning.occasion.short_title} letter"
+    :asked => "{guest} told you of when you asked"
+    :gossip => panic("a guest never hears the gossip about them")
+  }
+
+  var words = "{guest} will take offense at {topic(offense.trouble)}, which "
+  if warning.trouble != offense.trouble {
+    words.add("is no better than {topic(warning.trouble)} that ")
+  }
+
+  words.add("{how}.")
+  if offense.is_unread {
+    words.add(" That letter was still sealed, and has now been opened.")
+  }
+
+  if offense.breaks_word { words.add(" You would break your word to {guest}.") }
+  words
 }
 
 pub fn dinner_summary(hero: Animal, occasion: Occasion, helpings: [Helping]) -> Text {

@@ -1,5 +1,5 @@
 import ../rules/animals { Animal }
-import ../rules/judging { Memory }
+import ../rules/judging { Memory, Source }
 import ../rules/notebook { known_troubles, sealed_letters }
 import ../rules/tale { Tale, setting_from, visit_politely }
 
@@ -55,4 +55,27 @@ test "what the storyteller says that the player knew is what their notes said as
 
     visit_politely(edit tale)
   }
+}
+
+test "a check names the trouble, and the warning even if that was of a milder one" {
+  (source, how) = each(
+    (Source.watched, "you watched Stork struggle with at your May Day Supper"),
+    (Source.confided, "Stork told you of at their own table"),
+    (Source.letter, "Stork wrote of in their May Day letter"),
+    (Source.asked, "Stork told you of when you asked"),
+  )
+  (seen, link) = each(
+    (Trouble.too_shallow(:plate), "which"),
+    (Trouble.too_shallow(:bowl), "which is no better than the shallow soup in the bowl that"),
+  )
+  offense = Offense {
+    guest: :stork,
+    trouble: :too_shallow(:plate),
+    warning: Memory { animal: :stork, trouble: seen, source, occasion: :may_day },
+    is_unread: false,
+    breaks_word: false,
+  }
+
+  expect forewarning(offense)
+    == "Stork will take offense at the shallow soup on the plate, {link} {how}."
 }

@@ -1,0 +1,205 @@
+// Checking the table, from the button to the moral.
+import test_tabs { BrowserTab, css, open_tab }
+import ./game { open_saved, reading_letters, saying, sharp_eyed_dinners, until }
+import ./playing { at_seat, begin_as_fox, check_table, lay, serve }
+import ./rules/occasions { Occasion }
+import ./rules/tale { serving }
+
+with test_tabs
+
+const all_clear: List<Text> = ["Nobody will take offense."]
+
+fn has_answer(tab: BrowserTab) -> Bool { tab.count(css(".check p")) > 0 }
+
+fn stamps_on_serving(tab: BrowserTab) -> List<Text> {
+  tab.click("Serve dinner")
+  tab.texts(css(".stamp"))
+}
+
+// Fox has been sharp-eyed so far, and is about to lay this dinner.
+fn laying(occasion: Occasion, left_sealed: Occasion? = none) -> BrowserTab {
+  open_saved(:fox, reading_letters(sharp_eyed_dinners()[..Int(occasion)], left_sealed: left_sealed))
+}
+
+// Plays on politely from the dinner that's just been served, with sharp-eyed tables from then on.
+fn ending_after(tab: BrowserTab, served: Occasion) -> Text {
+  for dinner in sharp_eyed_dinners()[Int(served) + 1..] {
+    :serve(setting) = dinner else panic("that isn't a dinner")
+    pay_visit(tab, "Go home")
+    tab.click(css(".envelope"))
+    serve(
+      tab,
+      setting.food.label,
+      List.filled_by(3, i => (setting.guests[i].title, setting.vessels[i].name)),
+    )
+  }
+
+  pay_visit(tab, "Hear the moral")
+  tab.texts(css("h1"))[0]
+}
+
+fn pay_visit(tab: BrowserTab, way_home: Str) {
+  tab.click("See who invites you")
+  tab.click(css("main > footer button:first-of-type"))
+  tab.click(way_home)
+}
+
+test "a table can be checked just when it can be served, and accidents aren't foretold" {
+  tab = begin_as_fox()
+  tab.click("Seat Bear by the fire")
+  tab.click("Seat Stork under the lantern")
+  choices: List<Str> = ["fish broth", "bowl for Bear", "plate for Stork", "cup for Hare"]
+  for choice in each(choices, choices.reversed()) {
+    expect tab.is_disabled("Check my table") and tab.is_disabled("Serve dinner")
+    tab.click(choice)
+  }
+
+  expect not has_answer(tab) and check_table(tab) == all_clear
+  expect stamps_on_serving(tab) == ["Accident", "Accident", "Accident"]
+}
+
+test "a check leaves the question to be asked, and then goes by its answer" {
+  set_time_limit(120s)
+  tab = laying(:housewarming)
+  lay(tab, "grape juice", [("Stork", "jar"), ("Hare", "cup"), ("Bear", "bowl")])
+  expect check_table(tab) == all_clear
+  tab.click("Ask Hare about seats")
+  expect not has_answer(tab)
+  expect check_table(tab)
+    == ["Hare will take offense at the lantern, which Hare told you of when you asked."]
+  tab.click("Seat Hare by the window")
+  expect not has_answer(tab) and check_table(tab) == all_clear
+  expect stamps_on_serving(tab) == ["Content", "Delighted", "Content"]
+  expect ending_after(tab, :housewarming) == "The Tale of the Sharp-Eyed Fox"
+}
+
+test "the offended are named in the order of the seats, and may be served anyway" {
+  set_time_limit(120s)
+  tab = laying(:may_day)
+  lay(tab, "corn chowder", [("Stork", "jar"), ("Tortoise", "cup"), ("Crow", "crock")])
+  saved = tab.stored(:local, "tale")
+  for _ in 0..3 {
+    expect check_table(tab) == [
+      "Stork will take offense at the corn, which Stork told you of at their own table.",
+      "Tortoise will take offense at the cup, which Tortoise wrote of in their May Day letter.",
+    ]
+  }
+
+  expect tab.stored(:local, "tale") == saved
+  expect stamps_on_serving(tab) == ["Insult", "Insult", "Accident"]
+  expect ending_after(tab, :may_day) == "The Tale of the Forgetful Fox"
+}
+
+test "a check says nothing of what only the Magpie has told" {
+  set_time_limit(120s)
+  tab = laying(:midsummer)
+  lay(tab, "corn chowder", [("Hare", "crock"), ("Crow", "cup"), ("Bear", "bowl")])
+  expect check_table(tab) == all_clear
+  expect stamps_on_serving(tab)[0] == "Accident"
+  expect ending_after(tab, :midsummer) == "The Tale of the Sly Fox"
+}
+
+test "of two troubles, a check names just the one that will be blamed" {
+  tab = laying(:midsummer)
+  lay(tab, "grape juice", [("Hare", "cup"), ("Bear", "bowl"), ("Crow", "crock")])
+  expect check_table(tab)
+    == ["Crow will take offense at the grapes, which Crow wrote of in their Midsummer letter."]
+  tab.click("Serve dinner")
+  expect at_seat(tab, 3, ".complaint")
+    == ["Grapes give me the hiccups.", "By the window, the draft ruffles every feather."]
+  expect at_seat(tab, 3, ".verdict")[0].starts_with("And you knew about my dislike of grapes!")
+}
+
+test "a check says that the player would break their word, in time to keep it" {
+  set_time_limit(120s)
+  var dinners = sharp_eyed_dinners()
+  dinners[1] = serving(:pea_soup, [:crow, :tortoise, :stork], [:crock, :cup, :jar])
+  year = saying(dinners, [(:may_day, :apologize(:tortoise))])
+  tab = open_saved(:fox, until(year, :harvest, :laying) + [:open_letter(:harvest)])
+  lay(tab, "pea soup", [("Stork", "crock"), ("Tortoise", "jug"), ("Hare", "cup")])
+  expect check_table(tab) == [
+    "Tortoise will take offense at the jug, which is no better than the cup that Tortoise wrote of in their May Day letter. You would break your word to Tortoise.",
+  ]
+  lay(tab, "pea soup", [("Stork", "jug"), ("Tortoise", "plate"), ("Hare", "cup")])
+  expect check_table(tab) == all_clear
+  tab.click("Serve dinner")
+  expect at_seat(tab, 2, ".word")
+    == ["You have kept your word. Let us forget all about your May Day Supper."]
+  expect ending_after(tab, :harvest) == "The Tale of the Sorry Fox"
+}
+
+test "the answer goes when the table changes, and doesn't come back with the old table" {
+  (change, undo) = each(
+    ("pea soup", "grape juice"),
+    ("plate for Hare", "cup for Hare"),
+    ("Seat Hare by the fire", "Seat Hare by the window"),
+  )
+  tab = begin_as_fox()
+  lay(tab, "grape juice", [("Stork", "jar"), ("Bear", "bowl"), ("Hare", "cup")])
+  expect check_table(tab) == all_clear
+  for step in [undo, "Notebook", "Close"] { tab.click(step) }
+  expect has_answer(tab)
+  for step in [change, undo] {
+    tab.click(step)
+    expect not has_answer(tab)
+  }
+}
+
+test "the answer goes when a guest is dragged to another seat" {
+  tab = begin_as_fox()
+  lay(tab, "grape juice", [("Stork", "jar"), ("Bear", "bowl"), ("Hare", "cup")])
+  expect check_table(tab) == all_clear
+  tab.point_at(css(".places > li:nth-of-type(1) .room"), 100.0, 100.0)
+  tab.pointer_down()
+  tab.point_at(css(".places"), 200.0, 100.0)
+  tab.point_at(css(".places"), tab.bounding_box(css(".places")).width - 40.0, 100.0)
+  tab.pointer_up()
+  expect at_seat(tab, 3, "h2") == ["Stork by the window"] and not has_answer(tab)
+}
+
+test "the answer goes when a question is asked in another tab" {
+  first = begin_as_fox()
+  lay(first, "grape juice", [("Stork", "jar"), ("Hare", "cup"), ("Bear", "bowl")])
+  expect check_table(first) == all_clear
+  open_tab("/").click("Ask Hare about seats")
+  expect not has_answer(first)
+}
+
+test "a check opens the sealed letter that it cites, so serving anyway is knowing better" {
+  set_time_limit(120s)
+  checks = each(true, false)
+  tab = laying(:may_day, left_sealed: :may_day)
+  lay(tab, "pea soup", [("Crow", "crock"), ("Tortoise", "cup"), ("Stork", "jar")])
+  if checks {
+    warning =
+      "Tortoise will take offense at the cup, which Tortoise wrote of in their May Day letter."
+    expect check_table(tab) == ["{warning} That letter was still sealed, and has now been opened."]
+    expect tab.has_text(css(".letter"), "My beak won’t reach into the cup.")
+    expect at_seat(tab, 2, ".need") == ["Can’t reach into the cup wrote to you"]
+    expect check_table(tab) == [warning]
+  }
+
+  expect stamps_on_serving(tab)[1] == "Insult"
+  expect tab.count(css(".truth")) == if checks { 0 } else { 1 }
+  _ = ending_after(tab, :may_day)
+  expect tab.texts(css(".reckoning li")).last()
+    == if checks { "1 wrong when you knew better" } else { "1 wrong for want of opening a letter" }
+}
+
+test "a check leaves a letter sealed if it doesn't cite it, and opening it keeps the answer" {
+  tab = laying(:may_day, left_sealed: :may_day)
+  lay(tab, "pea soup", [("Crow", "cup"), ("Tortoise", "plate"), ("Stork", "jar")])
+  expect check_table(tab) == all_clear
+  tab.click("Open a letter from Tortoise")
+  expect has_answer(tab)
+}
+
+test "of a guest's two sealed letters, a check opens just the one that they'd quote" {
+  // Tortoise wrote of the cup for May Day, and of the window for Harvest.
+  year = reading_letters(sharp_eyed_dinners()[..3], left_sealed: :may_day)
+  tab = open_saved(:fox, year.filter(it => it != :open_letter(:harvest)))
+  lay(tab, "pea soup", [("Hare", "plate"), ("Stork", "jug"), ("Tortoise", "cup")])
+  expect check_table(tab).last()
+    == "Tortoise will take offense at the cup, which Tortoise wrote of in their May Day letter. That letter was still sealed, and has now been opened."
+  expect tab.texts(css(".sealed")) == ["Open Tortoise’s Harvest letter"]
+}
