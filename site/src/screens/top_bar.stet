@@ -110,5 +110,9 @@ view Manners() {
       <b>"You may tell. "</b>
       "Once you’ve answered your host, at any visit but the last, you may tell the table one of your own needs. Only your host and their other guest will remember it, and they’ll take care over it whenever they mean well."
     </li>
+    <li>
+      <b>"You may check. "</b>
+      "Once your table is laid, press “Check my table” to hear who would take offense, and why. It won’t tell you of accidents that they’d forgive. If their warning is in a letter that’s still sealed, checking opens it. Check as often as you like, and serve anyway if you choose. It doesn’t use up your question."
+    </li>
   </ul>
 }
