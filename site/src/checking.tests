@@ -203,3 +203,34 @@ test "of a guest's two sealed letters, a check opens just the one that they'd qu
     == "Tortoise will take offense at the cup, which Tortoise wrote of in their May Day letter. That letter was still sealed, and has now been opened."
   expect tab.texts(css(".sealed")) == ["Open Tortoise’s Harvest letter"]
 }
+
+test "on a phone, the whole answer comes into view, and a second press doesn't serve dinner" {
+  set_time_limit(120s)
+  (width, height) = each((390, 800), (320, 568))
+  (food, places, lines) = each(
+    ("pea soup", [("Stork", "jug"), ("Tortoise", "plate"), ("Hare", "cup")], 1),
+    ("sweetcorn", [("Stork", "crock"), ("Hare", "plate"), ("Tortoise", "jug")], 3),
+  )
+
+  // Hare has been under the lantern, Tortoise has heard an apology, and no letter has been opened.
+  var dinners = sharp_eyed_dinners()
+  dinners[0] = serving(:grape_juice, [:stork, :hare, :bear], [:jar, :cup, :bowl])
+  dinners[1] = serving(:pea_soup, [:crow, :tortoise, :stork], [:crock, :cup, :jar])
+  year = until(saying(dinners, [(:may_day, :apologize(:tortoise))]), :harvest, :laying)
+  tab = open_saved(:fox, year.filter(it => it is not :open_letter(_)), has_touch_screen: true)
+  tab.resize(width, height)
+  lay(tab, food, places)
+
+  // The button is as low on the screen as it can be.
+  button = tab.bounding_box(css(".check button"))
+  tab.scroll_by(css("main"), 0.0, button.y + button.height - F64(height))
+  expect (tab.bounding_box(css(".check button")).y + button.height - F64(height)).abs() < 1.0
+  tab.point_at(css(".check button"), 40.0, button.height - 5.0)
+  for _ in 0..2 {
+    tab.pointer_down()
+    tab.pointer_up()
+    answer = tab.bounding_boxes(css(".check p"))
+    expect answer.size == lines and not tab.overflows_horizontally(css("html"))
+    expect answer.all(it => it.y >= 0.0 and it.y + it.height <= F64(height))
+  }
+}

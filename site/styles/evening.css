@@ -62,6 +62,13 @@
   .laying .notes { grid-area: notes; margin-inline: .7rem }
   .laying .foods { grid-template-columns: repeat(4, auto) }
 
+  /* The buttons that check and serve share a row, with the check's answer below it. */
+  .laying > footer { grid-template-columns: 1fr 1fr; row-gap: 0 }
+  .laying .check { display: contents }
+  .laying > footer button { grid-row: 1; height: auto; padding-inline: .4rem; font-size: 1rem }
+  .laying > footer [role=status] { grid-column: span 2 }
+  .laying > footer > p { margin-top: .4rem }
+
   /* A visit has the player's dish, then the host's reply once there is one, then what to do next. */
   .visiting { grid-template: none / minmax(0, 27rem); justify-content: center }
   .visiting .places { display: contents }

@@ -89,7 +89,7 @@ pub view Laying(tale: Tale, on.play: Move) {
     <footer>
       // The key is all that an answer depends on, so the answer goes when any of it changes.
       <Check
-        key={(@draft, tale.memories, tale.apologies)}
+        key={(@draft, copy tale.memories, copy tale.apologies)}
         tale={tale}
         setting={@draft.finished()}
         on.play={on.play(value)}
@@ -107,7 +107,7 @@ pub view Laying(tale: Tale, on.play: Move) {
   </main>
 }
 
-// The answer comes between the two buttons, so that scrolling to it can't bring "Serve dinner" under
+// The answer comes just below its button, so that scrolling to it can't bring "Serve dinner" under
 // a finger that presses twice.
 view Check(tale: Tale, setting: Setting?, on.play: Move) {
   var answer: List<Offense>? = none
