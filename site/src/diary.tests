@@ -2,7 +2,7 @@
 // plain model of the rules, which knows nothing but the words on the screen and the guest lists.
 import random
 import test_tabs { BrowserTab, css, open_blank_tab }
-import ./playing { at_seat, serve }
+import ./playing { at_seat, check_table, lay }
 import ./rules/animals { Animal }
 import ./rules/judging { Source }
 import ./rules/occasions { Occasion, flawless_setting }
@@ -65,6 +65,67 @@ fn Diary.ask(edit self, tab: BrowserTab, guest: Str, topic: Topic) {
   tab.click("Ask {guest} about {topic.name}")
   [answer] = tab.texts(css(".question")) else panic("there should be just one answer")
   @hear(guest, trouble_in(answer), :asked)
+}
+
+// What a check of the table said that a guest would do.
+data Forecast { guest: Text, blamed: Trouble, breaks_word: Bool }
+
+// Each line has to cite a warning that the player was shown, or else say that it opened a letter.
+fn Diary.check(edit self, tab: BrowserTab) -> List<Forecast> {
+  lines = check_table(tab)
+  var forecasts = List<Forecast>()
+  if lines == ["Nobody will take offense."] { return forecasts }
+  expect not lines.is_empty()
+  for line in lines {
+    (guest, some(rest)) = line.cut_text(" will take offense at ") else panic("it names no guest")
+    (topic, some(reason)) = rest.cut(',') else panic("it gives no reason")
+    (how, _) = reason.cut('.')
+    blamed = trouble_named(topic)
+    warning = match how.cut_text("no better than ") {
+      (_, some(milder)) => trouble_named(milder.cut_text(" that ").0)
+      (_, none) => blamed
+    }
+
+    at = @heard.find_where(
+      it => it.guest == guest and (it.trouble else warning) == warning and check_cites(how, it)
+    ) else panic("“{line}” cites no warning")
+    expect line.contains("still sealed") == (@heard[at].trouble is none)
+    expect warning.warns_of(blamed)
+    @heard[at].trouble = warning
+    forecasts.push(Forecast { guest, blamed, breaks_word: line.contains("break your word") })
+  }
+
+  forecasts
+}
+
+fn trouble_named(topic: Str) -> Trouble {
+  :out_of_reach(
+    Vessel.all.first_where(it => topic == "the {it.name}") else return trouble_in(topic)
+  )
+}
+
+fn check_cites(how: Str, warning: Heard) -> Bool {
+  match warning.source {
+    :watched => how.ends_with("struggle with at your {dinner_names[warning.dinner]}")
+    :letter => how.ends_with("{Occasion.all[warning.dinner].short_title} letter")
+    :confided => how.ends_with("at their own table")
+    :asked => how.ends_with("when you asked")
+    :gossip => false
+  }
+}
+
+// What a check should have said, going by the dinner that's now on the screen.
+fn outcome(tab: BrowserTab, guests: [Animal]) -> List<Forecast> {
+  [1, 2, 3].filter(seat => at_seat(tab, seat, ".stamp") == ["Insult"]).map(seat => {
+    troubles = at_seat(tab, seat, ".complaint").map(it => trouble_in(it))
+    verdict = at_seat(tab, seat, ".verdict")[0].replace("!", ".")
+    [blamed] = said_of(verdict, "And you knew", troubles) else panic("they should blame just one")
+    Forecast {
+      guest: guests[seat - 1].title,
+      blamed,
+      breaks_word: at_seat(tab, seat, ".word").any(it => it.contains("broke your word")),
+    }
+  })
 }
 
 // The positions of the partings that are owed. One that has come back is older than any other that
@@ -392,6 +453,7 @@ data Evening {
   question: (Int, Topic)? = none,
   apology_choice: Int? = none,
   tells: Topic? = none,
+  checks: Bool = false,
 }
 
 fn play_year(hero: Animal, evenings: [Evening]) {
@@ -412,11 +474,14 @@ fn play_year(hero: Animal, evenings: [Evening]) {
     diary.dinner = dinner
     diary.read_post(tab, evening.opens_letter)
     if evening.question is some((seat, topic)) { diary.ask(tab, setting.guests[seat].title, topic) }
-    serve(
+    lay(
       tab,
       setting.food.label,
       List.filled_by(3, i => (setting.guests[i].title, setting.vessels[i].name)),
     )
+    forecasts = if evening.checks { some(diary.check(tab)) } else { none }
+    tab.click("Serve dinner")
+    if forecasts is some(foretold) { expect foretold == outcome(tab, setting.guests) }
     expect tab.texts(css("h1")) == ["Your {dinner_names[dinner]}"]
     for i, guest in setting.guests {
       card = at_seat(tab, i + 1, "h2")[0]
@@ -466,5 +531,20 @@ test "and to what they've asked, said sorry for and told" {
     question: (rng.below(3), Topic.all[rng.below(3)]),
     apology_choice: rng.below(6),
     tells: Topic.all[rng.below(3)],
+  }))
+}
+
+test "and to what a check of each table has told them, which always comes true" {
+  set_time_limit(120s)
+  hero = each(Animal.all)
+  var rng = random.new(Int(hero))
+  play_year(hero, List.filled_by(5, _ => Evening {
+    table_choice: (u8(rng.below(256)), u8(rng.below(256)), u8(rng.below(256))),
+    is_careful: false,
+    opens_letter: rng.below(4) == 0,
+    accuses: false,
+    question: (rng.below(3), Topic.all[rng.below(3)]),
+    apology_choice: rng.below(6),
+    checks: true,
   }))
 }
