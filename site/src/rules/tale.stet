@@ -331,6 +331,11 @@ pub fn Tale.play(edit self, move: Move) -> Bool {
   claim @answers
     == if result and move is :answer(answer) { old @answers + [answer] } else { old @answers }
 
+  // Each guest is judged by what they remembered as they sat down, which a check relies on.
+  claim every i in (old @helpings.size)..@helpings.size {
+    @helpings[i].reaction == judge(@helpings[i].place, old @memories)
+  }
+
   // Only the player says sorry, and it's for the dinner that's just been served.
   claim @apologies[(old @apologies.size)..].map(it => (it.guest, it.occasion))
     == if result and move is :apologize(guest) { [(guest, @occasion)] } else { [] }
