@@ -10,7 +10,7 @@ Click to choose, and drag a guest or use the three buttons by their name to chan
 you've learned is noted under each guest. The tale is saved in the browser after each move, but a
 half-laid table isn't. On a phone, the Housewarming is laid in under 1,400 pixels, and a visit has your
 own dish first and then the question, ahead of the other diners. Once you've answered, the host's reply
-comes before the way home.
+comes before the way home. The page fits 320 pixels, where the top bar leaves out your portrait.
 
 It's a page of HTML and SVG, written in Stet. Stet's pages are experimental, and this one has been
 tried only in Chromium.
@@ -61,6 +61,12 @@ Otherwise it says "Nobody will take offense." It never speaks of what would be f
 - A guest takes offense over a sealed letter too, so the check has to name that trouble. That tells you
   what the letter said, so **the check opens any sealed letter that it cites,** and says so. If you serve
   anyway, you knew better. It opens no other letter, and changes nothing else.
+- Proved, for any tale and any table that can be served: serving it offends just the guests that the
+  check found, in that order, and each blames the trouble and cites the warning that it found. So if it
+  found nobody, nobody takes offense. It finds a broken word just if serving would break one, and knows
+  just which of its warnings are still sealed. Opening a letter changes nobody's offense.
+- Only tested: the words, the button, that the answer comes into view and goes when it should, and that
+  the page opens just the letters that were cited.
 
 ## The rules that it keeps
 
@@ -160,9 +166,9 @@ don't say which moves are allowed, so it's only tested that a year can be played
 every dinner, as every animal, has a way to suit all three guests. That a saved table has three guests
 and three vessels is checked as it's read.
 
-To join the rules to the page, diary.tests plays 30 whole years in Chromium, and speaks up in 12 of
-them. It writes down only what the screen shows, and checks each verdict, repayment, noted trouble,
-piece of evidence and final count against that.
+To join the rules to the page, diary.tests plays 36 whole years in Chromium. It speaks up in 18 of
+them, and checks every table in 6. It writes down only what the screen shows, and compares each check,
+verdict, repayment, noted trouble, piece of evidence and final count with that.
 
 ## The code
 
@@ -174,6 +180,7 @@ piece of evidence and final count against that.
 | screens/ | The cover, laying the table, dinner, a visit and the ending |
 | game.stet | Saves the moves, and replays them |
 | asking.tests, apologizing.tests, telling.tests | Each thing that the player can say, from the button to the moral |
+| checking.tests | Checking the table, likewise. Its rule and proofs are in rules/checking.stet |
 | measuring.tests | Measures a picture, for the screens' tests |
 
 The page uses Stet's look, icons, dialogs, tooltips and extra/sortable. It's always light, like a

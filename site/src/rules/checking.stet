@@ -68,6 +68,7 @@ pub proof fn a_check_comes_true(tale: Tale, setting: Setting) {
       .map(it => (it.place.animal, it.reaction))
     == offenses(tale, setting).map(it => (it.guest, Reaction.offended(it.trouble, it.warning)))
 
+  // With just three seats, the prover can try each way that they might go.
   spec served = dinner_served(tale, setting)
   spec places = setting.places()
   prove served == [served[0], served[1], served[2]]

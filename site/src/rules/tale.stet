@@ -354,7 +354,8 @@ pub fn Tale.play(edit self, move: Move) -> Bool {
     @memories[(old @memories.size)..].all(it => it.source != :asked)
   }
 
-  // A letter stays sealed until the player opens it, or an offended guest quotes it.
+  // A letter stays sealed until the player opens it, by hand or by a check that cites it, or an
+  // offended guest quotes it.
   claim every letter: Occasion {
     @opened_letters.has(letter)
       == ((old @opened_letters).has(letter)
