@@ -20,6 +20,10 @@ tried only in Chromium.
     stet prove
     stet release        # writes the site to site/dist
 
+Below, a *helping* is what one guest is served at one dinner. A *trouble*, or difficulty, is a vessel,
+food or seat that doesn't suit them. A guest who takes offense has a *grievance*, which waits in a *line*
+to be repaid.
+
 ## Speaking up
 
 There are three things that you can say. All are optional, and Manners explains them.
@@ -61,10 +65,11 @@ Otherwise it says "Nobody will take offense." It never speaks of what would be f
 - A guest takes offense over a sealed letter too, so the check has to name that trouble. That tells you
   what the letter said, so **the check opens any sealed letter that it cites,** and says so. If you serve
   anyway, you knew better. It opens no other letter, and changes nothing else.
-- Proved, for any tale and any table that can be served: serving it offends just the guests that the
-  check found, in that order, and each blames the trouble and cites the warning that it found. So if it
-  found nobody, nobody takes offense. It finds a broken word just if serving would break one, and knows
-  just which of its warnings are still sealed. Opening a letter changes nobody's offense.
+- Proved: if you serve the table that you checked, the guests that the check found take offense, and
+  nobody else does. It has them in the order of the seats, each with the trouble that they then blame
+  and the warning that they cite.
+- Proved: the check is right about whether you'd break your word, and about whether a warning is in a
+  sealed letter. Opening a letter doesn't change who would take offense, or why.
 - Only tested: the words, the button, that the answer comes into view and goes when it should, and that
   the page opens just the letters that were cited.
 
@@ -74,12 +79,12 @@ Otherwise it says "Nobody will take offense." It never speaks of what would be f
 they saw you watch them struggle, told you, answered you, or wrote to you. Belief isn't truth: they assume
 that you've opened their letter, and they don't know what the Magpie has whispered.
 
-- Proved, for any series of moves: every offense is at a difficulty that the guest really had, and
-  rests on that guest's own memory from before the dinner, which is never gossip. A guest who has
-  such grounds always takes offense. They remember every struggle at your table, and none that didn't
-  happen. They remember confiding only at their own table, and answering just when you asked. Letters,
-  gossip, confidences and answers are true, an answer is on the topic that you asked about, and nothing
-  that has happened is ever rewritten.
+- Proved: a guest takes offense just if they really have a difficulty, and remember that you were
+  warned of it before that dinner. The Magpie's gossip never counts.
+- Proved: guests remember every struggle at your table, and none that didn't happen. They remember
+  confiding only at their own table, and answering just when you asked. No move rewrites the past.
+- Proved: letters, gossip, confidences and answers are true, and an answer is on the topic that you
+  asked about.
 - Guests expect you to reason that a narrower, deeper vessel is no better, and likewise shallower
   soup. It's proved that whatever they expect you to foresee really would go wrong. That they expect
   all of it is only tested, for every pair of vessels.
@@ -112,14 +117,13 @@ stop anyone eating.
 line is your next host, and repays in kind. A guest who's delighted before their turn lets it go, and
 the year can end with some still owed.
 
-- Proved, for any series of moves: no guest gets even twice for the same dinner. Each repayment
-  carries its host's own grievance from a dinner that you had really given, and is a vessel for a
-  vessel, a food for a food or a seat for a seat. While anything is in the line, each visit repays
-  a grievance that joined it at the earliest dinner, the oldest of those first, and never one that was
-  let go.
-- Proved: a grievance that you've apologized for is repaid only once that guest has come to their next
-  dinner and taken offense there. So it's never repaid while it waits, or after you've kept your word or
-  been trusted.
+- Proved: no guest gets even twice for the same dinner. A host repays only offense that they took
+  themselves, with a vessel for a vessel, a food for a food or a seat for a seat.
+- Proved: while anything is in the line, each visit is a repayment, and no grievance jumps ahead of one
+  that joined at an earlier dinner. Of those that joined at the same dinner, an older one goes first.
+  One that was let go is never repaid.
+- Proved: a grievance that you've apologized for is repaid only if you've since broken your word, by
+  offending that guest at their next dinner.
 - Proved: a host with nothing to repay causes no trouble that they could have foreseen from watching
   you, or from what you told a table that they were at.
 - Only tested: that the line is that of a plain queue after every move, that nobody else learns what
@@ -138,33 +142,42 @@ who forgave is asked again, and the year's last host promises none.
 **The moral goes by what you really knew,** which includes gossip and leaves out a sealed letter. Once
 an offended guest or a check of your table has told you what a letter said, it counts as opened.
 
-- Proved, for any series of moves: you knew better just if, when dinner was served, you had seen,
-  heard or read a warning of something wrong with that dish, however long before. That includes any
-  warning that an offended guest has reminded you of.
-- Proved: you're praised just if you never served a dish that you'd been warned of, even in a sealed
-  letter, and never accused a host who meant well. You're called unkind just if you knew better. The
-  ending counts each helping once.
-- Proved: of Sorry and Forgetful, you're Sorry just if a guest whom you knowingly insulted was
-  delighted, or saw you keep your word, at a dinner after the last one at which you knew better about
-  any dish, even a forgiven one. One such guest is enough, and they may already have got even.
-- Only tested: the size of each count, and when it's enough to be called spiteful or sly.
+- Proved: you knew better just if, when dinner was served, you had seen, heard or read a warning of
+  something wrong with that dish, however long before. That includes any warning that an offended guest
+  has reminded you of.
+- Proved: you're Sharp-Eyed or Kindly just if you never served a dish that you'd been warned of, even in
+  a sealed letter, and never accused a host who meant well.
+- Proved: you're Sly, Spiteful, Sorry or Forgetful just if you knew better at least once.
+- Only tested: when it's Sly or Spiteful. You're Sly if more of the helpings that you knew were
+  wrong were forgiven than gave offense. Failing that, you're Spiteful if three or more gave offense.
+- Proved: if you knew better and are neither of those, you're Sorry just if you made amends, and
+  otherwise Forgetful. To make amends, delight a guest whom you knowingly insulted, or keep your word to
+  them. It must be at a later dinner than any at which you knew better, even about a dish that was
+  forgiven. One such guest is enough, and they may already have got even.
+- Proved: the ending's counts add up to the number of helpings. That each count is right is only tested.
 
 **Whatever the storyteller says that you knew, or didn't, is true.** If a guest blames you for a trouble
 that you didn't know of, and you knew of another in that dish, the storyteller says both, and it counts
 as knowing better. A sealed letter is no excuse for what you knew some other way. If the Magpie told you
 of only some of a forgiving guest's troubles, the storyteller says which.
 
-- Proved: each helping records just those of its troubles that you'd been warned of as it was served,
-  leaving out sealed letters. A guest who blames you for any other is going by a letter.
+- Proved: you count as knowing of a trouble just if you'd been warned of it when the dish was served,
+  other than by a sealed letter. A guest who blames you for one that you didn't know of is going by a
+  letter.
 - Only tested: the storyteller's words, which are checked against the notes in generated years.
 
 ### Where the proofs stop
 
-The proofs are about site/src/rules, and say nothing of the words, the pictures or the saving. They
-take `Place.suffers` as the meaning of a difficulty, and `Trouble.warns_of` as that of a warning. They
-don't say which moves are allowed, so it's only tested that a year can be played to its end, and that
-every dinner, as every animal, has a way to suit all three guests. That a saved table has three guests
-and three vessels is checked as it's read.
+The proofs hold for any series of moves. They're about site/src/rules, and say nothing of the words,
+the pictures or the saving.
+
+- They start from a finished table. That the food, seats and vessels that you chose on the screen are
+  the ones that are checked and served is only tested.
+- They take as given what counts as a difficulty (`Place.suffers`), and which troubles a warning covers
+  (`Trouble.warns_of`).
+- They don't promise that any move is allowed. So it's only tested that a year can be played to its end,
+  and that every dinner, as every animal, has a way to suit all three guests.
+- That a saved table has three guests and three vessels is checked as it's read.
 
 To join the rules to the page, diary.tests plays 36 whole years in Chromium. It speaks up in 18 of
 them, and checks every table in 6. It writes down only what the screen shows, and compares each check,
