@@ -42,3 +42,47 @@ TICKET.md's Sharp-Eyed year.
    letter pushes "Check my table" down. A second click in the same spot, 0.6 seconds later, chose corn
    chowder and cleared the answer. At the first visit, the same on "An insult" pressed "Go home", which
    skips the chance to tell.
+
+## 2027-01-09, at 393d29b: no bug found
+
+### What was tried
+
+This review looked where the first didn't. The code was read, and the released page was played in
+Chromium.
+
+- The morals that the first review's random years missed, in 42 years as all six animals. Tables that a
+  separate model found faultless ended Sharp-Eyed, with the letters open or sealed, or Suspicious if the
+  hosts were accused. Random tables, laid again until the check was clear, ended Kindly or Sly, with no
+  Insult and just the model's Accidents. The ticket's cases 1 and 3 to 6 came out as written.
+- Every move from one seat to another, by dragging and by tapping the handle, with a finger and a mouse,
+  at four widths. Also a swipe, a long press, and checking or serving with a guest picked up. Each guest
+  landed where they were put.
+- A whole year by the keyboard alone, and three by touch with the animations on. Every control that was
+  needed could be reached, and each host's reply came into view.
+- Every screen of a year full of grudges, at 13 widths from 320 to 1,152 pixels. No words were cut off by
+  their card, button or dialog. The table was legible in dark mode and in high contrast.
+- The fitting room's 72 captions against the model, and its 36 pictures of soup by eye. All agreed.
+- Going Back to the page, and waking a frozen tab, after another tab had played on. Both caught up. A
+  question in one tab cleared the other's check. With storage blocked, a year plays out, with a warning.
+
+### For the owner to decide
+
+Each was seen, and none breaks the spec. As above, the cases are played as Fox, and change only what they
+name in TICKET.md's Sharp-Eyed year.
+
+1. **A click that slips 5 pixels is lost on a guest's card.** Press "jar" for Stork with a mouse, move 5
+   pixels within the button, and let go. No vessel is chosen, since the press counts as dragging Stork.
+   The seat and question buttons do the same, while a food button still works after 11 pixels. A young
+   player's hand often slips that far. Should a press on a button ever start a drag?
+2. **Adding an insult can improve the moral.** Serve Midsummer as Hare crock, Crow cup, Bear bowl, and the
+   year ends Sly. Make its food grape juice too, which Crow's letter warned of, and it ends Sorry, with a
+   happy portrait, since Midwinter's corn delights Crow. Nothing was put right with Hare. That's
+   README.md's rule, but should the worse year get the kinder ending?
+3. **A child who trusts the check is often called Sly.** Of the 24 years in which every table was checked
+   until "Nobody will take offense", 10 ended Sly, over something that the Magpie had said. The ticket asks
+   for that silence (case 4). But Manners says only that a check leaves out "accidents that they'd
+   forgive", and never mentions the Magpie. Should it say that gossip counts toward the moral?
+4. **The cover can open partway down.** At 844 by 390, "Tell another tale" leaves the page scrolled by 242
+   pixels, with the title out of sight. The other screens open with their heading in view.
+5. **Very large text scrolls sideways.** With the browser's font size at 24 pixels, in a window 390 wide,
+   the Housewarming is 416 wide. At 20 it fits.
