@@ -73,3 +73,43 @@ test "a kind host names just the told needs that changed the place, whatever the
     }
   }
 }
+
+// A host can only pick a trouble that they know of, so the page has to account for each one.
+test "whatever a host is said to have seen, been told or found out is true" (
+  hero: Animal,
+  evenings: [Evening; 5],
+) {
+  tale = Tale.replay(hero, attempts(hero, evenings))
+  for at, visit in tale.visits {
+    var seen = List<Trouble>(), told = List<Trouble>()
+    for i, earlier in tale.visits[..at] {
+      if not [earlier.host, earlier.witness].has(visit.host) { continue }
+      seen.append(earlier.place.troubles())
+      if evenings[i].tells is some(subject) { told.push(need(hero, subject)) }
+    }
+
+    secrets = visit.place.troubles().filter(
+      trouble => visit.repays is not none and not (seen + told).any(it => it.warns_of(trouble))
+    )
+    for answer in Answer.all {
+      words = reply(tale, visit, answer)
+      expect words.contains("Magpie") == not secrets.is_empty()
+      expect secrets.all(
+        it => words.contains("The Magpie told me of your trouble with {topic(it)}.")
+      )
+    }
+
+    lines = evidence(tale, visit)
+    expect Set.of(named_after(lines, " saw your trouble with ")) == Set.of(seen.map(cause))
+    expect Set.of(named_after(lines, " told of your trouble with ")) == Set.of(told.map(cause))
+    expect lines.any(it => it.contains("hadn’t seen")) == (seen + told).is_empty()
+
+    // What else the host knows would give them away, so the evidence can't speak of that.
+    expect not lines.any(it => it.contains("knew") or it.contains("Magpie"))
+    expect lines.last() == "Remember: a host with a grudge finds out what won’t suit you."
+  }
+}
+
+fn named_after(lines: [Text], opening: Str) -> List<Text> {
+  lines.filter_map(line => line.cut_text(opening).1.map(it => Text(it.cut_text(" at ").0)))
+}
