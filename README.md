@@ -53,6 +53,19 @@ visit says which of your troubles the host had seen or been told of, and what be
   that 900 years in which you say nothing have the verdicts, visits and morals that they had before you
   could speak.
 
+## Judging a host
+
+**Whatever the page says that a host had seen, been told or found out is true.** The evidence speaks only
+of what the host had seen, or been told by you. It always ends with the same reminder, that a host with a
+grudge finds out what won't suit you, and Manners says so too. Once you've answered, a host who repaid
+you names the trouble that they had from the Magpie, unless what they'd seen or been told at an earlier
+visit warned of it. A host who meant well never mentions the Magpie.
+
+- Proved: a trouble that's credited to the Magpie is really wrong with your place, and that host is
+  repaying you. The Magpie is credited just if no earlier visit had warned them of it.
+- Only tested: the words of the evidence and the reply, which are compared with a model in generated
+  years.
+
 ## Checking the table
 
 "Check my table" can be pressed whenever "Serve dinner" can, as often as you like, and Manners explains
@@ -193,6 +206,7 @@ verdict, repayment, noted trouble, piece of evidence and final count with that.
 | screens/ | The cover, laying the table, dinner, a visit and the ending |
 | game.stet | Saves the moves, and replays them |
 | asking.tests, apologizing.tests, telling.tests | Each thing that the player can say, from the button to the moral |
+| evidence.tests | What a host is said to have known |
 | checking.tests | Checking the table, likewise. Its rule and proofs are in rules/checking.stet |
 | measuring.tests | Measures a picture, for the screens' tests |
 

@@ -1,5 +1,6 @@
 // Saying sorry, from the apology to the moral.
 import test_tabs { BrowserTab, css }
+import ./evidence { reminder }
 import ./game { open_saved, saying, sharp_eyed_dinners, until }
 import ./playing { at_seat, serve }
 import ./rules/occasions { Occasion }
@@ -120,6 +121,7 @@ test "the evidence mentions an apology, and leaves out the dish that's on the ta
     "Crow left your Midsummer Dinner offended.",
     "You made an apology for that, and Crow is waiting for your Midwinter Feast.",
     "Crow saw your trouble with grapes at Bear’s.",
+    reminder,
   ]
 }
 

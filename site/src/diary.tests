@@ -2,6 +2,7 @@
 // plain model of the rules, which knows nothing but the words on the screen and the guest lists.
 import random
 import test_tabs { BrowserTab, css, open_blank_tab }
+import ./evidence { reminder }
 import ./playing { at_seat, check_table, lay }
 import ./rules/animals { Animal }
 import ./rules/judging { Source }
@@ -235,8 +236,8 @@ fn Diary.watch_guest(edit self, tab: BrowserTab, seat: Int, guest: Str) {
 
 // A vessel that's named with no word about its soup was out of reach.
 fn written_about(verdict: Str) -> Trouble {
-  (accusation, some(reminder)) = verdict.cut('!') else panic("“{verdict}” has no reminder")
-  topic = if reminder.contains("about it before") { accusation } else { reminder }
+  (accusation, some(citation)) = verdict.cut('!') else panic("“{verdict}” has no reminder")
+  topic = if citation.contains("about it before") { accusation } else { citation }
   vessel = Vessel.all.first_where(it => topic.contains("about the {it.name}"))
     else return trouble_in(topic)
   :out_of_reach(vessel)
@@ -257,7 +258,7 @@ fn Diary.pay_visit(edit self, tab: BrowserTab, accuses: Bool, tells: Topic?) {
   host = tab.texts(css("h1"))[0].replace("Dinner at ", "").replace("’s", "")
   is_awkward = tab.count(css(".complaint")) > 0
   if is_awkward {
-    expect tab.texts(css(".evidence li")) == @evidence(host) + @knowledge(host)
+    expect tab.texts(css(".evidence li")) == @evidence(host) + @knowledge(host) + [reminder]
   }
 
   troubles = tab.texts(css(".complaint")).map(it => trouble_in(it))
@@ -278,11 +279,13 @@ fn Diary.pay_visit(edit self, tab: BrowserTab, accuses: Bool, tells: Topic?) {
     @has_wronged_a_host = true
   }
 
-  if oldest is none {
-    expect not @lessons.any(
-      it => it.neighbor == host and troubles.any(now => it.trouble.warns_of(now))
-    )
-  }
+  // Only a host who repays goes against a warning, and one who had none credits the Magpie.
+  was_warned =
+    @lessons.any(it => it.neighbor == host and troubles.any(now => it.trouble.warns_of(now)))
+  expect oldest is not none or not was_warned
+  (_, secret) = tab.texts(css(".verdict"))[0].cut_text("The Magpie told me of your trouble with ")
+  expect secret.map(it => trouble_named(it.cut('.').0))
+    == if oldest is none or was_warned { none } else { troubles.first() }
 
   for trouble in troubles { @teach(host, witness, trouble, "saw") }
   for confidence in tab.texts(css(".confidence")) { @hear(host, trouble_in(confidence), :confided) }
@@ -314,7 +317,8 @@ fn Diary.knowledge(self, host: Str) -> List<Text> {
     "{host} {lesson.how} your trouble with {cause} at {at}."
   })
 
-  if lines.is_empty() { ["{host} knew of none of your troubles."] } else { lines }
+  if not lines.is_empty() { return lines }
+  ["{host} hadn’t seen any of your troubles, or been told of them by you."]
 }
 
 fn Diary.evidence(self, host: Str) -> List<Text> {

@@ -5,7 +5,7 @@ import ./rules/tale { Move, serving }
 
 with test_tabs
 
-const reminder = "Remember: a host with a grudge finds out what won’t suit you."
+pub const reminder = "Remember: a host with a grudge finds out what won’t suit you."
 
 // Fox's sharp-eyed year, with other tables for its first dinners.
 pub fn year_beginning(first_dinners: [Move]) -> List<Move> {
@@ -64,4 +64,10 @@ test "a host who has seen one trouble, and repays with another, had that from th
     == ["Stork saw your trouble with the jar at their own table.", reminder]
   expect reply_to(tab, "An accident")
     .contains("The Magpie told me of your trouble with the grapes.")
+}
+
+test "Manners has the reminder too" {
+  tab = open_saved(:fox, [])
+  tab.click("Manners")
+  expect tab.has_text(css(".manners"), "A host with a grudge finds out what won’t suit you")
 }

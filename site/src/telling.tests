@@ -1,6 +1,7 @@
 // Telling a table what the player needs, and what later hosts make of it.
 import test_tabs { css }
 import ./apologizing { word_trusted }
+import ./evidence { reminder }
 import ./game { open_saved, reading_letters, saying, sharp_eyed_dinners, until }
 import ./rules/occasions { Occasion }
 
@@ -56,5 +57,6 @@ test "the evidence says what the host has seen and been told, and at whose table
   expect tab.texts(css(".evidence li"))[2..] == [
     "Crow saw your trouble with grapes at Bear’s.",
     "Crow was told of your trouble with the fire at Bear’s.",
+    reminder,
   ]
 }

@@ -172,6 +172,30 @@ pub fn told_to(animal: Animal, visits: [Visit], tellings: [Telling]) -> List<Tro
   tellings.filter(telling => attended.any(it => it.occasion == telling.occasion)).map(it => it.need)
 }
 
+// The troubles that a host with a grudge had to find out about, since nothing that they'd seen or
+// been told at an earlier visit warned of them.
+pub fn found_out(visit: Visit, earlier: [Visit], tellings: [Telling]) -> List<Trouble> {
+  claim every trouble: Trouble {
+    result.has(trouble)
+      == (visit.repays is not none
+        and visit.place.suffers(trouble)
+        and not earlier.any(it => warned(it, visit.host, trouble, tellings)))
+  }
+
+  if visit.repays is none { return [] }
+  (seen, told) = (seen_by(visit.host, earlier), told_to(visit.host, earlier, tellings))
+  visit.place.troubles().filter(
+    trouble => not seen.any(it => it.warns_of(trouble)) and not told.any(it => it.warns_of(trouble))
+  )
+}
+
+// Whether this neighbor was at the visit, and saw or was told something that warns of the trouble.
+spec fn warned(visit: Visit, animal: Animal, trouble: Trouble, tellings: [Telling]) -> Bool {
+  (visit.host == animal or visit.witness == animal)
+    and (tellings.any(it => it.occasion == visit.occasion and it.need.warns_of(trouble))
+      or any seen: Trouble { visit.place.suffers(seen) and seen.warns_of(trouble) })
+}
+
 // The whole table, in the order of its seats. The two old neighbors know how to suit each other.
 pub fn Visit.places(self) -> List<Place> {
   var free = Seat.all.filter(it => it != @place.seat)

@@ -96,7 +96,7 @@ view Manners() {
     </li>
     <li>
       <b>"An insult is repaid only once. "</b>
-      "An offended guest will have you to dinner, and do the same to you. Delight them before their turn comes, and they’ll let it go."
+      "An offended guest will have you to dinner, and do the same to you. A host with a grudge finds out what won’t suit you, even if they’ve never seen it or been told by you. Delight them before their turn comes, and they’ll let it go."
     </li>
     <li>
       <b>"You may ask. "</b>

@@ -1,4 +1,5 @@
 import test_tabs { BrowserTab, css, wait }
+import ../evidence { reminder }
 import ../game { flawless_year, open_saved }
 import ../playing { at_seat, begin_as_fox, clumsy_housewarming, serve }
 import ../rules/animals { Animal }
@@ -13,8 +14,11 @@ test "the stork's first jar is an accident, and she confides in a fox who sees t
   expect tab.texts(css("h1")) == ["Dinner at Stork’s"]
   expect at_seat(tab, 3, "h2") == ["You fish broth in the jar"]
   expect tab.texts(css(".complaint")) == ["My snout won’t reach into the jar."]
-  expect tab.texts(css(".evidence li"))
-    == ["Stork left your Housewarming having forgiven you.", "Stork knew of none of your troubles."]
+  expect tab.texts(css(".evidence li")) == [
+    "Stork left your Housewarming having forgiven you.",
+    "Stork hadn’t seen any of your troubles, or been told of them by you.",
+    reminder,
+  ]
   expect tab.count(css(".stamp")) == 0
 
   tab.click("An accident")
@@ -43,6 +47,7 @@ test "a repayment names the dinner behind it, whatever the player answers" {
     "Stork left your Housewarming having forgiven you.",
     "Stork left your May Day Supper offended.",
     "Stork saw your trouble with the jar at their own table.",
+    reminder,
   ]
   tab.click(button)
   expect tab.texts(css(".stamp")) == ["Insult"]
@@ -109,6 +114,7 @@ test "the evidence tells a grievance that's still owed from one that's repaid" {
     "Bear left your Midwinter Feast offended.",
     "Bear saw your trouble with the jar at Stork’s.",
     "Bear saw your trouble with the fire at their own table.",
+    reminder,
   ]
   expect tab.texts(css(".complaint")) == ["My fur is far too thick to sit by the fire."]
   tab.click("An insult")

@@ -6,7 +6,7 @@ import ../rules/judging { Helping }
 import ../rules/notebook { fate_of_apology }
 import ../rules/tale { Answer, Tale }
 import ../rules/troubles { Trouble }
-import ../rules/visits { Visit, is_made_up, seen_by, told_to }
+import ../rules/visits { Visit, found_out, is_made_up, seen_by, told_to }
 import ./narration { listed, topic }
 import ./speeches { dish }
 
@@ -21,12 +21,19 @@ pub table welcome(host: Animal) -> Str {
 }
 
 pub fn reply(tale: Tale, visit: Visit, answer: Answer) -> Text {
+  earlier = tale.visits.filter(it => Int(it.occasion) < Int(visit.occasion))
   if visit.repays is some(grievance) {
     opening = if answer == :insult { "Quite so." } else { "It was no accident." }
-    return "{opening} That is for your {grievance.occasion.title}, where you {wrong_done(grievance)}. I’ll say no more about it."
+    secret = listed(found_out(visit, earlier, tale.tellings).map(topic))
+    source = if secret.is_empty() {
+      ""
+    } else {
+      " The Magpie told me of your trouble with {secret}."
+    }
+
+    return "{opening} That is for your {grievance.occasion.title}, where you {wrong_done(grievance)}.{source} I’ll say no more about it."
   }
 
-  earlier = tale.visits[..Int(visit.occasion)]
   has_seen = not heeded(visit, seen_by(visit.host, earlier)).is_empty()
   told = listed(heeded(visit, told_to(visit.host, earlier, tale.tellings)).map(topic))
   care = if told.is_empty() { "" } else { " You told me about {told}, so I did take care there." }
@@ -82,7 +89,9 @@ pub fn appraisal(visit: Visit, answer: Answer) -> Text {
 // The evidence of a host's intentions. It leaves out the present visit, which would give them away.
 pub fn evidence(tale: Tale, visit: Visit) -> List<Text> {
   earlier_visits = tale.visits[..Int(visit.occasion)]
-  history(tale, visit.host, earlier_visits) + knowledge(tale, visit.host, earlier_visits)
+  history(tale, visit.host, earlier_visits)
+    + knowledge(tale, visit.host, earlier_visits)
+    + ["Remember: a host with a grudge finds out what won’t suit you."]
 }
 
 // How the host has left each of the player's dinners.
@@ -130,7 +139,8 @@ fn knowledge(tale: Tale, host: Animal, earlier_visits: [Visit]) -> List<Text> {
     }
   }
 
-  if lines.is_empty() { ["{host.title} knew of none of your troubles."] } else { lines }
+  if not lines.is_empty() { return lines }
+  ["{host.title} hadn’t seen any of your troubles, or been told of them by you."]
 }
 
 fn cause(trouble: Trouble) -> Text {
