@@ -1,5 +1,5 @@
 import test_tabs { BrowserTab, css }
-import ../game { open_saved, politely, reading_letters, sharp_eyed_dinners }
+import ../game { open_saved, politely, reading_letters, sharp_eyed_dinners, until }
 import ../playing { at_seat, begin_as_fox, clumsy_housewarming, serve }
 import ../rules/tale { serving }
 import ../rules/things { Vessel }
@@ -139,4 +139,29 @@ test "a note of shallow soup names the other vessels that it rules out" {
   housewarming = serving(:grape_juice, [:stork, :bear, :hare], [vessel, :crock, :cup])
   tab = open_saved(:fox, reading_letters([housewarming]))
   expect at_seat(tab, 3, ".need") == [note, "Can’t stomach corn told you"]
+}
+
+fn cross_portraits(tab: BrowserTab) -> List<Text> {
+  tab.texts(css(".notebook-page:has(.head.cross) h3"))
+}
+
+test "a host's grudge stays in the notebook until the player has answered, even after a reload" {
+  may_day = serving(:corn_chowder, [:stork, :tortoise, :crow], [:jar, :cup, :crock])
+  year = reading_letters([sharp_eyed_dinners()[0], may_day])
+  tab = open_saved(:fox, until(year, :may_day, :visiting))
+  grudge = "Still cross about your May Day Supper it’s too late for a dish to mend it"
+  for _ in 0..2 {
+    expect tab.texts(css("h1")) == ["Dinner at Stork’s"]
+    expect tab.count(css("main .head.stork.happy")) == 2 and tab.count(css("main .cross")) == 0
+    tab.click("Notebook")
+    expect noted(tab, "Stork", ".grudge") == [grudge]
+      and noted(tab, "Tortoise", ".grudge") == [grudge]
+    expect cross_portraits(tab) == ["Stork", "Tortoise"]
+    tab.reload()
+  }
+
+  tab.click(each("An accident", "An insult"))
+  tab.click("Notebook")
+  expect noted(tab, "Stork", ".grudge") == [] and noted(tab, "Tortoise", ".grudge") == [grudge]
+  expect cross_portraits(tab) == ["Tortoise"]
 }
