@@ -261,6 +261,10 @@ fn Diary.pay_visit(edit self, tab: BrowserTab, accuses: Bool, tells: Topic?) {
     expect tab.texts(css(".evidence li")) == @evidence(host) + @knowledge(host) + [reminder]
   }
 
+  tab.click("Notebook")
+  @compare_grudges(tab, next_visit: @dinner)
+  tab.click("Close")
+
   troubles = tab.texts(css(".complaint")).map(it => trouble_in(it))
   witness =
     tab.texts(css(".places .muted"))[0].replace(" says nothing, and notices everything.", "")
@@ -374,19 +378,31 @@ fn Diary.compare_notebook(self, tab: BrowserTab) {
     }
 
     expect tab.count(css("{page} .sealed")) == theirs.count(it => it.trouble is none)
-    expect tab.texts(css("{page} .grudge")) == @grudges(guest)
     expect tab.count(css("{page} .promise"))
       == @partings.count(it => it.guest == guest and it.word is some(:waiting(_)))
   }
 
+  @compare_grudges(tab, next_visit: @dinner + 1)
   tab.click("Close")
 }
 
-// Once a visit is over, each grievance in the line has one more dinner to wait than the one ahead.
-fn Diary.grudges(self, guest: Str) -> List<Text> {
+// `next_visit` is the first that the player has yet to answer.
+fn Diary.compare_grudges(self, tab: BrowserTab, next_visit: Int) {
+  guests = tab.texts(css(".notebook-page h3"))
+  for guest in guests {
+    expect tab.texts(css("dialog [aria-label='Notes on {guest}'] .grudge"))
+      == @grudges(guest, next_visit)
+  }
+
+  expect tab.texts(css(".notebook-page:has(.head.cross) h3"))
+    == guests.filter(it => not @grudges(it, next_visit).is_empty())
+}
+
+// Each grievance in the line has one more dinner to wait than the one ahead.
+fn Diary.grudges(self, guest: Str, next_visit: Int) -> List<Text> {
   var notes = List<Text>(), dines_first = false
   for ahead, parting in @line().map(i => @partings[i]) {
-    if Occasion.all.get(@dinner + 1 + ahead) is some(dinner) {
+    if Occasion.all.get(next_visit + ahead) is some(dinner) and Int(dinner) > @dinner {
       dines_first = dines_first or dinner.guests(@hero).any(it => it.title == guest)
     }
 

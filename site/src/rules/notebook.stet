@@ -57,6 +57,13 @@ pub fn known_favorite(tale: Tale, animal: Animal) -> Flavor? {
 
 // The grievances that this animal has in the line.
 pub fn grudges(tale: Tale, animal: Animal) -> List<Helping> {
+  // A grudge that's being repaid stays until the player has answered, and no longer.
+  claim every i, visit in tale.visits {
+    if visit.repays is some(grievance) {
+      result.has(grievance) == (visit.host == animal and i >= tale.answers.size)
+    }
+  }
+
   tale.helpings.filter(
     it => it.place.animal == animal and is_owed(it, tale.helpings, tale.visits, tale.apologies)
   )
