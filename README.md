@@ -66,6 +66,13 @@ visit warned of it. A host who meant well never mentions the Magpie.
 - Only tested: the words of the evidence and the reply, which are compared with a model in generated
   years.
 
+**Until you answer, nothing on the page treats that visit's grievance as repaid.** The host's page in the
+Notebook keeps the grudge and the cross portrait, and says that it's too late for a dish to mend it. The
+host's face at the table gives nothing away.
+
+- Proved: a grudge that's being repaid is among the host's grudges until you've answered, and never after.
+- Only tested: that the Notebook shows those grudges, with their words and portraits, and the host's face.
+
 ## Checking the table
 
 "Check my table" can be pressed whenever "Serve dinner" can, as often as you like, and Manners explains

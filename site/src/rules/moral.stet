@@ -105,10 +105,11 @@ pub type Regard =
 pub fn regard(tale: Tale, animal: Animal) -> Regard {
   spec theirs = tale.helpings.filter(it => it.place.animal == animal)
   claim (result is :aggrieved(_))
-    == theirs.any(it => is_owed(it, tale.helpings, tale.visits, tale.apologies))
+    == theirs.any(it => is_owed(it, tale.helpings, tale.answered_visits(), tale.apologies))
   claim if result is :aggrieved(dinner) {
     theirs.any(
-      it => it.occasion == dinner and is_owed(it, tale.helpings, tale.visits, tale.apologies)
+      it => it.occasion == dinner
+        and is_owed(it, tale.helpings, tale.answered_visits(), tale.apologies)
     )
   }
 

@@ -55,7 +55,7 @@ pub fn known_favorite(tale: Tale, animal: Animal) -> Flavor? {
   if is_known { animal.loves } else { none }
 }
 
-// The grievances that this animal has in the line.
+// The grievances that this animal has in the line, as far as the player can tell.
 pub fn grudges(tale: Tale, animal: Animal) -> List<Helping> {
   // A grudge that's being repaid stays until the player has answered, and no longer.
   claim every i, visit in tale.visits {
@@ -65,7 +65,8 @@ pub fn grudges(tale: Tale, animal: Animal) -> List<Helping> {
   }
 
   tale.helpings.filter(
-    it => it.place.animal == animal and is_owed(it, tale.helpings, tale.visits, tale.apologies)
+    it => it.place.animal == animal
+      and is_owed(it, tale.helpings, tale.answered_visits(), tale.apologies)
   )
 }
 

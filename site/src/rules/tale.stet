@@ -441,6 +441,9 @@ pub fn Tale.apology_to(self, animal: Animal) -> Apology? {
   @apologies.first_where(it => it.guest == animal)
 }
 
+// Until the player has answered a host, they don't know whether that visit repaid anything.
+pub fn Tale.answered_visits(self) -> [Visit] { @visits[..@answers.size] }
+
 pub fn Tale.dinner(self, occasion: Occasion) -> List<Helping> {
   @helpings.filter(it => it.occasion == occasion)
 }
