@@ -160,7 +160,9 @@ who forgave is asked again, and the year's last host promises none.
   apologies, and finds a way to mend it just when the line says that there is one.
 
 **The moral goes by what you really knew,** which includes gossip and leaves out a sealed letter. Once
-an offended guest or a check of your table has told you what a letter said, it counts as opened.
+an offended guest or a check of your table has told you what a letter said, it counts as opened. With each
+whisper, the storyteller says that it counts toward the moral, and that a check won't mention it. Manners
+explains why.
 
 - Proved: you knew better just if, when dinner was served, you had seen, heard or read a warning of
   something wrong with that dish, however long before. That includes any warning that an offended guest

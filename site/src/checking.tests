@@ -90,9 +90,19 @@ test "the offended are named in the order of the seats, and may be served anyway
   expect ending_after(tab, :may_day) == "The Tale of the Forgetful Fox"
 }
 
-test "a check says nothing of what only the Magpie has told" {
+test "a check says nothing of what only the Magpie has told, as the player is warned" {
   set_time_limit(120s)
   tab = laying(:midsummer)
+  expect tab.texts(css(".gossip :is(p, small)")) == [
+    "Magpie whispers: I overheard Hare say, “My nose won’t reach into the crock.” But you never heard it from me.",
+    "This counts toward the moral, and a check won’t mention it.",
+  ]
+  tab.click("Manners")
+  expect tab.is_visible(
+    "Mind the Magpie. The Magpie’s whispers are true. Your guests don’t know that you’ve heard them, and a check of your table leaves them out, but the moral counts them all the same."
+  )
+  tab.click("Close")
+
   lay(tab, "corn chowder", [("Hare", "crock"), ("Crow", "cup"), ("Bear", "bowl")])
   expect check_table(tab) == all_clear
   expect stamps_on_serving(tab)[0] == "Accident"

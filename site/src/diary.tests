@@ -58,6 +58,7 @@ fn Diary.read_post(edit self, tab: BrowserTab, opens_letter: Bool) {
   for rumor in tab.texts(css(".gossip p")) {
     guest = Animal.all.first_where(it => rumor.contains("I overheard {it.title} say"))
       else panic("the rumor is about nobody")
+    expect tab.has_text(css(".gossip small"), "counts toward the moral")
     @hear(guest.title, trouble_in(rumor), :gossip)
   }
 }

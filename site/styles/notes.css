@@ -16,6 +16,7 @@
 .signature { text-align: end }
 
 .gossip { border-radius: 12px; border-color: #cdbfd6; background: #efe6f3 }
+.gossip small { display: block; margin-top: .35rem; padding-top: .3rem; border-top: 1px dashed #cdbfd6; color: inherit; font-size: inherit; font-style: italic }
 .gossip .portrait { float: left; width: 3.2rem; margin: -.4rem .3rem -.5rem -.3rem }
 .gossip .crow { --coat: #27454f; --mouth: #8b919c }
 

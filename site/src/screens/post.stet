@@ -32,5 +32,6 @@ view Gossip(news: Memory) {
       <b>"Magpie whispers: "</b>
       "I overheard {news.animal.title} say, “{complaint(news.animal, news.trouble)}” But you never heard it from me."
     </p>
+    <small>"This counts toward the moral, and a check won’t mention it."</small>
   </blockquote>
 }

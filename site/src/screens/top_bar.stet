@@ -91,6 +91,10 @@ view Manners() {
       "Guests take offense only if they saw you watch them struggle, or told you, or wrote to you. They assume that you read your letters."
     </li>
     <li>
+      <b>"Mind the Magpie. "</b>
+      "The Magpie’s whispers are true. Your guests don’t know that you’ve heard them, and a check of your table leaves them out, but the moral counts them all the same."
+    </li>
+    <li>
       <b>"Put two and two together. "</b>
       "If a guest couldn’t reach into a vessel, don’t try one that’s at least as narrow and as deep. If the soup was too shallow, don’t serve it as shallow again."
     </li>

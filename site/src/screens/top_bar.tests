@@ -21,8 +21,8 @@ test "the notebook has a page for the neighbors who aren't at the table too" {
   ]
   tab.press("escape")
   tab.click("Manners")
-  expect tab.count(css(".manners li")) == 9
-  expect tab.texts(css(".manners b"))[5..]
+  expect tab.count(css(".manners li")) == 10
+  expect tab.texts(css(".manners b"))[6..]
     == ["You may ask.", "You may say sorry.", "You may tell.", "You may check."]
   tab.click("Close")
   expect tab.count(css("dialog[open]")) == 0 and tab.count(css(".room .pottery.jug")) == 1
