@@ -1,5 +1,5 @@
 // A press works the button that it was aimed at, and no other.
-import test_tabs { BrowserTab, css }
+import test_tabs { BrowserTab, css, wait }
 import ./game { open_saved, reading_letters, sharp_eyed_dinners }
 import ./playing { at_seat }
 import ./rules/tale { Move }
@@ -32,4 +32,71 @@ test "a click that slips still opens a letter" {
   tab = open_saved(:fox, at_may_day_with_a_sealed_letter())
   slip_on(tab, "Open Tortoise’s May Day letter")
   expect tab.has_text(css(".letter"), "My beak won’t reach into the cup.")
+}
+
+// The label of each button that can be pressed, apart from the handles that are for dragging.
+fn buttons(tab: BrowserTab) -> List<Text> {
+  tab.screen()
+    .split('[')
+    .list()[1..]
+    .map(it => it.cut(']').0.replace(", on", ""))
+    .filter(it => not it.ends_with(", disabled") and not it.starts_with("Move "))
+}
+
+// All that a press can change.
+fn state(tab: BrowserTab) -> (Text?, List<Text>) {
+  (tab.stored(:local, "tale"), tab.texts(css("main, dialog, [aria-pressed=true]")))
+}
+
+fn go_back_to(tab: BrowserTab, saved: Text?) {
+  tab.store(:local, "tale", saved)
+  tab.reload()
+}
+
+test "while the table is laid, a click that slips right across any button does what a key would" {
+  set_time_limit(180s)
+  tab = open_saved(:fox, at_may_day_with_a_sealed_letter())
+  tab.resize(each(1280, 390), 800)
+  saved = tab.stored(:local, "tale")
+  labels = buttons(tab)
+  expect labels.size == tab.count(css("button:enabled:not(.sortable-handle)"))
+  for button in labels {
+    go_back_to(tab, saved)
+    tab.press_in(button, "enter")
+    expected = state(tab)
+
+    go_back_to(tab, saved)
+    box = tab.bounding_box(button)
+    tab.point_at(button, 6.0, 6.0)
+    tab.pointer_down()
+    tab.point_at(button, box.width - 6.0, box.height - 6.0)
+    tab.pointer_up()
+    expect (button, state(tab)) == (button, expected)
+  }
+}
+
+test "a finger that rests on a guest's button, and then slips, works it too" {
+  tab = open_saved(:fox, [], has_touch_screen: true)
+  tab.finger_down("jar for Stork", 10.0, 10.0)
+  wait(1s)
+  tab.finger_move("jar for Stork", 20.0, 10.0)
+  tab.finger_up()
+  expect tab.attribute("jar for Stork", "aria-pressed") == "true"
+}
+
+test "a guest can be dragged by their picture, their handle or their name" {
+  tab = open_saved(:fox, [])
+  tab.hover(css(".places > li:nth-of-type(1) {each(".room", ".sortable-handle", "h2")}"))
+  tab.pointer_down()
+  tab.point_at(css(".places"), 400.0, 100.0)
+  tab.point_at(css(".places"), tab.bounding_box(css(".places")).width - 40.0, 100.0)
+  tab.pointer_up()
+  expect at_seat(tab, 3, "h2") == ["Stork by the window"]
+}
+
+test "a guest who's been picked up by their handle is put down by a press on any part of a place" {
+  tab = open_saved(:fox, [])
+  tab.click("Move Stork")
+  tab.click("jar for Bear")
+  expect at_seat(tab, 3, "h2") == ["Stork by the window"] and tab.count(css(".room .pottery")) == 0
 }
