@@ -188,6 +188,13 @@ of only some of a forgiving guest's troubles, the storyteller says which.
   letter.
 - Only tested: the storyteller's words, which are checked against the notes in generated years.
 
+**A press works the button that you aimed at, and no other.** A click that begins and ends on the same
+button or link of a guest's card works it, however far it slips. A guest is dragged by their picture,
+their handle, or any part of their card that isn't a button. A finger that slides far enough for the
+browser to call it a swipe presses nothing, on these buttons as on any other.
+
+- Only tested: a slip from corner to corner of every button on a table that's being laid, at two widths.
+
 ### Where the proofs stop
 
 The proofs hold for any series of moves. They're about site/src/rules, and say nothing of the words,
@@ -214,6 +221,7 @@ verdict, repayment, noted trouble, piece of evidence and final count with that.
 | words/ | What the animals and the storyteller say |
 | screens/ | The cover, laying the table, dinner, a visit and the ending |
 | game.stet | Saves the moves, and replays them |
+| presses.stet | Keeps each press to the button that it was aimed at |
 | asking.tests, apologizing.tests, telling.tests | Each thing that the player can say, from the button to the moral |
 | evidence.tests | What a host is said to have known |
 | checking.tests | Checking the table, likewise. Its rule and proofs are in rules/checking.stet |

@@ -3,6 +3,7 @@ import icons { Icon }
 import extra/sortable
 import ../art/diner { Diner }
 import ../art/room { Room }
+import ../presses { keep_to_its_button }
 import ../rules/animals { Animal }
 import ../rules/checking { Offense, offenses }
 import ../rules/occasions { is_in_cupboard, larder }
@@ -64,7 +65,7 @@ pub view Laying(tale: Tale, on.play: Move) {
               is_eating={false}
             />
           </Room>
-          <div class="place-card">
+          <div class="place-card" on.pointerdown={keep_to_its_button(event.handle)}>
             <header>
               <h2>{card.animal.title} " " <small>{seat_of(card).label}</small></h2>
               <SeatPicker
