@@ -1,8 +1,9 @@
 // A press works the button that it was aimed at, and no other.
 import test_tabs { BrowserTab, css, wait }
-import ./game { open_saved, reading_letters, sharp_eyed_dinners }
-import ./playing { at_seat }
-import ./rules/tale { Move }
+import ./evidence { year_beginning }
+import ./game { open_saved, reading_letters, sharp_eyed_dinners, until }
+import ./playing { at_seat, lay }
+import ./rules/tale { Move, serving }
 
 with test_tabs
 
@@ -99,4 +100,46 @@ test "a guest who's been picked up by their handle is put down by a press on any
   tab.click("Move Stork")
   tab.click("jar for Bear")
   expect at_seat(tab, 3, "h2") == ["Stork by the window"] and tab.count(css(".room .pottery")) == 0
+}
+
+fn press(tab: BrowserTab) {
+  tab.pointer_down()
+  tab.pointer_up()
+}
+
+fn press_twice(tab: BrowserTab, button: Str, across: F64 = 0.5) {
+  box = tab.bounding_box(button)
+  tab.point_at(button, box.width * across, box.height / 2.0)
+  press(tab)
+  wait(600ms)
+  press(tab)
+}
+
+fn at_the_first_visit() -> List<Move> { until(year_beginning([]), :housewarming, :visiting) }
+
+fn at_the_last_visit() -> List<Move> {
+  may_day = serving(:corn_chowder, [:stork, :tortoise, :crow], [:jar, :cup, :crock])
+  until(year_beginning([sharp_eyed_dinners()[0], may_day]), :midwinter, :visiting)
+}
+
+test "a second press on an answer leaves the player with the reply, and able to tell" {
+  tab = open_saved(:fox, at_the_first_visit())
+  press_twice(tab, "An insult")
+  expect tab.texts(css("h1")) == ["Dinner at Stork’s"]
+    and tab.has_text(css(".verdict"), "An insult?")
+  expect tab.count(css(".telling button")) == 3
+}
+
+test "a second press on the last thanks doesn't end the tale" {
+  tab = open_saved(:fox, at_the_last_visit())
+  press_twice(tab, "Thank Bear")
+  expect tab.texts(css("h1")) == ["Dinner at Bear’s"] and tab.is_visible("Hear the moral")
+}
+
+test "a second press on a check that opens a letter keeps the food, and the answer" {
+  tab = open_saved(:fox, at_may_day_with_a_sealed_letter())
+  lay(tab, "pea soup", [("Crow", "crock"), ("Tortoise", "cup"), ("Stork", "jar")])
+  press_twice(tab, "Check my table", across: 0.75)
+  expect tab.texts(css(".foods [aria-pressed=true]")) == ["pea soup"]
+  expect tab.has_text(css(".check p"), "Tortoise will take offense at the cup")
 }
