@@ -143,3 +143,60 @@ test "a second press on a check that opens a letter keeps the food, and the answ
   expect tab.texts(css(".foods [aria-pressed=true]")) == ["pea soup"]
   expect tab.has_text(css(".check p"), "Tortoise will take offense at the cup")
 }
+
+// Near the top left of the button and near its bottom right, since what comes may cover just one.
+fn expect_one_effect(tab: BrowserTab, button: Str, prepare: fn()) {
+  for part in [0.2, 0.8] {
+    prepare()
+    box = tab.bounding_box(button)
+    tab.point_at(button, box.width * part, box.height * part)
+    press(tab)
+    wait(900ms)
+    after_one = state(tab)
+    press(tab)
+
+    // A second check is no other button, and has no letter left to open.
+    opened = " That letter was still sealed, and has now been opened."
+    after_two = state(tab)
+    expect (button, after_two.0) == (button, after_one.0)
+    expect after_two.1.map(it => it.replace(opened, ""))
+      == after_one.1.map(it => it.replace(opened, ""))
+  }
+}
+
+test "on every kind of screen, at any width, two presses on any button do just what one does" {
+  set_time_limit(240s)
+  may_day = serving(:corn_chowder, [:stork, :tortoise, :crow], [:jar, :cup, :crock])
+  year = year_beginning([sharp_eyed_dinners()[0], may_day])
+  tab = open_saved(
+    :fox,
+    each(
+      at_the_first_visit(),
+      at_may_day_with_a_sealed_letter(),
+      until(year, :may_day, :dining),
+      until(year, :may_day, :visiting),
+      until(year, :may_day, :parting),
+      at_the_last_visit(),
+    ),
+  )
+  tab.resize(each(1280, 800, 390, 320), 800)
+  saved = tab.stored(:local, "tale")
+
+  // Tortoise's card, which has the link to a letter, stands for the other two.
+  for button in buttons(tab).filter(it => not it.contains("Crow") and not it.contains("Stork")) {
+    expect_one_effect(tab, button, () => go_back_to(tab, saved))
+  }
+}
+
+test "and so do two presses on the buttons that check and serve" {
+  set_time_limit(240s)
+  tab = open_saved(:fox, at_may_day_with_a_sealed_letter())
+  tab.resize(each(1280, 800, 390, 320), 800)
+  saved = tab.stored(:local, "tale")
+  for button in ["Check my table", "Serve dinner"] {
+    expect_one_effect(tab, button, () => {
+      go_back_to(tab, saved)
+      lay(tab, "pea soup", [("Crow", "crock"), ("Tortoise", "cup"), ("Stork", "jar")])
+    })
+  }
+}
