@@ -193,7 +193,13 @@ button or link of a guest's card works it, however far it slips. A guest is drag
 their handle, or any part of their card that isn't a button. A finger that slides far enough for the
 browser to call it a swipe presses nothing, on these buttons as on any other.
 
+A press often brings another button under the pointer, as when you answer a host or check your table. So
+once the button that you pressed has left that spot, a press that begins within a second and within 20
+pixels of it works nothing else. That goes for every button. The keyboard, and a press anywhere else,
+work at once.
+
 - Only tested: a slip from corner to corner of every button on a table that's being laid, at two widths.
+  Also two presses on each kind of button of an evening, at four widths from 320 to 1,280 pixels.
 
 ### Where the proofs stop
 

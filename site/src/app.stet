@@ -2,6 +2,7 @@ import widgets/dialog
 import widgets/tooltips
 import ./art/dishes { Morsels }
 import ./game
+import ./presses { ignore_stray_presses }
 import ./screens/cover { Cover }
 import ./screens/dining { Dining }
 import ./screens/ending { Ending }
@@ -10,7 +11,7 @@ import ./screens/top_bar { TopBar }
 import ./screens/visiting { Visiting }
 
 view Page() {
-  <div class="book light">
+  <div class="book light" on.mount={ignore_stray_presses()}>
     <Morsels/>
     if game.tale is some(tale) {
       <TopBar tale={tale} on.play={game.play(value)} on.start_over={game.start_over()}/>

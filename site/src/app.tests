@@ -1,6 +1,6 @@
 import test_tabs { BrowserTab, css, open_tab }
 import ./game { flawless_year, open_saved }
-import ./playing { begin_as_fox, clumsy_housewarming, serve }
+import ./playing { begin_as_fox, clumsy_housewarming, go_on, serve }
 import ./screens/ending { mixed_year }
 
 with test_tabs
@@ -33,10 +33,10 @@ test "a whole year can be played by hand, on a phone, and never runs off the scr
     expect fits(tab)
     serve(tab, food, places)
     expect fits(tab) and tab.is_focused(css("h1"))
-    tab.click("See who invites you")
-    tab.click(css("main > footer button:first-of-type"))
+    go_on(tab, "See who invites you")
+    go_on(tab, css("main > footer button:first-of-type"))
     expect fits(tab)
-    tab.click(if i < 4 { "Go home" } else { "Hear the moral" })
+    go_on(tab, if i < 4 { "Go home" } else { "Hear the moral" })
   }
 
   expect tab.texts(css("h1")) == ["The Tale of the Kindly Fox"] and fits(tab)

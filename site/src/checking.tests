@@ -1,7 +1,7 @@
 // Checking the table, from the button to the moral.
 import test_tabs { BrowserTab, css, open_tab }
 import ./game { open_saved, reading_letters, saying, sharp_eyed_dinners, until }
-import ./playing { at_seat, begin_as_fox, check_table, lay, serve }
+import ./playing { at_seat, begin_as_fox, check_table, go_on, lay, serve }
 import ./rules/occasions { Occasion }
 import ./rules/tale { serving }
 
@@ -39,9 +39,9 @@ fn ending_after(tab: BrowserTab, served: Occasion) -> Text {
 }
 
 fn pay_visit(tab: BrowserTab, way_home: Str) {
-  tab.click("See who invites you")
-  tab.click(css("main > footer button:first-of-type"))
-  tab.click(way_home)
+  go_on(tab, "See who invites you")
+  go_on(tab, css("main > footer button:first-of-type"))
+  go_on(tab, way_home)
 }
 
 test "a table can be checked just when it can be served, and accidents aren't foretold" {

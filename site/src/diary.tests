@@ -3,7 +3,7 @@
 import random
 import test_tabs { BrowserTab, css, open_blank_tab }
 import ./evidence { reminder }
-import ./playing { at_seat, check_table, lay }
+import ./playing { at_seat, check_table, go_on, lay }
 import ./rules/animals { Animal }
 import ./rules/judging { Source }
 import ./rules/occasions { Occasion, flawless_setting }
@@ -158,7 +158,7 @@ fn Diary.apologize(edit self, tab: BrowserTab, choice: Int) {
   due = Occasion.all.find_where(
     it => Int(it) > @dinner and it.guests(@hero).any(animal => animal.title == guest)
   )
-  tab.click("Apologize to {guest}")
+  go_on(tab, "Apologize to {guest}")
   expect tab.has_text(css(".apologies q"), due.map(it => Text(dinner_names[it])) else "on trust")
   @partings[at].mood = :excused
   @partings[at].word = if due is some(dinner) { Word.waiting(dinner) } else { Word.trusted }
@@ -296,7 +296,7 @@ fn Diary.pay_visit(edit self, tab: BrowserTab, accuses: Bool, tells: Topic?) {
   for confidence in tab.texts(css(".confidence")) { @hear(host, trouble_in(confidence), :confided) }
   expect tab.count(css(".telling button")) == if @dinner < 4 { 3 } else { 0 }
   if @dinner < 4 and tells is some(topic) {
-    tab.click("Tell them about {topic.name}")
+    go_on(tab, "Tell them about {topic.name}")
     @teach(host, witness, trouble_in(tab.texts(css(".telling q"))[0]), "was told of")
   }
 }
@@ -517,7 +517,7 @@ fn play_year(hero: Animal, evenings: [Evening]) {
       == ([0, 1, 2].any(i => stamps[i] == "Accident" and asked_again.has(setting.guests[i]))
         and not stamps.has("Insult"))
     if evening.apology_choice is some(choice) { diary.apologize(tab, choice) }
-    tab.click("See who invites you")
+    go_on(tab, "See who invites you")
     diary.pay_visit(tab, evening.accuses, evening.tells)
     diary.compare_notebook(tab)
     tab.click(if dinner < 4 { "Go home" } else { "Hear the moral" })

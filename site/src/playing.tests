@@ -1,5 +1,5 @@
 // Steps that the page tests share.
-import test_tabs { BrowserTab, css, open_tab }
+import test_tabs { BrowserTab, css, open_tab, wait }
 import ./rules/tale { Move, serving }
 
 pub fn begin_as_fox() -> BrowserTab {
@@ -41,4 +41,10 @@ pub fn at_seat(tab: BrowserTab, seat: Int, part: Str) -> List<Text> {
 pub fn check_table(tab: BrowserTab) -> List<Text> {
   tab.click("Check my table")
   tab.texts(css(".check p"))
+}
+
+// This button may have come just where the last one was, so it's pressed after a moment's reading.
+pub fn go_on(tab: BrowserTab, button: Str) {
+  wait(1s)
+  tab.click(button)
 }

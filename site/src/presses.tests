@@ -200,3 +200,64 @@ test "and so do two presses on the buttons that check and serve" {
     })
   }
 }
+
+// Presses "Thank Bear" near its left end, where "Hear the moral" then comes. Returns that spot.
+fn thank_bear(tab: BrowserTab) -> (F64, F64) {
+  box = tab.bounding_box("Thank Bear")
+  spot = (box.x + 20.0, box.y + box.height / 2.0)
+  tab.point_at(css(".book"), spot.0, spot.1)
+  press(tab)
+  spot
+}
+
+fn has_ended(tab: BrowserTab) -> Bool { tab.count(css(".ending")) > 0 }
+
+test "a second press counts if it begins a second later, or somewhere else" {
+  (pause, distance, counts) =
+    each((950ms, 0.0, false), (1050ms, 0.0, true), (0ms, 15.0, false), (0ms, 25.0, true))
+  tab = open_saved(:fox, at_the_last_visit())
+  (x, y) = thank_bear(tab)
+  wait(pause)
+  tab.point_at(css(".book"), x + distance, y)
+  tab.pointer_down()
+  wait(500ms)
+  tab.pointer_up()
+  expect has_ended(tab) == counts
+}
+
+test "a third press doesn't count either, but the keyboard works at once" {
+  tab = open_saved(:fox, at_the_last_visit())
+  _ = thank_bear(tab)
+  press(tab)
+  press(tab)
+  expect not has_ended(tab)
+  tab.press_in("Hear the moral", each("enter", "space"))
+  expect has_ended(tab)
+}
+
+test "an answer by the keyboard holds up no press" {
+  tab = open_saved(:fox, at_the_last_visit())
+  tab.press_in("Thank Bear", "enter")
+  tab.click("Hear the moral")
+  expect has_ended(tab)
+}
+
+test "a finger's second press is ignored too" {
+  tab = open_saved(:fox, at_the_last_visit(), has_touch_screen: true)
+  box = tab.bounding_box("Thank Bear")
+  for ends in [false, false, true] {
+    tab.finger_down(css(".book"), box.x + 20.0, box.y + box.height / 2.0)
+    tab.finger_up()
+    expect has_ended(tab) == ends
+    wait(600ms)
+  }
+}
+
+test "a quick press on the next button along counts, however near it is to the last" {
+  tab = open_saved(:fox, [])
+  tab.point_at("jug for Stork", tab.bounding_box("jug for Stork").width - 3.0, 30.0)
+  press(tab)
+  tab.point_at("jar for Stork", 3.0, 30.0)
+  press(tab)
+  expect tab.attribute("jar for Stork", "aria-pressed") == "true"
+}
