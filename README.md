@@ -12,6 +12,10 @@ half-laid table isn't. On a phone, the Housewarming is laid in under 1,400 pixel
 own dish first and then the question, ahead of the other diners. Once you've answered, the host's reply
 comes before the way home. The page fits 320 pixels, where the top bar leaves out your portrait.
 
+It has two known limits. On a short screen, such as 844 by 390, "Tell another tale" opens the cover
+partway down. With very large text, such as a 24-pixel browser font in a window 390 wide, the page scrolls
+sideways.
+
 It's a page of HTML and SVG, written in Stet. Stet's pages are experimental, and this one has been
 tried only in Chromium.
 
@@ -63,8 +67,8 @@ visit warned of it. A host who meant well never mentions the Magpie.
 
 - Proved: a trouble that's credited to the Magpie is really wrong with your place, and that host is
   repaying you. The Magpie is credited just if no earlier visit had warned them of it.
-- Only tested: the words of the evidence and the reply, which are compared with a model in generated
-  years.
+- Only tested: which visits count as earlier, and the words of the evidence and the reply. They're compared
+  with a model in generated years.
 
 **Until you answer, nothing on the page treats that visit's grievance as repaid.** The host's page in the
 Notebook keeps the grudge and the cross portrait, and says that it's too late for a dish to mend it. The

@@ -1,5 +1,8 @@
 # Reviews
 
+The owner has settled every question in the two reviews of 2027-01-09, by the ticket "Give me fair
+evidence, and let my presses do what I meant". README.md says what holds now.
+
 ## 2027-01-09, at b5b4c2a: no bug found
 
 ### What was tried
