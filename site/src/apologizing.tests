@@ -1,10 +1,12 @@
 // Saying sorry, from the apology to the moral.
 import test_tabs { BrowserTab, css }
 import ./evidence { reminder }
-import ./game { open_saved, saying, sharp_eyed_dinners, until }
+import ./game { open_at, open_ending }
 import ./playing { at_seat, serve }
 import ./rules/occasions { Occasion }
-import ./rules/tale { Move, serving }
+import ./years/scripted {
+  sorry_for_the_cup, word_broken, word_kept, word_more_than_kept, word_trusted,
+}
 
 with test_tabs
 
@@ -16,37 +18,8 @@ fn standings(tab: BrowserTab) -> List<Text> {
   notes
 }
 
-// Tortoise and Stork both take offense at May Day, and Fox apologizes to Tortoise.
-pub fn word_kept() -> List<Move> {
-  var dinners = sharp_eyed_dinners()
-  dinners[1] = serving(:corn_chowder, [:crow, :tortoise, :stork], [:crock, :cup, :jar])
-  saying(dinners, [(:may_day, :apologize(:tortoise))])
-}
-
-// Tortoise is given the cup at May Day, hears an apology, and is given it again at Harvest.
-pub fn word_broken() -> List<Move> {
-  var dinners = sharp_eyed_dinners()
-  dinners[1] = serving(:pea_soup, [:crow, :tortoise, :stork], [:crock, :cup, :jar])
-  dinners[3] = serving(:pea_soup, [:stork, :tortoise, :hare], [:jug, :cup, :plate])
-  saying(dinners, [(:may_day, :apologize(:tortoise))])
-}
-
-// Crow is given grape juice at Midsummer, hears an apology, and is delighted at Midwinter.
-pub fn word_more_than_kept() -> List<Move> {
-  var dinners = sharp_eyed_dinners()
-  dinners[2] = serving(:grape_juice, [:hare, :crow, :bear], [:cup, :crock, :bowl])
-  saying(dinners, [(:midsummer, :apologize(:crow))])
-}
-
-// Tortoise is given the cup at the last dinner, and hears an apology.
-pub fn word_trusted() -> List<Move> {
-  var dinners = sharp_eyed_dinners()
-  dinners[4] = serving(:corn_chowder, [:crow, :tortoise, :bear], [:jug, :cup, :crock])
-  saying(dinners, [(:midwinter, :apologize(:tortoise))])
-}
-
 test "one guest hears an apology and waits, and the other gets even" {
-  tab = open_saved(:fox, until(word_kept(), :may_day, :dining))
+  tab = open_at(word_kept, :may_day, :dining)
   expect tab.texts(css(".apologies button")) == ["Apologize to Tortoise", "Apologize to Stork"]
   expect standings(tab)
     == List.filled(2, "Still cross about your May Day Supper you can still apologize")
@@ -71,7 +44,7 @@ test "one guest hears an apology and waits, and the other gets even" {
 
 test "a guest who takes no offense lets it go, even if they have something to forgive" {
   (food, stamp) = each(("pea soup", "Content"), ("fish broth", "Accident"))
-  tab = open_saved(:fox, until(word_kept(), :harvest, :laying))
+  tab = open_at(word_kept.leaving_sealed([:harvest]), :harvest, :laying)
   expect tab.count(css(".promise")) == 1 and tab.count(css(".grudge")) == 0
   serve(tab, food, [("Stork", "jug"), ("Tortoise", "plate"), ("Hare", "cup")])
   expect at_seat(tab, 2, ".stamp") == [stamp]
@@ -81,10 +54,10 @@ test "a guest who takes no offense lets it go, even if they have something to fo
 }
 
 test "a broken word brings the grievance back, ahead of the new one" {
-  year = word_broken()
-  expect open_saved(:fox, until(year, :may_day, :visiting)).is_visible("Dinner at Hare’s")
+  year = word_broken
+  expect open_at(year, :may_day, :visiting).is_visible("Dinner at Hare’s")
 
-  tab = open_saved(:fox, until(year, :harvest, :dining))
+  tab = open_at(year, :harvest, :dining)
   expect at_seat(tab, 2, ".word")
     == ["You said that you were sorry for your May Day Supper, but you broke your word."]
   expect tab.texts(css(".apologies > *"))
@@ -95,27 +68,27 @@ test "a broken word brings the grievance back, ahead of the new one" {
   ]
 
   for (visit, dinner) in [(Occasion.harvest, "May Day"), (:midwinter, "Harvest")] {
-    repayment = open_saved(:fox, until(year, visit, :parting))
+    repayment = open_at(year, visit, :parting)
     expect repayment.is_visible("Dinner at Tortoise’s")
     expect repayment.has_text(css(".verdict"), "That is for your {dinner} Supper,")
   }
 }
 
 test "a guest who's waiting takes their ordinary turn as host, and means well" {
-  year = word_more_than_kept()
-  midsummer = open_saved(:fox, until(year, :midsummer, :dining))
+  year = word_more_than_kept
+  midsummer = open_at(year, :midsummer, :dining)
   midsummer.click("Apologize to Crow")
   expect midsummer.has_text(css(".apologies"), "I shall wait for your Midwinter Feast,")
   midsummer.click("See who invites you")
   expect midsummer.is_visible("Dinner at Bear’s")
 
-  harvest = open_saved(:fox, until(year, :harvest, :parting))
+  harvest = open_at(year, :harvest, :parting)
   expect harvest.texts(css("h1, .yours :is(h2, .stamp)"))
     == ["Dinner at Crow’s", "Accident", "You corn chowder in the jug"]
 }
 
 test "the evidence mentions an apology, and leaves out the dish that's on the table" {
-  tab = open_saved(:fox, until(word_more_than_kept(), :harvest, :visiting))
+  tab = open_at(word_more_than_kept, :harvest, :visiting)
   expect tab.texts(css(".evidence li")) == [
     "Crow left your May Day Supper happy.",
     "Crow left your Midsummer Dinner offended.",
@@ -126,21 +99,18 @@ test "the evidence mentions an apology, and leaves out the dish that's on the ta
 }
 
 test "the evidence says what became of an apology" {
-  var dinners = word_broken().filter(it => it is :serve(_))
-  dinners[3] = sharp_eyed_dinners()[3]
-  kept = saying(dinners, [(:may_day, :apologize(:tortoise))])
   (year, visit, sequel) = each(
-    (kept, Occasion.midwinter, "and kept your word at your Harvest Supper"),
-    (word_broken(), Occasion.harvest, "but broke your word at your Harvest Supper"),
-    (word_trusted(), Occasion.midwinter, "and Tortoise took it on trust"),
+    (sorry_for_the_cup, Occasion.midwinter, "and kept your word at your Harvest Supper"),
+    (word_broken, Occasion.harvest, "but broke your word at your Harvest Supper"),
+    (word_trusted, Occasion.midwinter, "and Tortoise took it on trust"),
   )
-  expect open_saved(:fox, until(year, visit, :visiting))
+  expect open_at(year, visit, :visiting)
     .texts(css(".evidence li"))
     .has("You made an apology for that, {sequel}.")
 }
 
 test "a guest who's delighted lets the grievance go just once" {
-  tab = open_saved(:fox, until(word_more_than_kept(), :midwinter, :dining))
+  tab = open_at(word_more_than_kept, :midwinter, :dining)
   expect at_seat(tab, 1, ".speech p") == [
     "My favorite! There’s nothing I love like corn.",
     "You have kept your word. Let us forget all about your Midsummer Dinner.",
@@ -148,7 +118,7 @@ test "a guest who's delighted lets the grievance go just once" {
 }
 
 test "a guest with no later dinner lets it go on trust" {
-  tab = open_saved(:fox, until(word_trusted(), :midwinter, :dining))
+  tab = open_at(word_trusted, :midwinter, :dining)
   tab.click("Apologize to Tortoise")
   expect tab.texts(css(".apologies q"))
     == ["I am not to dine with you again this year, so I shall take it on trust. It is forgotten."]
@@ -159,8 +129,8 @@ test "a guest with no later dinner lets it go on trust" {
 }
 
 test "two tabs share the one apology" {
-  first = open_saved(:fox, until(word_kept(), :may_day, :dining))
-  second = open_saved(:fox, until(word_kept(), :may_day, :dining))
+  first = open_at(word_kept, :may_day, :dining)
+  second = open_at(word_kept, :may_day, :dining)
   second.click("Apologize to Stork")
   expect first.has_text(css(".apologies"), "You run after Stork")
   expect first.count(css(".apologies button")) == 0
@@ -168,23 +138,23 @@ test "two tabs share the one apology" {
 
 test "a kept word counts toward Sorry, but not a broken one, or one that's taken on trust" {
   (year, epithet, insults) = each(
-    (word_kept(), "Sorry", 2),
-    (word_more_than_kept(), "Sorry", 1),
-    (word_broken(), "Forgetful", 2),
-    (word_trusted(), "Forgetful", 1),
+    (word_kept, "Sorry", 2),
+    (word_more_than_kept, "Sorry", 1),
+    (word_broken, "Forgetful", 2),
+    (word_trusted, "Forgetful", 1),
   )
-  tab = open_saved(:fox, year)
+  tab = open_ending(year)
   expect tab.texts(css("h1")) == ["The Tale of the {epithet} Fox"]
   expect tab.texts(css(".reckoning li")).last() == "{insults} wrong when you knew better"
 }
 
 test "the chronicle says what was wrong, and what became of the apology" {
   (year, entry) = each(
-    (word_kept(), "accepted your apology, and you kept your word at Harvest"),
-    (word_broken(), "heard your apology, but you broke your word at Harvest; repaid after Harvest"),
-    (word_trusted(), "accepted your apology on trust"),
+    (word_kept, "accepted your apology, and you kept your word at Harvest"),
+    (word_broken, "heard your apology, but you broke your word at Harvest; repaid after Harvest"),
+    (word_trusted, "accepted your apology on trust"),
   )
-  tab = open_saved(:fox, year)
+  tab = open_ending(year)
   expect tab.texts(css(".entry")).filter(it => it.contains("apology"))
     == ["Tortoise: Insult couldn’t reach into the cup {entry}"]
   expect Set.of(tab.texts(css(".last-words q"))).size == 5
@@ -192,17 +162,17 @@ test "the chronicle says what was wrong, and what became of the apology" {
 
 test "a guest's last words tell a kept word from a trusted one, and from a broken one" {
   (year, words) = each(
-    (word_kept(), "I waited to see if you would keep your word, and you did."),
-    (word_broken(), "I got even in the end. I generally do."),
-    (word_trusted(), "You said sorry, and at my age one takes that on trust."),
+    (word_kept, "I waited to see if you would keep your word, and you did."),
+    (word_broken, "I got even in the end. I generally do."),
+    (word_trusted, "You said sorry, and at my age one takes that on trust."),
   )
-  expect open_saved(:fox, year).texts(css(".last-words q"))[4] == words
+  expect open_ending(year).texts(css(".last-words q"))[4] == words
 }
 
 test "a kept word doesn't make the player Sorry if they knew better at that very dinner" {
   // Only the Magpie has said that Hare can't sit under the lantern, so Hare forgives it.
-  var dinners = word_kept().filter(it => it is :serve(_))
-  dinners[3] = serving(:pea_soup, [:tortoise, :hare, :stork], [:plate, :cup, :jug])
-  tab = open_saved(:fox, saying(dinners, [(:may_day, :apologize(:tortoise))]))
+  tab = open_ending(
+    word_kept.serving(:harvest, :pea_soup, [:tortoise, :hare, :stork], [:plate, :cup, :jug])
+  )
   expect tab.texts(css("h1")) == ["The Tale of the Forgetful Fox"]
 }

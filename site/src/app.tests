@@ -1,7 +1,9 @@
 import test_tabs { BrowserTab, css, open_tab }
-import ./game { flawless_year, open_saved }
-import ./playing { begin_as_fox, clumsy_housewarming, go_on, serve }
-import ./screens/ending { mixed_year }
+import ./game { open_at }
+import ./playing { answer_politely, begin_as_fox, go_on, serve }
+import ./rules/occasions { Occasion }
+import ./rules/tale { Stage }
+import ./years/scripted { clumsy_housewarming, flawless_year, mixed_year, moments }
 
 with test_tabs
 
@@ -33,8 +35,7 @@ test "a whole year can be played by hand, on a phone, and never runs off the scr
     expect fits(tab)
     serve(tab, food, places)
     expect fits(tab) and tab.is_focused(css("h1"))
-    go_on(tab, "See who invites you")
-    go_on(tab, css("main > footer button:first-of-type"))
+    answer_politely(tab)
     expect fits(tab)
     go_on(tab, if i < 4 { "Go home" } else { "Hear the moral" })
   }
@@ -48,7 +49,7 @@ fn fits(tab: BrowserTab) -> Bool {
 }
 
 test "a reload at a neighbor's table neither forgets the answer nor asks again" {
-  tab = open_saved(:fox, clumsy_housewarming()[..2])
+  tab = open_at(clumsy_housewarming, :housewarming, :visiting)
   tab.click("An insult")
   tab.reload()
   expect tab.is_visible("You judged too harshly. Stork meant well, and is too hurt to chat.")
@@ -102,17 +103,22 @@ test "the tale goes on when the browser won't save it" {
 
 test "clicking at random never panics" {
   set_time_limit(180s)
-  open_saved(:hare, flawless_year(:hare)[..each(0, 9, 16, 18)]).run_random_steps(30)
+  (occasion, stage) = each(
+    (Occasion.housewarming, Stage.laying),
+    (Occasion.midsummer, Stage.dining),
+    (Occasion.midwinter, Stage.laying),
+    (Occasion.midwinter, Stage.visiting),
+  )
+  open_at(flawless_year(:hare), occasion, stage).run_random_steps(30)
 }
 
 // What's `.later` is transparent at first, but would still take a click or a key. Page tests skip
 // CSS animations, so this goes by the class.
 test "no control is on the page while it's waiting to be seen" {
   set_time_limit(120s)
-  year = mixed_year()
-  for played in 0..=year.size {
-    tab = open_saved(:fox, year[..played])
-    expect (tab.count(css(".later")) > 0) == (played % 4 != 0)
+  for (occasion, stage) in moments {
+    tab = open_at(mixed_year, occasion, stage)
+    expect (tab.count(css(".later")) > 0) == (stage is :dining | :visiting | :parting)
     expect tab.count(css(":is(.later, .later *):is(a, button, input, select, summary)")) == 0
     tab.close()
   }

@@ -1,8 +1,8 @@
 // Asking a guest about their needs, from the question to the moral.
 import test_tabs { css, open_tab }
-import ./game { open_saved, reading_letters, saying, sharp_eyed_dinners }
+import ./game { open_at, open_ending }
 import ./playing { at_seat, begin_as_fox, serve }
-import ./rules/tale { serving }
+import ./years/scripted { sharp_eyed_year }
 
 with test_tabs
 
@@ -43,22 +43,22 @@ test "an answer is grounds for offense at that very dinner" {
 
 test "once a guest has been asked, the Magpie's secret is a secret no more" {
   asks = each(true, false)
-  var dinners = sharp_eyed_dinners()
-  tab = open_saved(:fox, reading_letters(dinners[..2]))
+  tab = open_at(sharp_eyed_year, :midsummer, :laying)
   if asks { tab.click("Ask Hare about vessels") }
   expect at_seat(tab, 1, ".need")[1]
     == "Can’t reach into the crock {if asks { "you asked" } else { "says Magpie" }}"
   serve(tab, "corn chowder", [("Hare", "crock"), ("Crow", "cup"), ("Bear", "bowl")])
   expect at_seat(tab, 1, ".stamp") == [if asks { "Insult" } else { "Accident" }]
 
-  dinners[2] = serving(:corn_chowder, [:hare, :crow, :bear], [:crock, :cup, :bowl])
-  year = saying(dinners, if asks { [(:midsummer, :ask(:hare, :vessels))] } else { [] })
-  expect open_saved(:fox, year).texts(css("h1"))
+  var year =
+    sharp_eyed_year.serving(:midsummer, :corn_chowder, [:hare, :crow, :bear], [:crock, :cup, :bowl])
+  if asks { year = year.saying(:midsummer, :ask(:hare, :vessels)) }
+  expect open_ending(year).texts(css("h1"))
     == ["The Tale of the {if asks { "Sorry" } else { "Sly" }} Fox"]
 }
 
 test "asking leaves a letter sealed" {
-  tab = open_saved(:fox, reading_letters(sharp_eyed_dinners()[..1], left_sealed: :may_day))
+  tab = open_at(sharp_eyed_year.leaving_sealed([:may_day]), :may_day, :laying)
   tab.click("Ask Tortoise about vessels")
   expect tab.is_visible("Open a letter from Tortoise") and tab.count(css(".letter")) == 0
   expect at_seat(tab, 2, ".need") == ["Can’t reach into the cup you asked"]

@@ -1,9 +1,9 @@
 // Checking the table, from the button to the moral.
 import test_tabs { BrowserTab, css, open_tab }
-import ./game { open_saved, reading_letters, saying, sharp_eyed_dinners, until }
-import ./playing { at_seat, begin_as_fox, check_table, go_on, lay, serve }
+import ./game { open_at }
+import ./playing { answer_politely, at_seat, begin_as_fox, check_table, go_on, lay, lay_setting }
 import ./rules/occasions { Occasion }
-import ./rules/tale { serving }
+import ./years/scripted { cup_for_tortoise, sharp_eyed_year, sorry_for_the_cup }
 
 with test_tabs
 
@@ -17,31 +17,23 @@ fn stamps_on_serving(tab: BrowserTab) -> List<Text> {
 }
 
 // Fox has been sharp-eyed so far, and is about to lay this dinner.
-fn laying(occasion: Occasion, left_sealed: Occasion? = none) -> BrowserTab {
-  open_saved(:fox, reading_letters(sharp_eyed_dinners()[..Int(occasion)], left_sealed: left_sealed))
+fn laying(occasion: Occasion, sealed: [Occasion] = []) -> BrowserTab {
+  open_at(sharp_eyed_year.leaving_sealed(sealed), occasion, :laying)
 }
 
 // Plays on politely from the dinner that's just been served, with sharp-eyed tables from then on.
 fn ending_after(tab: BrowserTab, served: Occasion) -> Text {
-  for dinner in sharp_eyed_dinners()[Int(served) + 1..] {
-    :serve(setting) = dinner else panic("that isn't a dinner")
-    pay_visit(tab, "Go home")
+  for setting in sharp_eyed_year.settings[Int(served) + 1..] {
+    answer_politely(tab)
+    go_on(tab, "Go home")
     tab.click(css(".envelope"))
-    serve(
-      tab,
-      setting.food.label,
-      List.filled_by(3, i => (setting.guests[i].title, setting.vessels[i].name)),
-    )
+    lay_setting(tab, setting)
+    tab.click("Serve dinner")
   }
 
-  pay_visit(tab, "Hear the moral")
+  answer_politely(tab)
+  go_on(tab, "Hear the moral")
   tab.texts(css("h1"))[0]
-}
-
-fn pay_visit(tab: BrowserTab, way_home: Str) {
-  go_on(tab, "See who invites you")
-  go_on(tab, css("main > footer button:first-of-type"))
-  go_on(tab, way_home)
 }
 
 test "a table can be checked just when it can be served, and accidents aren't foretold" {
@@ -122,10 +114,7 @@ test "of two troubles, a check names just the one that will be blamed" {
 
 test "a check says that the player would break their word, in time to keep it" {
   set_time_limit(120s)
-  var dinners = sharp_eyed_dinners()
-  dinners[1] = serving(:pea_soup, [:crow, :tortoise, :stork], [:crock, :cup, :jar])
-  year = saying(dinners, [(:may_day, :apologize(:tortoise))])
-  tab = open_saved(:fox, until(year, :harvest, :laying) + [:open_letter(:harvest)])
+  tab = open_at(sorry_for_the_cup, :harvest, :laying)
   lay(tab, "pea soup", [("Stork", "crock"), ("Tortoise", "jug"), ("Hare", "cup")])
   expect check_table(tab) == [
     "Tortoise will take offense at the jug, which is no better than the cup that Tortoise wrote of in their May Day letter. You would break your word to Tortoise.",
@@ -178,8 +167,8 @@ test "the answer goes when a question is asked in another tab" {
 test "a check opens the sealed letter that it cites, so serving anyway is knowing better" {
   set_time_limit(120s)
   checks = each(true, false)
-  tab = laying(:may_day, left_sealed: :may_day)
-  lay(tab, "pea soup", [("Crow", "crock"), ("Tortoise", "cup"), ("Stork", "jar")])
+  tab = laying(:may_day, sealed: [:may_day])
+  lay_setting(tab, cup_for_tortoise.setting(:may_day))
   if checks {
     warning =
       "Tortoise will take offense at the cup, which Tortoise wrote of in their May Day letter."
@@ -197,7 +186,7 @@ test "a check opens the sealed letter that it cites, so serving anyway is knowin
 }
 
 test "a check leaves a letter sealed if it doesn't cite it, and opening it keeps the answer" {
-  tab = laying(:may_day, left_sealed: :may_day)
+  tab = laying(:may_day, sealed: [:may_day])
   lay(tab, "pea soup", [("Crow", "cup"), ("Tortoise", "plate"), ("Stork", "jar")])
   expect check_table(tab) == all_clear
   tab.click("Open a letter from Tortoise")
@@ -206,8 +195,7 @@ test "a check leaves a letter sealed if it doesn't cite it, and opening it keeps
 
 test "of a guest's two sealed letters, a check opens just the one that they'd quote" {
   // Tortoise wrote of the cup for May Day, and of the window for Harvest.
-  year = reading_letters(sharp_eyed_dinners()[..3], left_sealed: :may_day)
-  tab = open_saved(:fox, year.filter(it => it != :open_letter(:harvest)))
+  tab = laying(:harvest, sealed: [:may_day, :harvest])
   lay(tab, "pea soup", [("Hare", "plate"), ("Stork", "jug"), ("Tortoise", "cup")])
   expect check_table(tab).last()
     == "Tortoise will take offense at the cup, which Tortoise wrote of in their May Day letter. That letter was still sealed, and has now been opened."
@@ -223,11 +211,9 @@ test "on a phone, the whole answer comes into view, and a second press doesn't s
   )
 
   // Hare has been under the lantern, Tortoise has heard an apology, and no letter has been opened.
-  var dinners = sharp_eyed_dinners()
-  dinners[0] = serving(:grape_juice, [:stork, :hare, :bear], [:jar, :cup, :bowl])
-  dinners[1] = serving(:pea_soup, [:crow, :tortoise, :stork], [:crock, :cup, :jar])
-  year = until(saying(dinners, [(:may_day, :apologize(:tortoise))]), :harvest, :laying)
-  tab = open_saved(:fox, year.filter(it => it is not :open_letter(_)), has_touch_screen: true)
+  year = sorry_for_the_cup.leaving_sealed(Occasion.all)
+    .serving(:housewarming, :grape_juice, [:stork, :hare, :bear], [:jar, :cup, :bowl])
+  tab = open_at(year, :harvest, :laying, has_touch_screen: true)
   tab.resize(width, height)
   lay(tab, food, places)
 

@@ -1,16 +1,11 @@
 // What a host is said to have known, before the player answers and after.
 import test_tabs { BrowserTab, css }
-import ./game { open_saved, reading_letters, sharp_eyed_dinners, until }
-import ./rules/tale { Move, serving }
+import ./game { open_at, open_ending, open_saved }
+import ./years/scripted { cup_for_tortoise, sharp_eyed_year, stork_then_tortoise_offended }
 
 with test_tabs
 
 pub const reminder = "Remember: a host with a grudge finds out what won’t suit you."
-
-// Fox's sharp-eyed year, with other tables for its first dinners.
-pub fn year_beginning(first_dinners: [Move]) -> List<Move> {
-  reading_letters(first_dinners + sharp_eyed_dinners()[first_dinners.size..])
-}
 
 fn reply_to(tab: BrowserTab, answer: Str) -> Text {
   tab.click(answer)
@@ -19,9 +14,7 @@ fn reply_to(tab: BrowserTab, answer: Str) -> Text {
 
 test "a host who has seen none of the player's troubles can still repay, and says how they knew" {
   (answer, opening) = each(("An insult", "Quite so."), ("An accident", "It was no accident."))
-  may_day = serving(:pea_soup, [:crow, :tortoise, :stork], [:crock, :cup, :jar])
-  year = year_beginning([sharp_eyed_dinners()[0], may_day])
-  tab = open_saved(:fox, until(year, :may_day, :visiting))
+  tab = open_at(cup_for_tortoise, :may_day, :visiting)
   expect tab.texts(css("h1, .yours h2")) == ["Dinner at Tortoise’s", "You fish broth in the jar"]
   expect tab.texts(css(".evidence li")) == [
     "Tortoise left your May Day Supper offended.",
@@ -34,31 +27,28 @@ test "a host who has seen none of the player's troubles can still repay, and say
   // Being told now doesn't change how they knew.
   tab.press_in("Tell them about vessels", "enter")
   expect tab.count(css(".telling q")) == 1 and tab.texts(css(".verdict")) == [reply]
-  expect open_saved(:fox, year).texts(css("h1")) == ["The Tale of the Forgetful Fox"]
+  expect open_ending(cup_for_tortoise).texts(css("h1")) == ["The Tale of the Forgetful Fox"]
 }
 
 test "a host who means well has the same reminder, and doesn't mention the Magpie" {
-  tab = open_saved(:fox, until(year_beginning([]), :housewarming, :visiting))
+  tab = open_at(sharp_eyed_year, :housewarming, :visiting)
   expect tab.texts(css("h1, .yours h2")) == ["Dinner at Stork’s", "You fish broth in the jar"]
   expect tab.texts(css(".evidence li")).last() == reminder
   expect not reply_to(tab, each("An accident", "An insult")).contains("Magpie")
 }
 
 test "a host who repays with what she saw for herself doesn't mention the Magpie" {
-  year = year_beginning([
-    serving(:grape_juice, [:stork, :bear, :hare], [:bowl, :crock, :cup]),
-    serving(:pea_soup, [:crow, :tortoise, :stork], [:cup, :plate, :crock]),
-  ])
-  tab = open_saved(:fox, until(year, :may_day, :visiting))
+  year = sharp_eyed_year
+    .serving(:housewarming, :grape_juice, [:stork, :bear, :hare], [:bowl, :crock, :cup])
+    .serving(:may_day, :pea_soup, [:crow, :tortoise, :stork], [:cup, :plate, :crock])
+  tab = open_at(year, :may_day, :visiting)
   expect tab.texts(css("h1, .yours h2")) == ["Dinner at Stork’s", "You fish broth in the jar"]
   expect reply_to(tab, "An accident")
     == "It was no accident. That is for your May Day Supper, where you served me pea soup in the crock. I’ll say no more about it."
 }
 
 test "a host who has seen one trouble, and repays with another, had that from the Magpie" {
-  may_day = serving(:corn_chowder, [:stork, :tortoise, :crow], [:jar, :cup, :crock])
-  year = year_beginning([sharp_eyed_dinners()[0], may_day])
-  tab = open_saved(:fox, until(year, :may_day, :visiting))
+  tab = open_at(stork_then_tortoise_offended, :may_day, :visiting)
   expect tab.texts(css("h1, .yours h2")) == ["Dinner at Stork’s", "You grape juice on the plate"]
   expect tab.texts(css(".evidence li"))[2..]
     == ["Stork saw your trouble with the jar at their own table.", reminder]

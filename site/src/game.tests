@@ -1,6 +1,7 @@
 import test_tabs { BrowserTab, open_blank_tab }
 import ./rules/occasions { Occasion, flawless_setting }
 import ./rules/tale { Stage, serving }
+import ./years/scripted { Year }
 
 // Opens the page partway through a tale. Nothing moves, so a picture can be measured at once.
 pub fn open_saved(hero: Animal, moves: [Move], has_touch_screen: Bool = false) -> BrowserTab {
@@ -15,6 +16,17 @@ pub fn open_saved(hero: Animal, moves: [Move], has_touch_screen: Bool = false) -
   tab.reload()
   tab
 }
+
+pub fn open_at(
+  year: Year,
+  occasion: Occasion,
+  stage: Stage,
+  has_touch_screen: Bool = false,
+) -> BrowserTab {
+  open_saved(year.hero, year.until(occasion, stage), has_touch_screen: has_touch_screen)
+}
+
+pub fn open_ending(year: Year) -> BrowserTab { open_at(year, :midwinter, :over) }
 
 // Four moves for each of these dinners. The player opens no letters, and takes every visit kindly.
 pub fn politely(hero: Animal, dinners: [Move]) -> List<Move> {
@@ -59,22 +71,6 @@ pub fn reading_letters(dinners: [Move], left_sealed: Occasion? = none) -> List<M
     if story.occasion != left_sealed and story.play(opening) { moves.push(opening) }
   }
 
-  moves
-}
-
-// Like `reading_letters`, but Fox also says these things, each as soon as he may at its occasion.
-pub fn saying(dinners: [Move], words: [(Occasion, Move)]) -> List<Move> {
-  var story = Tale(:fox), moves = List<Move>()
-  for i, dinner in dinners {
-    speech = words.filter(it => Int(it.0) == i).map(it => it.1)
-    for step in [dinner, :go_visiting, :answer(:accident), :answer(:thanks), :go_home] {
-      for move in speech + [step, :open_letter(Occasion.all[min(i + 1, 4)])] {
-        if story.play(move) { moves.push(move) }
-      }
-    }
-  }
-
-  expect words.all(it => moves.has(it.1))
   moves
 }
 

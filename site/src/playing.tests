@@ -1,5 +1,6 @@
 // Steps that the page tests share.
 import test_tabs { BrowserTab, css, open_tab, wait }
+import ./rules/setting { Setting }
 import ./rules/tale { Move, serving }
 
 pub fn begin_as_fox() -> BrowserTab {
@@ -20,6 +21,10 @@ pub fn lay(tab: BrowserTab, food: Str, places: [(Str, Str)]) {
 pub fn serve(tab: BrowserTab, food: Str, places: [(Str, Str)]) {
   lay(tab, food, places)
   tab.click("Serve dinner")
+}
+
+pub fn lay_setting(tab: BrowserTab, setting: Setting) {
+  lay(tab, setting.food.label, setting.places().map(it => (it.animal.title, it.vessel.name)))
 }
 
 // The fox gives the stork soup on a plate, and puts the bear by the fire with peas that he hates.
@@ -47,4 +52,10 @@ pub fn check_table(tab: BrowserTab) -> List<Text> {
 pub fn go_on(tab: BrowserTab, button: Str) {
   wait(1s)
   tab.click(button)
+}
+
+// Goes from a dinner that's been served to the neighbor's table, and takes the visit kindly.
+pub fn answer_politely(tab: BrowserTab) {
+  go_on(tab, "See who invites you")
+  go_on(tab, css("main > footer button:first-of-type"))
 }

@@ -1,15 +1,19 @@
 // A press works the button that it was aimed at, and no other.
 import test_tabs { BrowserTab, css, wait }
-import ./evidence { year_beginning }
-import ./game { open_saved, reading_letters, sharp_eyed_dinners, until }
-import ./playing { at_seat, lay }
-import ./rules/tale { Move, serving }
+import ./game { open_saved }
+import ./playing { at_seat, lay_setting }
+import ./rules/tale { Move }
+import ./years/scripted { cup_for_tortoise, sharp_eyed_year, stork_then_tortoise_offended }
 
 with test_tabs
 
+fn at_the_first_visit() -> List<Move> { sharp_eyed_year.until(:housewarming, :visiting) }
+
 fn at_may_day_with_a_sealed_letter() -> List<Move> {
-  reading_letters(sharp_eyed_dinners()[..1], left_sealed: :may_day)
+  sharp_eyed_year.leaving_sealed([:may_day]).until(:may_day, :laying)
 }
+
+fn at_the_last_visit() -> List<Move> { stork_then_tortoise_offended.until(:midwinter, :visiting) }
 
 fn slip_on(tab: BrowserTab, button: Str) {
   tab.point_at(button, 10.0, 10.0)
@@ -115,13 +119,6 @@ fn press_twice(tab: BrowserTab, button: Str, across: F64 = 0.5) {
   press(tab)
 }
 
-fn at_the_first_visit() -> List<Move> { until(year_beginning([]), :housewarming, :visiting) }
-
-fn at_the_last_visit() -> List<Move> {
-  may_day = serving(:corn_chowder, [:stork, :tortoise, :crow], [:jar, :cup, :crock])
-  until(year_beginning([sharp_eyed_dinners()[0], may_day]), :midwinter, :visiting)
-}
-
 test "a second press on an answer leaves the player with the reply, and able to tell" {
   tab = open_saved(:fox, at_the_first_visit())
   press_twice(tab, "An insult")
@@ -138,7 +135,7 @@ test "a second press on the last thanks doesn't end the tale" {
 
 test "a second press on a check that opens a letter keeps the food, and the answer" {
   tab = open_saved(:fox, at_may_day_with_a_sealed_letter())
-  lay(tab, "pea soup", [("Crow", "crock"), ("Tortoise", "cup"), ("Stork", "jar")])
+  lay_setting(tab, cup_for_tortoise.setting(:may_day))
   press_twice(tab, "Check my table", across: 0.75)
   expect tab.texts(css(".foods [aria-pressed=true]")) == ["pea soup"]
   expect tab.has_text(css(".check p"), "Tortoise will take offense at the cup")
@@ -166,16 +163,15 @@ fn expect_one_effect(tab: BrowserTab, button: Str, prepare: fn()) {
 
 test "on every kind of screen, at any width, two presses on any button do just what one does" {
   set_time_limit(240s)
-  may_day = serving(:corn_chowder, [:stork, :tortoise, :crow], [:jar, :cup, :crock])
-  year = year_beginning([sharp_eyed_dinners()[0], may_day])
+  year = stork_then_tortoise_offended
   tab = open_saved(
     :fox,
     each(
       at_the_first_visit(),
       at_may_day_with_a_sealed_letter(),
-      until(year, :may_day, :dining),
-      until(year, :may_day, :visiting),
-      until(year, :may_day, :parting),
+      year.until(:may_day, :dining),
+      year.until(:may_day, :visiting),
+      year.until(:may_day, :parting),
       at_the_last_visit(),
     ),
   )
@@ -196,7 +192,7 @@ test "and so do two presses on the buttons that check and serve" {
   for button in ["Check my table", "Serve dinner"] {
     expect_one_effect(tab, button, () => {
       go_back_to(tab, saved)
-      lay(tab, "pea soup", [("Crow", "crock"), ("Tortoise", "cup"), ("Stork", "jar")])
+      lay_setting(tab, cup_for_tortoise.setting(:may_day))
     })
   }
 }

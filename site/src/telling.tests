@@ -1,14 +1,14 @@
 // Telling a table what the player needs, and what later hosts make of it.
 import test_tabs { css }
-import ./apologizing { word_trusted }
 import ./evidence { reminder }
-import ./game { open_saved, reading_letters, saying, sharp_eyed_dinners, until }
+import ./game { open_at, open_saved }
 import ./rules/occasions { Occasion }
+import ./years/scripted { sharp_eyed_year, word_trusted }
 
 with test_tabs
 
 test "the player can tell one need, once they've answered" {
-  tab = open_saved(:fox, until(reading_letters(sharp_eyed_dinners()), :midsummer, :visiting))
+  tab = open_at(sharp_eyed_year, :midsummer, :visiting)
   expect tab.count(css(".telling")) == 0
   tab.click("An accident")
   reply = tab.texts(css(".verdict"))
@@ -32,28 +32,27 @@ test "a witness who was told takes care and says why, and one who wasn't there d
       "Oh, I am sorry! I had no idea. I’ll know better another time.",
     ),
   )
-  year = saying(sharp_eyed_dinners(), [(told_at, :tell(:vessels))])
-  tab = open_saved(:fox, until(year, :harvest, :parting))
+  year = sharp_eyed_year.saying(told_at, :tell(:vessels))
+  tab = open_at(year, :harvest, :parting)
   expect tab.texts(css("h1, .yours h2")) == ["Dinner at Crow’s", "You corn chowder {dish}"]
   expect tab.texts(css(".verdict")) == [reply]
 }
 
 test "a host doesn't claim to have heeded what they're told only afterward" {
-  year = reading_letters(sharp_eyed_dinners())
-  tab = open_saved(:fox, until(year, :housewarming, :parting) + [:tell(:vessels)])
+  tab = open_saved(:fox, sharp_eyed_year.until(:housewarming, :parting) + [:tell(:vessels)])
   expect tab.texts(css(".verdict"))
     == ["Oh, I am sorry! I had no idea. I’ll know better another time."]
 }
 
 test "nothing can be told at the last visit, and its host promises no other time" {
-  tab = open_saved(:fox, until(word_trusted(), :midwinter, :parting))
+  tab = open_at(word_trusted, :midwinter, :parting)
   expect tab.texts(css("footer button")) == ["Hear the moral"]
   expect tab.texts(css(".verdict")) == ["Oh, I am sorry! I had no idea."]
 }
 
 test "the evidence says what the host has seen and been told, and at whose table" {
-  year = saying(sharp_eyed_dinners(), [(:midsummer, :tell(:seats))])
-  tab = open_saved(:fox, until(year, :harvest, :visiting))
+  year = sharp_eyed_year.saying(:midsummer, :tell(:seats))
+  tab = open_at(year, :harvest, :visiting)
   expect tab.texts(css(".evidence li"))[2..] == [
     "Crow saw your trouble with grapes at Bear’s.",
     "Crow was told of your trouble with the fire at Bear’s.",
