@@ -1,7 +1,6 @@
 // Steps that the page tests share.
 import test_tabs { BrowserTab, css, open_tab, wait }
 import ./rules/setting { Setting }
-import ./rules/tale { Move, serving }
 
 pub fn begin_as_fox() -> BrowserTab {
   tab = open_tab("/")
@@ -25,16 +24,6 @@ pub fn serve(tab: BrowserTab, food: Str, places: [(Str, Str)]) {
 
 pub fn lay_setting(tab: BrowserTab, setting: Setting) {
   lay(tab, setting.food.label, setting.places().map(it => (it.animal.title, it.vessel.name)))
-}
-
-// The fox gives the stork soup on a plate, and puts the bear by the fire with peas that he hates.
-pub fn clumsy_housewarming() -> List<Move> {
-  [
-    serving(:pea_soup, [:bear, :stork, :hare], [:bowl, :plate, :cup]),
-    :go_visiting,
-    :answer(:accident),
-    :go_home,
-  ]
 }
 
 // The text of one part of a guest's place, counting seats from the fire.

@@ -1,11 +1,11 @@
 import test_tabs { css }
-import ../game { flawless_year, open_saved, politely, reading_letters, sharp_eyed_dinners }
-import ../rules/tale { Move, serving }
+import ../game { open_at, open_ending }
+import ../years/scripted { Year, cup_for_tortoise, flawless_year, mixed_year, sharp_eyed_year }
 
 with test_tabs
 
 test "a perfect host is praised by everyone, and can begin again" {
-  tab = open_saved(:crow, flawless_year(:crow)[..19])
+  tab = open_at(flawless_year(:crow), :midwinter, :parting)
   tab.click("Hear the moral")
   expect tab.texts(css("h1")) == ["The Tale of the Sharp-Eyed Crow"]
   expect tab.texts(css(".reckoning li")) == ["15 served just right"]
@@ -15,19 +15,8 @@ test "a perfect host is praised by everyone, and can begin again" {
   expect tab.is_visible("Begin as Fox")
 }
 
-// The fox never opens a letter, and thinks that fish broth will do for everyone.
-pub fn mixed_year() -> List<Move> {
-  politely(:fox, [
-    serving(:fish_broth, [:bear, :stork, :hare], [:bowl, :jar, :cup]),
-    serving(:pea_soup, [:crow, :tortoise, :stork], [:jug, :cup, :jar]),
-    serving(:fish_broth, [:bear, :crow, :hare], [:bowl, :crock, :cup]),
-    serving(:pea_soup, [:hare, :tortoise, :stork], [:cup, :plate, :crock]),
-    serving(:grape_juice, [:bear, :tortoise, :crow], [:crock, :cup, :jug]),
-  ])
-}
-
 test "the chronicle tells what became of each helping, and the counts agree with it" {
-  tab = open_saved(:fox, mixed_year())
+  tab = open_ending(mixed_year)
   expect tab.texts(css(".entry")) == [
     "Bear: Accident couldn’t sit by the fire",
     "Stork: Accident couldn’t sit under the lantern",
@@ -62,9 +51,8 @@ test "the chronicle tells what became of each helping, and the counts agree with
 }
 
 test "the chronicle shows each helping in the vessel that it was served in" {
-  tab = open_saved(:fox, mixed_year())
-  for dinner, move in mixed_year().filter(it => it is :serve(_)) {
-    :serve(setting) = move else continue
+  tab = open_ending(mixed_year)
+  for dinner, setting in mixed_year.settings {
     for seat, vessel in setting.vessels {
       entry = ".chronicle li:nth-of-type({dinner + 1}) .entry:nth-of-type({seat + 1})"
       expect tab.count(css("{entry} .pottery.{vessel.name} + .{setting.food.name}")) == 1
@@ -73,12 +61,11 @@ test "the chronicle shows each helping in the vessel that it was served in" {
 }
 
 test "the chronicle tells the dinner behind a repayment from the one that it followed" {
-  dinners = [
-    serving(:pea_soup, [:bear, :stork, :hare], [:bowl, :plate, :cup]),
-    serving(:pea_soup, [:stork, :tortoise, :crow], [:plate, :cup, :jug]),
-  ]
-  rest = flawless_year(:fox).filter(it => it is :serve(_))
-  tab = open_saved(:fox, politely(:fox, dinners + rest[2..]))
+  tab = open_ending(
+    flawless_year(:fox)
+      .serving(:housewarming, :pea_soup, [:bear, :stork, :hare], [:bowl, :plate, :cup])
+      .serving(:may_day, :pea_soup, [:stork, :tortoise, :crow], [:plate, :cup, :jug])
+  )
   expect tab.texts(css(".entry.insult")) == [
     "Stork: Insult found the soup too shallow on the plate repaid after May Day",
     "Tortoise: Insult couldn’t reach into the cup repaid after Midsummer",
@@ -87,7 +74,7 @@ test "the chronicle tells the dinner behind a repayment from the one that it fol
 }
 
 test "each neighbor's last word is about their own year" {
-  tab = open_saved(:fox, mixed_year())
+  tab = open_ending(mixed_year)
   expect tab.texts(css(".last-words q")) == [
     "A most considerate neighbor, my dear.",
     "You got it wrong, and then you put it right.",
@@ -98,18 +85,16 @@ test "each neighbor's last word is about their own year" {
 }
 
 test "a host who was wrongly accused says so" {
-  var moves = flawless_year(:fox)
-  moves[2] = :answer(:insult)
-  tab = open_saved(:fox, moves)
+  tab = open_ending(flawless_year(:fox).saying(:housewarming, :answer(:insult)))
   expect tab.texts(css("h1")) == ["The Tale of the Suspicious Fox"]
   expect tab.texts(css(".last-words q"))[0] == "I did my best for you, and you called it an insult."
 }
 
 test "one secret unkindness in a perfect year is enough to be called sly" {
   // The Magpie has said that Hare can't reach into the crock.
-  var dinners = flawless_year(:fox).filter(it => it is :serve(_))
-  dinners[2] = serving(:corn_chowder, [:hare, :crow, :bear], [:crock, :cup, :bowl])
-  tab = open_saved(:fox, politely(:fox, dinners))
+  year = flawless_year(:fox)
+    .serving(:midsummer, :corn_chowder, [:hare, :crow, :bear], [:crock, :cup, :bowl])
+  tab = open_ending(year)
   expect tab.texts(css("h1")) == ["The Tale of the Sly Fox"]
   expect tab.texts(css(".reckoning li")) == ["14 served just right", "1 forgiven, though you knew"]
   expect tab.texts(css(".entry.accident"))
@@ -119,10 +104,10 @@ test "one secret unkindness in a perfect year is enough to be called sly" {
 
 test "a sealed letter is no excuse once its writer has told the player what it said" {
   // Tortoise's letter is about the cup. It's quoted over the jug, and then comes the cup.
-  var dinners = flawless_year(:fox).filter(it => it is :serve(_))
-  dinners[1] = serving(:pea_soup, [:crow, :tortoise, :stork], [:crock, :jug, :jar])
-  dinners[3] = serving(:grapes, [:hare, :tortoise, :stork], [:plate, :cup, :jug])
-  tab = open_saved(:fox, politely(:fox, dinners))
+  year = flawless_year(:fox)
+    .serving(:may_day, :pea_soup, [:crow, :tortoise, :stork], [:crock, :jug, :jar])
+    .serving(:harvest, :grapes, [:hare, :tortoise, :stork], [:plate, :cup, :jug])
+  tab = open_ending(year)
   expect tab.texts(css(".reckoning li")) == [
     "13 served just right",
     "1 wrong for want of opening a letter",
@@ -131,43 +116,47 @@ test "a sealed letter is no excuse once its writer has told the player what it s
   expect tab.texts(css("h1")) == ["The Tale of the Forgetful Fox"]
 }
 
-fn title_after(moves: [Move]) -> Text { open_saved(:fox, moves).texts(css("h1"))[0] }
+fn title_after(year: Year) -> Text { open_ending(year).texts(css("h1"))[0] }
 
 test "a host who reads every letter and suits every guest is sharp-eyed" {
-  expect title_after(reading_letters(sharp_eyed_dinners())) == "The Tale of the Sharp-Eyed Fox"
+  expect title_after(sharp_eyed_year) == "The Tale of the Sharp-Eyed Fox"
 }
 
 // Tortoise writes about the cup and is given it anyway, gets even, and is delighted at Harvest.
-fn making_up_with_tortoise() -> List<Move> {
-  var dinners = sharp_eyed_dinners()
-  dinners[1] = serving(:pea_soup, [:crow, :tortoise, :stork], [:crock, :cup, :jar])
-  dinners[3] = serving(:grapes, [:stork, :tortoise, :hare], [:jug, :plate, :cup])
-  dinners
-}
+const making_up_with_tortoise =
+  cup_for_tortoise.serving(:harvest, :grapes, [:stork, :tortoise, :hare], [:jug, :plate, :cup])
 
 test "making up for a knowing insult is being sorry, even once the guest has got even" {
-  expect title_after(reading_letters(making_up_with_tortoise())) == "The Tale of the Sorry Fox"
+  expect title_after(making_up_with_tortoise) == "The Tale of the Sorry Fox"
 }
 
 test "a host who makes up, and then knowingly insults again, isn't sorry" {
-  var dinners = making_up_with_tortoise()
-  dinners[4] = serving(:corn_chowder, [:crow, :tortoise, :bear], [:jug, :cup, :crock])
-  expect title_after(reading_letters(dinners)) == "The Tale of the Forgetful Fox"
+  year = making_up_with_tortoise.serving(
+    :midwinter,
+    :corn_chowder,
+    [:crow, :tortoise, :bear],
+    [:jug, :cup, :crock],
+  )
+  expect title_after(year) == "The Tale of the Forgetful Fox"
 }
 
 test "making up for a sealed letter isn't being sorry for a knowing insult to someone else" {
-  var dinners = making_up_with_tortoise()
-  dinners[0] = serving(:grape_juice, [:stork, :hare, :bear], [:jar, :cup, :bowl])
-  dinners[2] = serving(:corn_chowder, [:crow, :hare, :bear], [:crock, :cup, :bowl])
-  expect title_after(reading_letters(dinners, left_sealed: :may_day))
-    == "The Tale of the Forgetful Fox"
+  year = making_up_with_tortoise
+    .serving(:housewarming, :grape_juice, [:stork, :hare, :bear], [:jar, :cup, :bowl])
+    .serving(:midsummer, :corn_chowder, [:crow, :hare, :bear], [:crock, :cup, :bowl])
+    .leaving_sealed([:may_day])
+  expect title_after(year) == "The Tale of the Forgetful Fox"
 }
 
 test "amends don't count at a dinner where another guest is knowingly served wrong" {
   // Only the Magpie has said that Hare can't sit under the lantern, so Hare forgives it.
-  var dinners = making_up_with_tortoise()
-  dinners[3] = serving(:grapes, [:tortoise, :hare, :stork], [:plate, :cup, :jug])
-  tab = open_saved(:fox, reading_letters(dinners))
+  year = making_up_with_tortoise.serving(
+    :harvest,
+    :grapes,
+    [:tortoise, :hare, :stork],
+    [:plate, :cup, :jug],
+  )
+  tab = open_ending(year)
   expect tab.texts(css(".entry"))[9..11]
     == ["Tortoise: Delighted", "Hare: Accident couldn’t sit under the lantern but you knew"]
   expect tab.texts(css(".moral :is(h1, p)")) == [

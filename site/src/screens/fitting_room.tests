@@ -1,10 +1,11 @@
 import test_tabs { BoundingBox, BrowserTab, css }
-import ../game { flawless_year, open_saved }
+import ../game { open_ending }
 import ../measuring { measure }
+import ../years/scripted { flawless_year }
 
 with test_tabs
 
-fn open_fitting_room() -> BrowserTab { open_saved(:fox, flawless_year(:fox)) }
+fn open_fitting_room() -> BrowserTab { open_ending(flawless_year(:fox)) }
 
 // The box round a part of the picture, without its stroke.
 fn box(tab: BrowserTab, part: Str) -> BoundingBox { tab.bounding_box(css("figure {part}")) }

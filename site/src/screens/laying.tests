@@ -1,8 +1,9 @@
 import test_tabs { BrowserTab, css }
-import ../game { flawless_year, open_saved }
+import ../game { open_at, open_saved }
 import ../measuring { scale_of_dish }
 import ../playing { begin_as_fox }
 import ../rules/occasions { Occasion }
+import ../years/scripted { flawless_year }
 
 with test_tabs
 
@@ -57,8 +58,8 @@ test "a guest can be dragged to another seat, and Escape puts them back" {
 
 test "the vessels to choose from share one scale, and the table shows the one that's chosen" {
   set_time_limit(120s)
-  (moves, food) = each((0, "pea soup"), (4, "minnows"))
-  tab = open_saved(:fox, flawless_year(:fox)[..moves])
+  (occasion, food) = each((Occasion.housewarming, "pea soup"), (Occasion.may_day, "minnows"))
+  tab = open_at(flawless_year(:fox), occasion, :laying)
   tab.click(food)
   tab.click("Seat Stork by the fire")
   room = ".places > li:nth-of-type(1) .room"

@@ -1,8 +1,11 @@
 import test_tabs { BrowserTab, css }
-import ../game { open_saved, politely, reading_letters, sharp_eyed_dinners, until }
-import ../playing { at_seat, begin_as_fox, clumsy_housewarming, serve }
-import ../rules/tale { serving }
+import ../game { open_at, open_ending }
+import ../playing { at_seat, begin_as_fox, serve }
 import ../rules/things { Vessel }
+import ../years/scripted {
+  clumsy_housewarming, mixed_year, sharp_eyed_year, stork_then_tortoise_offended,
+  tortoise_then_stork_offended,
+}
 
 with test_tabs
 
@@ -13,7 +16,7 @@ test "at first there are no notes, and no post" {
 }
 
 test "the notes have what was watched, what was confided and what was seen to work" {
-  tab = open_saved(:fox, clumsy_housewarming())
+  tab = open_at(clumsy_housewarming, :may_day, :laying)
   tab.click("Seat Stork by the fire")
   expect at_seat(tab, 1, ".notes li") == [
     "Soup is too shallow on the plate you saw",
@@ -25,7 +28,7 @@ test "the notes have what was watched, what was confided and what was seen to wo
 }
 
 test "a letter gives nothing away until it's opened, and opening it leaves the table as it was" {
-  tab = open_saved(:fox, clumsy_housewarming())
+  tab = open_at(clumsy_housewarming, :may_day, :laying)
   tab.click("Seat Tortoise by the fire")
   tab.click("jug for Stork")
   expect at_seat(tab, 1, ".need") == [] and tab.count(css(".letter")) == 0
@@ -35,13 +38,11 @@ test "a letter gives nothing away until it's opened, and opening it leaves the t
   expect tab.count(css(".room .pottery.jug")) == 1
 }
 
-fn at_midsummer() -> List<Move> {
-  may_day = serving(:pea_soup, [:crow, :tortoise, :stork], [:jug, :plate, :jar])
-  clumsy_housewarming() + [may_day, :go_visiting, :answer(:accident), :go_home]
-}
+const faultless_may_day =
+  clumsy_housewarming.serving(:may_day, :pea_soup, [:crow, :tortoise, :stork], [:jug, :plate, :jar])
 
 test "acting on the Magpie's gossip is forgiven, but the storyteller knows" {
-  tab = open_saved(:fox, at_midsummer())
+  tab = open_at(faultless_may_day, :midsummer, :laying)
   expect tab.has_text(css(".gossip"), "I overheard Hare say, “My nose won’t reach into the crock.”")
   expect at_seat(tab, 1, ".need")
     == ["Can’t sit under the lantern told you", "Can’t reach into the crock says Magpie"]
@@ -52,8 +53,7 @@ test "acting on the Magpie's gossip is forgiven, but the storyteller knows" {
 }
 
 test "a letter that was left sealed can still be opened at a later dinner" {
-  midsummer = serving(:corn_chowder, [:hare, :crow, :bear], [:cup, :crock, :bowl])
-  tab = open_saved(:fox, politely(:fox, [clumsy_housewarming()[0], at_midsummer()[4], midsummer]))
+  tab = open_at(faultless_may_day, :harvest, :laying)
   tab.click("Seat Tortoise by the fire")
   expect not at_seat(tab, 1, ".need").has("Can’t reach into the cup wrote to you")
   tab.click("Open Tortoise’s May Day letter")
@@ -61,7 +61,7 @@ test "a letter that was left sealed can still be opened at a later dinner" {
 }
 
 test "what an offended guest quotes from a sealed letter goes in the notes" {
-  tab = open_saved(:fox, clumsy_housewarming())
+  tab = open_at(clumsy_housewarming, :may_day, :laying)
   serve(tab, "pea soup", [("Crow", "crock"), ("Tortoise", "jug"), ("Stork", "jar")])
   expect at_seat(tab, 2, ".verdict")[0].contains("I wrote to you about the cup")
   tab.click("Notebook")
@@ -71,14 +71,11 @@ test "what an offended guest quotes from a sealed letter goes in the notes" {
 
 // Bear and Hare are both insulted at Midsummer. Bear repays it first, so Hare comes to the Harvest
 // Supper with a grudge.
-pub fn until_harvest_with_a_grudge() -> List<Move> {
-  thoughtless = serving(:fish_broth, [:bear, :crow, :hare], [:bowl, :crock, :cup])
-  housewarming = serving(:fish_broth, [:bear, :stork, :hare], [:bowl, :jar, :cup])
-  politely(:fox, [housewarming, at_midsummer()[4], thoughtless])
-}
+const two_midsummer_insults =
+  mixed_year.serving(:may_day, :pea_soup, [:crow, :tortoise, :stork], [:jug, :plate, :jar])
 
 test "a guest who's still owed a repayment arrives cross" {
-  tab = open_saved(:fox, until_harvest_with_a_grudge())
+  tab = open_at(two_midsummer_insults, :harvest, :laying)
   tab.click("Seat Hare by the fire")
   expect tab.texts(css(".grudge"))
     == ["Still cross about your Midsummer Dinner a favorite food might mend it"]
@@ -87,7 +84,7 @@ test "a guest who's still owed a repayment arrives cross" {
 
 test "a favorite food mends a grudge, but a merely good dinner doesn't" {
   (food, is_mended) = each(("pea soup", true), ("grapes", false))
-  tab = open_saved(:fox, until_harvest_with_a_grudge())
+  tab = open_at(two_midsummer_insults, :harvest, :laying)
   serve(tab, food, [("Hare", "cup"), ("Tortoise", "plate"), ("Stork", "jug")])
   expect tab.is_visible("After this, let us forget all about your Midsummer Dinner.") == is_mended
   tab.click("See who invites you")
@@ -99,8 +96,7 @@ fn noted(tab: BrowserTab, guest: Str, part: Str) -> List<Text> {
 }
 
 test "it's too late to mend the grudge of a guest who will get even before she next dines" {
-  may_day = serving(:corn_chowder, [:crow, :tortoise, :stork], [:crock, :cup, :jar])
-  tab = open_saved(:fox, reading_letters([sharp_eyed_dinners()[0], may_day]))
+  tab = open_at(tortoise_then_stork_offended, :midsummer, :laying)
   tab.click("Notebook")
   expect noted(tab, "Tortoise", ".grudge") == []
   expect noted(tab, "Stork", ".grudge")
@@ -108,10 +104,10 @@ test "it's too late to mend the grudge of a guest who will get even before she n
 }
 
 test "of two grudges from one dinner, the one that has to wait can be mended, and is" {
-  var dinners = sharp_eyed_dinners()
-  dinners[0] = serving(:grape_juice, [:stork, :hare, :bear], [:jar, :cup, :bowl])
-  dinners[2] = serving(:grape_juice, [:crow, :hare, :bear], [:crock, :cup, :bowl])
-  midsummer = open_saved(:fox, reading_letters(dinners[..2]) + [dinners[2]])
+  year = sharp_eyed_year
+    .serving(:housewarming, :grape_juice, [:stork, :hare, :bear], [:jar, :cup, :bowl])
+    .serving(:midsummer, :grape_juice, [:crow, :hare, :bear], [:crock, :cup, :bowl])
+  midsummer = open_at(year, :midsummer, :dining)
   midsummer.click("Notebook")
   expect midsummer.texts(css("dialog .grudge"))
     == List.filled(2, "Still cross about your Midsummer Dinner you can still apologize")
@@ -122,10 +118,10 @@ test "of two grudges from one dinner, the one that has to wait can be mended, an
   expect noted(midsummer, "Hare", ".grudge")
     == ["Still cross about your Midsummer Dinner a favorite food might mend it"]
 
-  harvest = open_saved(:fox, reading_letters(dinners[..3]) + [dinners[3]])
+  harvest = open_at(year, :harvest, :dining)
   expect at_seat(harvest, 3, ".amends")
     == ["After this, let us forget all about your Midsummer Dinner."]
-  expect open_saved(:fox, reading_letters(dinners)).is_visible("The Tale of the Sorry Fox")
+  expect open_ending(year).is_visible("The Tale of the Sorry Fox")
 }
 
 test "a note of shallow soup names the other vessels that it rules out" {
@@ -136,8 +132,13 @@ test "a note of shallow soup names the other vessels that it rules out" {
     ),
     (Vessel.plate, "Soup is too shallow on the plate you saw"),
   )
-  housewarming = serving(:grape_juice, [:stork, :bear, :hare], [vessel, :crock, :cup])
-  tab = open_saved(:fox, reading_letters([housewarming]))
+  year = sharp_eyed_year.serving(
+    :housewarming,
+    :grape_juice,
+    [:stork, :bear, :hare],
+    [vessel, :crock, :cup],
+  )
+  tab = open_at(year, :may_day, :laying)
   expect at_seat(tab, 3, ".need") == [note, "Can’t stomach corn told you"]
 }
 
@@ -146,9 +147,7 @@ fn cross_portraits(tab: BrowserTab) -> List<Text> {
 }
 
 test "a host's grudge stays in the notebook until the player has answered, even after a reload" {
-  may_day = serving(:corn_chowder, [:stork, :tortoise, :crow], [:jar, :cup, :crock])
-  year = reading_letters([sharp_eyed_dinners()[0], may_day])
-  tab = open_saved(:fox, until(year, :may_day, :visiting))
+  tab = open_at(stork_then_tortoise_offended, :may_day, :visiting)
   grudge = "Still cross about your May Day Supper it’s too late for a dish to mend it"
   for _ in 0..2 {
     expect tab.texts(css("h1")) == ["Dinner at Stork’s"]

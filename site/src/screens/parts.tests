@@ -1,13 +1,12 @@
 // The pictures at the tables where the tale is played, measured against what's said beneath them.
 import test_tabs { BrowserTab, css, wait }
-import ../game { flawless_year, open_saved }
+import ../game { open_at }
 import ../measuring { measure }
-import ../playing { at_seat, begin_as_fox, clumsy_housewarming, serve }
+import ../playing { at_seat, begin_as_fox, serve }
 import ../rules/occasions { is_in_cupboard, larder }
 import ../rules/setting { Setting }
-import ../rules/tale { Tale }
 import ../rules/things { Seat, Vessel }
-import ./ending { mixed_year }
+import ../years/scripted { clumsy_housewarming, flawless_year, sample_visits }
 
 with test_tabs
 
@@ -64,7 +63,8 @@ fn tables_to_try(is_liquid: Bool) -> List<(Animal, Occasion, Setting)> {
 test "at the player's table, each guest is drawn with the dish that they were served and judge" {
   set_time_limit(300s)
   for (hero, occasion, setting) in tables_to_try(each(true, false)) {
-    tab = open_saved(hero, flawless_year(hero)[..Int(occasion) * 4] + [:serve(setting)])
+    year = flawless_year(hero).serving(occasion, setting.food, setting.guests, setting.vessels)
+    tab = open_at(year, occasion, :dining)
     for i, seat in Seat.all {
       expect_drawn(tab, Place {
         animal: setting.guests[i],
@@ -80,12 +80,9 @@ test "at the player's table, each guest is drawn with the dish that they were se
 
 test "at a neighbor's table, everyone is drawn with their own dish" {
   set_time_limit(180s)
-  kind = Animal.all.map(it => (it, flawless_year(it), 2))
-  spiteful = [6, 10, 18].map(it => (Animal.fox, mixed_year(), it))
-  (hero, year, count) = each(kind + spiteful)
-  moves = year[..count]
-  tab = open_saved(hero, moves)
-  visit = Tale.replay(hero, moves).visits.last() else panic("there's no visit")
+  (year, occasion) = each(sample_visits)
+  tab = open_at(year, occasion, :visiting)
+  visit = year.tale_at(occasion, :visiting).visits[Int(occasion)]
   expect visit.places().has(visit.place)
   for place in visit.places() { expect_drawn(tab, place) }
 }
@@ -95,7 +92,7 @@ test "a guest who leans in slowly ends up just where the measured one is" {
   serve(moving, "pea soup", [("Bear", "bowl"), ("Stork", "plate"), ("Hare", "cup")])
   wait(2s)
   poses = [1, 2, 3].map(seat => pose_at(moving, seat))
-  still = open_saved(:fox, clumsy_housewarming()[..1])
+  still = open_at(clumsy_housewarming, :housewarming, :dining)
   expect not poses.has(none) and poses == [1, 2, 3].map(seat => pose_at(still, seat))
 }
 
@@ -127,7 +124,7 @@ test "every animal is clear of the flames, sitting up and leaning to each vessel
     ) else panic("they never meet")
     guests = occasion.guests(hero).sorted_by(it => it != animal)
     vessels = Vessel.all.filter(it => is_in_cupboard(occasion, it)).sorted_by(it => it != vessel)
-    tab = open_saved(hero, flawless_year(hero)[..Int(occasion) * 4])
+    tab = open_at(flawless_year(hero), occasion, :laying)
     tab.click("Seat {animal.title} by the fire")
     expect is_clear_of_flames(tab)
     serve(

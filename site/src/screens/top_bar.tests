@@ -1,17 +1,17 @@
 import test_tabs { css }
-import ../game { flawless_year, open_saved }
-import ../playing { clumsy_housewarming }
+import ../game { open_at }
+import ../years/scripted { clumsy_housewarming, flawless_year, moments }
 
 with test_tabs
 
 test "the year shows which dinner it is" {
-  tab = open_saved(:fox, clumsy_housewarming())
+  tab = open_at(clumsy_housewarming, :may_day, :laying)
   expect tab.texts(css(".year .past")) == ["Housewarming"]
   expect tab.texts(css(".year [aria-current=step]")) == ["May Day"]
 }
 
 test "the notebook has a page for the neighbors who aren't at the table too" {
-  tab = open_saved(:fox, clumsy_housewarming())
+  tab = open_at(clumsy_housewarming, :may_day, :laying)
   tab.click("jug for Stork")
   tab.click("Notebook")
   expect tab.texts(css("dialog [aria-label='Notes on Bear'] li")) == [
@@ -29,7 +29,7 @@ test "the notebook has a page for the neighbors who aren't at the table too" {
 }
 
 test "starting over asks first, and then forgets everything" {
-  tab = open_saved(:fox, clumsy_housewarming())
+  tab = open_at(clumsy_housewarming, :may_day, :laying)
   tab.click("Start over")
   tab.click("Keep playing")
   expect tab.is_visible("Your May Day Supper")
@@ -42,9 +42,8 @@ test "starting over asks first, and then forgets everything" {
 test "at 320 pixels wide, the three buttons are wholly in view all year" {
   set_time_limit(120s)
   has_touch_screen = each(false, true)
-  year = flawless_year(:fox)
-  for played in 0..=year.size {
-    tab = open_saved(:fox, year[..played], has_touch_screen: has_touch_screen)
+  for (occasion, stage) in moments {
+    tab = open_at(flawless_year(:fox), occasion, stage, has_touch_screen: has_touch_screen)
     tab.resize(320, 568)
     buttons = tab.bounding_boxes(css(".top-bar button"))
     expect buttons.size == 3 and buttons.all(it => it.x >= 0.0 and it.x + it.width <= 320.0)

@@ -1,15 +1,15 @@
 import test_tabs { BrowserTab, css, wait }
 import ../evidence { reminder }
-import ../game { flawless_year, open_saved }
-import ../playing { at_seat, begin_as_fox, clumsy_housewarming, serve }
+import ../game { open_at }
+import ../playing { at_seat, begin_as_fox, serve }
 import ../rules/animals { Animal }
-import ../rules/tale { serving }
-import ./ending { mixed_year }
+import ../rules/occasions { Occasion }
+import ../years/scripted { clumsy_housewarming, flawless_year, mixed_year, sample_visits }
 
 with test_tabs
 
 test "the stork's first jar is an accident, and she confides in a fox who sees that" {
-  tab = open_saved(:fox, clumsy_housewarming()[..1])
+  tab = open_at(clumsy_housewarming, :housewarming, :dining)
   tab.click("See who invites you")
   expect tab.texts(css("h1")) == ["Dinner at Stork’s"]
   expect at_seat(tab, 3, "h2") == ["You fish broth in the jar"]
@@ -32,7 +32,7 @@ test "the stork's first jar is an accident, and she confides in a fox who sees t
 }
 
 test "a host who's wrongly accused confides nothing" {
-  tab = open_saved(:fox, clumsy_housewarming()[..2])
+  tab = open_at(clumsy_housewarming, :housewarming, :visiting)
   tab.click("An insult")
   expect tab.texts(css(".stamp")) == ["Accident"]
   expect tab.is_visible("You judged too harshly. Stork meant well, and is too hurt to chat.")
@@ -41,8 +41,13 @@ test "a host who's wrongly accused confides nothing" {
 
 test "a repayment names the dinner behind it, whatever the player answers" {
   (button, opening) = each(("An insult", "Quite so."), ("An accident", "It was no accident."))
-  second_plate = serving(:pea_soup, [:stork, :tortoise, :crow], [:plate, :crock, :jug])
-  tab = open_saved(:fox, clumsy_housewarming() + [second_plate, :go_visiting])
+  year = clumsy_housewarming.serving(
+    :may_day,
+    :pea_soup,
+    [:stork, :tortoise, :crow],
+    [:plate, :crock, :jug],
+  )
+  tab = open_at(year, :may_day, :visiting)
   expect tab.texts(css(".evidence li")) == [
     "Stork left your Housewarming having forgiven you.",
     "Stork left your May Day Supper offended.",
@@ -57,13 +62,10 @@ test "a repayment names the dinner behind it, whatever the player answers" {
 }
 
 test "a grievance that had to wait its turn still names its own dinner" {
-  two_insults = serving(:pea_soup, [:stork, :tortoise, :crow], [:plate, :cup, :jug])
-  midsummer = serving(:grape_juice, [:hare, :crow, :bear], [:cup, :crock, :bowl])
-  tab = open_saved(
-    :fox,
-    clumsy_housewarming()
-      + [two_insults, :go_visiting, :answer(:insult), :go_home, midsummer, :go_visiting],
-  )
+  year = clumsy_housewarming.saying(:may_day, :answer(:insult))
+    .serving(:may_day, :pea_soup, [:stork, :tortoise, :crow], [:plate, :cup, :jug])
+    .serving(:midsummer, :grape_juice, [:hare, :crow, :bear], [:cup, :crock, :bowl])
+  tab = open_at(year, :midsummer, :visiting)
   tab.click("An insult")
   expect tab.texts(css("h1")) == ["Dinner at Tortoise’s"]
   expect tab.has_text(
@@ -73,18 +75,28 @@ test "a grievance that had to wait its turn still names its own dinner" {
 }
 
 test "when nothing is wrong there's only thanking to do, and a host says if it was luck or care" {
-  (hero, moves, host, reply) = each(
-    (Animal.bear, 2, "Fox", "I just gave you what I like best myself. How lucky!"),
-    (Animal.stork, 10, "Bear", "I have seen what gives you trouble, so I took care."),
+  (hero, occasion, host, reply) = each(
+    (
+      Animal.bear,
+      Occasion.housewarming,
+      "Fox",
+      "I just gave you what I like best myself. How lucky!",
+    ),
+    (
+      Animal.stork,
+      Occasion.midsummer,
+      "Bear",
+      "I have seen what gives you trouble, so I took care.",
+    ),
   )
-  tab = open_saved(hero, flawless_year(hero)[..moves])
+  tab = open_at(flawless_year(hero), occasion, :visiting)
   expect tab.count(css(".answers")) == 0 and tab.count(css(".complaint")) == 0
   tab.click("Thank {host}")
   expect tab.texts(css(".verdict")) == [reply]
 }
 
 test "a host who's thanked confides too, and later holds the player to it" {
-  tab = open_saved(:bear, flawless_year(:bear)[..2])
+  tab = open_at(flawless_year(:bear), :housewarming, :visiting)
   tab.click("Thank Fox")
   expect tab.texts(css(".confidence"))
     == ["And since we’re friends, you should know this. Grapes are sour. I have always said so."]
@@ -96,13 +108,13 @@ test "a host who's thanked confides too, and later holds the player to it" {
 }
 
 test "a double click on an answer doesn't skip the host's reply" {
-  tab = open_saved(:fox, clumsy_housewarming()[..2])
+  tab = open_at(clumsy_housewarming, :housewarming, :visiting)
   tab.double_click("An accident")
   expect tab.is_visible("Go home")
 }
 
 test "the evidence tells a grievance that's still owed from one that's repaid" {
-  tab = open_saved(:fox, mixed_year()[..14])
+  tab = open_at(mixed_year, :harvest, :visiting)
   expect tab.texts(css(".verdict, .evidence li")) == []
   tab.click("Thank Hare")
   tab.click("Go home")
@@ -123,15 +135,15 @@ test "the evidence tells a grievance that's still owed from one that's repaid" {
 
 // Other buttons appear where the thanks were.
 test "a double click on the thanks doesn't go home too, or tell anything" {
-  tab = open_saved(:bear, flawless_year(:bear)[..2])
+  tab = open_at(flawless_year(:bear), :housewarming, :visiting)
   tab.double_click("Thank Fox")
   expect tab.is_visible("Go home") and tab.is_visible("Tell them about food")
 }
 
 // The second click lands just where an accident is about to be offered.
 test "an impatient second click, while the diners lean in, gives no answer" {
-  spot = open_saved(:fox, clumsy_housewarming()[..2]).bounding_box("An accident")
-  tab = open_saved(:fox, clumsy_housewarming()[..1])
+  spot = open_at(clumsy_housewarming, :housewarming, :visiting).bounding_box("An accident")
+  tab = open_at(clumsy_housewarming, :housewarming, :dining)
   tab.set_reduced_motion(false)
   tab.click("See who invites you")
   wait(700ms)
@@ -168,17 +180,15 @@ fn top_of(tab: BrowserTab, selector: Str) -> F64 { tab.bounding_box(css(selector
 
 test "on a phone, every visit has the player's dish first, then the question, then the others" {
   set_time_limit(120s)
-  kind = Animal.all.map(it => (it, flawless_year(it), 2))
-  spiteful = [6, 10, 18].map(it => (Animal.fox, mixed_year(), it))
-  (hero, year, count) = each(kind + spiteful)
-  visit = Tale.replay(hero, year[..count]).visits.last() else panic("there's no visit")
-  tab = open_saved(hero, year[..count - 1])
+  (year, occasion) = each(sample_visits)
+  visit = year.tale_at(occasion, :visiting).visits[Int(occasion)]
+  tab = open_at(year, occasion, :dining)
   tab.resize(390, 800)
   tab.click("See who invites you")
   expect is_on_phone_screen(tab, ".{visit.place.seat.name}-seat")
   for place in visit.places() {
     expect (top_of(tab, ".{place.seat.name}-seat") < top_of(tab, "footer"))
-      == (place.animal == hero)
+      == (place.animal == year.hero)
   }
 
   // The host will expect the player to have heard their reply, so it comes before the way home.

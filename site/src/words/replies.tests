@@ -2,7 +2,7 @@ import ../rules/apologies { Evening, attempts }
 import ../rules/judging { Memory }
 import ../rules/occasions { Occasion }
 import ../rules/troubles { Place, Topic, Trouble, need }
-import ../screens/ending { mixed_year }
+import ../years/scripted { mixed_year }
 import ./epilogue { last_word, visit_summary }
 import ./speeches { dinner_names }
 
@@ -41,7 +41,7 @@ test "a repayment names the dinner behind it, and the wrong that was done there"
 }
 
 test "the evidence tells of a grievance that was made up" {
-  tale = Tale.replay(:fox, mixed_year()[..14])
+  tale = mixed_year.tale_at(:harvest, :visiting)
   expect history(tale, :hare, tale.visits[..3]) == [
     "Hare left your Housewarming having forgiven you.",
     "Hare left your Midsummer Dinner offended, but you made up.",
