@@ -5,7 +5,7 @@ import ./game { open_at, open_ending }
 import ./playing { at_seat, serve }
 import ./rules/occasions { Occasion }
 import ./years/scripted {
-  sorry_for_the_cup, word_broken, word_kept, word_more_than_kept, word_trusted,
+  sharp_eyed_year, sorry_for_the_cup, word_broken, word_kept, word_more_than_kept, word_trusted,
 }
 
 with test_tabs
@@ -126,6 +126,24 @@ test "a guest with no later dinner lets it go on trust" {
   tab.click("See who invites you")
   tab.click("An accident")
   expect tab.texts(css("h1, .stamp")) == ["Dinner at Tortoise’s", "Accident"]
+}
+
+test "a guest who isn't asked to the dinner that's still to come takes an apology on trust" {
+  year = sharp_eyed_year.saying(:harvest, :apologize(:stork))
+    .serving(:harvest, :sweetcorn, [:stork, :tortoise, :hare], [:jug, :plate, :cup])
+  tab = open_at(year, :harvest, :dining)
+  tab.click("Apologize to Stork")
+  expect tab.has_text(css(".apologies q"), "I shall take it on trust.")
+  expect open_at(year, :harvest, :parting).texts(css("h1, .stamp, .summary")) == [
+    "Dinner at Crow’s",
+    "Accident",
+    "You judged rightly. Crow meant well, and is glad that you saw it.",
+  ]
+
+  ending = open_ending(year)
+  expect ending.texts(css("h1")) == ["The Tale of the Forgetful Fox"]
+  expect ending.texts(css(".last-words q"))[0]
+    == "You said sorry, my dear, and I take that on trust."
 }
 
 test "two tabs share the one apology" {

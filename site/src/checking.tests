@@ -1,6 +1,6 @@
 // Checking the table, from the button to the moral.
 import test_tabs { BrowserTab, css, open_tab }
-import ./game { open_at }
+import ./game { open_at, open_ending }
 import ./playing { answer_politely, at_seat, begin_as_fox, check_table, go_on, lay, lay_setting }
 import ./rules/occasions { Occasion }
 import ./years/scripted { cup_for_tortoise, sharp_eyed_year, sorry_for_the_cup }
@@ -80,6 +80,42 @@ test "the offended are named in the order of the seats, and may be served anyway
   expect tab.stored(:local, "tale") == saved
   expect stamps_on_serving(tab) == ["Insult", "Insult", "Accident"]
   expect ending_after(tab, :may_day) == "The Tale of the Forgetful Fox"
+}
+
+test "three guests who are foretold to take offense wait in line, and two of them get even" {
+  year =
+    sharp_eyed_year.serving(:harvest, :sweetcorn, [:stork, :hare, :tortoise], [:jug, :cup, :plate])
+  tab = open_at(year, :harvest, :laying)
+  lay_setting(tab, year.setting(:harvest))
+  expect check_table(tab).map(it => Text(it.cut(',').0)) == [
+    "Stork will take offense at the corn",
+    "Hare will take offense at the lantern",
+    "Tortoise will take offense at the window",
+  ]
+
+  visit = open_at(year, :harvest, :visiting)
+  expect visit.texts(css("h1")) == ["Dinner at Stork’s"]
+  visit.click("Notebook")
+  expect visit.texts(css(".notebook-page:has(.grudge) :is(h3, .grudge small)")) == [
+    "Stork",
+    "it’s too late for a dish to mend it",
+    "Hare",
+    "it’s too late for a dish to mend it",
+    "Tortoise",
+    "a favorite food might mend it",
+  ]
+
+  ending = open_ending(year)
+  expect ending.texts(css("h1")) == ["The Tale of the Spiteful Fox"]
+  expect ending.texts(css(".entry.insult")) == [
+    "Stork: Insult couldn’t stomach corn repaid after Harvest",
+    "Hare: Insult couldn’t sit under the lantern repaid after Midwinter",
+    "Tortoise: Insult couldn’t sit by the window never repaid",
+  ]
+  expect ending.texts(css(".afterward"))[3..] == [
+    "Then Stork paid you back for your Harvest Supper.",
+    "Then Hare paid you back for your Harvest Supper.",
+  ]
 }
 
 test "a check says nothing of what only the Magpie has told, as the player is warned" {
@@ -183,6 +219,20 @@ test "a check opens the sealed letter that it cites, so serving anyway is knowin
   _ = ending_after(tab, :may_day)
   expect tab.texts(css(".reckoning li")).last()
     == if checks { "1 wrong when you knew better" } else { "1 wrong for want of opening a letter" }
+}
+
+test "a reload keeps the letter that a check opened, and forgets the answer and the table" {
+  tab = laying(:may_day, sealed: [:may_day])
+  lay(tab, "pea soup", [("Stork", "jar"), ("Tortoise", "jug"), ("Crow", "cup")])
+  expect check_table(tab) == [
+    "Tortoise will take offense at the jug, which is no better than the cup that Tortoise wrote of in their May Day letter. That letter was still sealed, and has now been opened.",
+  ]
+  tab.reload()
+  expect tab.has_text(css(".letter"), "My beak won’t reach into the cup.")
+  expect at_seat(tab, 2, ".need") == ["Can’t reach into the cup wrote to you"]
+  expect not has_answer(tab) and tab.count(css(":is(.foods, .vessels) [aria-pressed=true]")) == 0
+  expect tab.texts(css(".place h2"))
+    == ["Crow by the fire", "Tortoise under the lantern", "Stork by the window"]
 }
 
 test "a check leaves a letter sealed if it doesn't cite it, and opening it keeps the answer" {

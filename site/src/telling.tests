@@ -1,7 +1,8 @@
 // Telling a table what the player needs, and what later hosts make of it.
 import test_tabs { css }
 import ./evidence { reminder }
-import ./game { open_at, open_saved }
+import ./game { open_at, open_ending, open_saved }
+import ./playing { at_seat, go_on }
 import ./rules/occasions { Occasion }
 import ./years/scripted { sharp_eyed_year, word_trusted }
 
@@ -58,4 +59,27 @@ test "the evidence says what the host has seen and been told, and at whose table
     "Crow was told of your trouble with the fire at Bear’s.",
     reminder,
   ]
+}
+
+test "what the player tells can be used against them by one host, and heeded by another" {
+  year = sharp_eyed_year.saying(:housewarming, :tell(:food))
+    .serving(:may_day, :corn_chowder, [:crow, :tortoise, :stork], [:cup, :plate, :jar])
+  may_day = open_at(year, :may_day, :dining)
+  expect at_seat(may_day, 3, ".verdict")[0].starts_with("And you knew about my dislike of corn!")
+  may_day.click("See who invites you")
+  expect may_day.texts(css("h1, .yours h2"))
+    == ["Dinner at Stork’s", "You grape juice on the plate"]
+  expect may_day.texts(css(".evidence li"))
+    .has("Stork was told of your trouble with grapes at their own table.")
+  go_on(may_day, "An accident")
+  expect may_day.texts(css(".verdict")) == [
+    "It was no accident. That is for your May Day Supper, where you served me corn chowder. I’ll say no more about it.",
+  ]
+
+  harvest = open_at(year, :harvest, :visiting)
+  expect harvest.texts(css("h1, .yours h2")) == ["Dinner at Bear’s", "You fish broth in the crock"]
+  harvest.click("Thank Bear")
+  expect harvest.texts(css(".verdict"))
+    == ["I have seen what gives you trouble, and you told me about the grapes, so I took care."]
+  expect open_ending(year).texts(css("h1")) == ["The Tale of the Forgetful Fox"]
 }

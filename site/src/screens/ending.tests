@@ -164,3 +164,24 @@ test "amends don't count at a dinner where another guest is knowingly served wro
     "Moral: It is no use knowing better, unless you do better.",
   ]
 }
+
+test "offense that's only over a sealed letter makes the player hasty" {
+  tab = open_ending(cup_for_tortoise.leaving_sealed([:may_day]))
+  expect tab.texts(css(".moral :is(h1, p)"))
+    == ["The Tale of the Hasty Fox", "Moral: A letter unopened has still been sent."]
+  expect tab.texts(css(".reckoning li"))
+    == ["14 served just right", "1 wrong for want of opening a letter"]
+}
+
+test "one secret unkindness doesn't outweigh one insult, so amends make the player sorry" {
+  year =
+    sharp_eyed_year.serving(:midsummer, :grape_juice, [:hare, :crow, :bear], [:crock, :cup, :bowl])
+  tab = open_ending(year)
+  expect tab.texts(css("h1")) == ["The Tale of the Sorry Fox"]
+  expect tab.texts(css(".reckoning li"))
+    == ["13 served just right", "1 forgiven, though you knew", "1 wrong when you knew better"]
+  expect tab.texts(css(".entry.insult"))
+    == ["Crow: Insult couldn’t stomach grapes repaid after Midsummer"]
+  expect tab.texts(css(".last-words q"))[3]
+    == "You gave offense, and then made amends. Case closed."
+}
