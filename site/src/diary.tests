@@ -3,15 +3,15 @@
 import random
 import test_tabs { BrowserTab, css, open_blank_tab }
 import ./evidence { reminder }
-import ./playing { at_seat, check_table, go_on, lay }
+import ./playing { at_seat, check_table, go_on, lay_setting }
 import ./rules/animals { Animal }
 import ./rules/judging { Source }
-import ./rules/occasions { Occasion, flawless_setting }
-import ./rules/tale { setting_from }
+import ./rules/occasions { Occasion }
 import ./rules/things { Vessel }
 import ./rules/troubles { Topic, Trouble }
 import ./words/narration { said_of }
 import ./words/speeches { dinner_names, trouble_in }
+import ./years/generated { Evening, draw_table_choice }
 
 with test_tabs
 
@@ -465,42 +465,52 @@ fn Diary.compare_ending(self, tab: BrowserTab) {
   }
 }
 
-// A careless host lays any table at all, and a careful one lays a table that suits everyone.
-data Evening {
-  table_choice: (u8, u8, u8),
-  is_careful: Bool,
-  opens_letter: Bool,
-  accuses: Bool,
-  question: (Int, Topic)? = none,
-  apology_choice: Int? = none,
-  tells: Topic? = none,
-  checks: Bool = false,
+// A player lays `care` tables in five to suit everyone. A careful host is confided in, and a
+// careless one is repaid. One who checks is never careful, and leaves most letters sealed.
+type Player = silent(care: Int) | outspoken(care: Int) | checking
+
+// A year takes seconds in Chromium, so these are seeded and not generated.
+fn Player.evenings(self, hero: Animal) -> List<Evening> {
+  var rng = random.new(match self {
+    :silent(care) | :outspoken(care) => Int(hero) * 5 + care
+    :checking => Int(hero)
+  })
+
+  List.filled_by(5, _ => @draw_evening(edit rng))
 }
 
-fn play_year(hero: Animal, evenings: [Evening]) {
+fn Player.draw_evening(self, edit rng: random.Rng) -> Evening {
+  var evening = Evening { table_choice: draw_table_choice(edit rng) }
+  match self {
+    :silent(care) | :outspoken(care) => {
+      evening.is_careful = rng.below(5) < care
+      evening.opens_letter = rng.below(2) == 0
+      evening.accuses = rng.below(3) == 0
+    }
+    :checking => evening.opens_letter = rng.below(4) == 0
+  }
+
+  if self is :silent(_) { return evening }
+  evening.question = (u8(rng.below(3)), Topic.all[rng.below(3)])
+  evening.apology_choice = u8(rng.below(6))
+  if self is :outspoken(_) { evening.tells = Topic.all[rng.below(3)] }
+  evening
+}
+
+fn play_year(hero: Animal, player: Player) {
   tab = open_blank_tab()
   tab.set_reduced_motion(true)
   tab.visit("/")
   tab.click(hero.title)
   tab.click("Begin as {hero.title}")
   var diary = Diary { hero }
-  for dinner, evening in evenings {
-    occasion = Occasion.all[dinner]
-    setting = if evening.is_careful {
-      flawless_setting(hero, occasion) else panic("there's no such table")
-    } else {
-      setting_from(hero, occasion, evening.table_choice)
-    }
-
+  for dinner, evening in player.evenings(hero) {
+    setting = evening.setting(hero, Occasion.all[dinner])
     diary.dinner = dinner
     diary.read_post(tab, evening.opens_letter)
     if evening.question is some((seat, topic)) { diary.ask(tab, setting.guests[seat].title, topic) }
-    lay(
-      tab,
-      setting.food.label,
-      List.filled_by(3, i => (setting.guests[i].title, setting.vessels[i].name)),
-    )
-    forecasts = if evening.checks { some(diary.check(tab)) } else { none }
+    lay_setting(tab, setting)
+    forecasts = if player == :checking { some(diary.check(tab)) } else { none }
     tab.click("Serve dinner")
     if forecasts is some(foretold) { expect foretold == outcome(tab, setting.guests) }
     expect tab.texts(css("h1")) == ["Your {dinner_names[dinner]}"]
@@ -526,46 +536,17 @@ fn play_year(hero: Animal, evenings: [Evening]) {
   diary.compare_ending(tab)
 }
 
-// A year takes seconds in Chromium, so these are seeded and not generated. A careful host is
-// confided in, and a careless one is repaid.
 test "guests and storyteller hold the player to just what the page has shown them" {
   set_time_limit(120s)
-  (hero, care) = (each(Animal.all), each(0, 2, 4))
-  var rng = random.new(Int(hero) * 5 + care)
-  play_year(hero, List.filled_by(5, _ => Evening {
-    table_choice: (u8(rng.below(256)), u8(rng.below(256)), u8(rng.below(256))),
-    is_careful: rng.below(5) < care,
-    opens_letter: rng.below(2) == 0,
-    accuses: rng.below(3) == 0,
-  }))
+  play_year(each(Animal.all), :silent(care: each(0, 2, 4)))
 }
 
-test "and to what they've asked, said sorry for and told" {
+test "guests and storyteller hold the player to what they've asked, said sorry for and told" {
   set_time_limit(120s)
-  (hero, care) = (each(Animal.all), each(1, 3))
-  var rng = random.new(Int(hero) * 5 + care)
-  play_year(hero, List.filled_by(5, _ => Evening {
-    table_choice: (u8(rng.below(256)), u8(rng.below(256)), u8(rng.below(256))),
-    is_careful: rng.below(5) < care,
-    opens_letter: rng.below(2) == 0,
-    accuses: rng.below(3) == 0,
-    question: (rng.below(3), Topic.all[rng.below(3)]),
-    apology_choice: rng.below(6),
-    tells: Topic.all[rng.below(3)],
-  }))
+  play_year(each(Animal.all), :outspoken(care: each(1, 3)))
 }
 
-test "and to what a check of each table has told them, which always comes true" {
+test "a check of each table comes true, and the player is held to what it told them" {
   set_time_limit(120s)
-  hero = each(Animal.all)
-  var rng = random.new(Int(hero))
-  play_year(hero, List.filled_by(5, _ => Evening {
-    table_choice: (u8(rng.below(256)), u8(rng.below(256)), u8(rng.below(256))),
-    is_careful: false,
-    opens_letter: rng.below(4) == 0,
-    accuses: false,
-    question: (rng.below(3), Topic.all[rng.below(3)]),
-    apology_choice: rng.below(6),
-    checks: true,
-  }))
+  play_year(each(Animal.all), :checking)
 }

@@ -1,15 +1,11 @@
-import ./occasions { flawless_settings }
-import ./tale { Move, Tale, serving, setting_from, visit_politely }
-import ./troubles { Topic }
+import ../years/generated { Evening, attempts }
+import ../years/scripted { serving, tortoise_then_stork_offended, visit_politely }
+import ./tale { Tale }
 import ./visits { line }
 
 // Tortoise and Stork have both just taken offense at May Day.
 fn after_two_insults() -> Tale {
-  var tale = Tale(:fox)
-  expect tale.play(serving(:grape_juice, [:stork, :bear, :hare], [:jar, :bowl, :cup]))
-  visit_politely(edit tale)
-  expect tale.play(serving(:corn_chowder, [:crow, :tortoise, :stork], [:crock, :cup, :jar]))
-  tale
+  tortoise_then_stork_offended.leaving_sealed(Occasion.all).tale_at(:may_day, :dining)
 }
 
 test "there's one apology after a dinner, for a guest who took offense at it, before the visit" {
@@ -40,44 +36,6 @@ type Grudge = (Animal, Occasion)
 
 fn waiting_in_line(tale: Tale) -> List<Grudge> {
   line(tale.helpings, tale.visits, tale.apologies).map(it => (it.place.animal, it.occasion))
-}
-
-// What the player does at one occasion. `sorry_for` is the seat that they try an apology on first.
-pub data Evening {
-  table_choice: (u8, u8, u8),
-  is_careful: Bool,
-  opens_letter: Bool,
-  question: (u8, Topic)?,
-  sorry_for: u8?,
-  tells: Topic?,
-}
-
-// Every move that the player tries in such a year. Those that don't fit are refused.
-pub fn attempts(hero: Animal, evenings: [Evening]) -> List<Move> {
-  var moves = List<Move>()
-  for i, evening in evenings {
-    occasion = Occasion.all[i]
-    setting = if evening.is_careful {
-      flawless_settings[Int(hero)][i]
-    } else {
-      setting_from(hero, occasion, evening.table_choice)
-    }
-
-    if evening.opens_letter { moves.push(:open_letter(occasion)) }
-    if evening.question is some((seat, topic)) { moves.push(:ask(setting.guests[seat % 3], topic)) }
-    moves.push(:serve(setting))
-    if evening.sorry_for is some(seat) {
-      for turn in 0..3 {
-        moves.push(:apologize(setting.guests[(Int(seat) + turn) % 3]))
-      }
-    }
-
-    moves.append([:go_visiting, :answer(:accident), :answer(:thanks)])
-    if evening.tells is some(topic) { moves.push(:tell(topic)) }
-    moves.push(:go_home)
-  }
-
-  moves
 }
 
 // A plain model, in which grievances really do leave a queue and come back to it.

@@ -1,6 +1,5 @@
+import ../years/generated { Evening, attempts }
 import ./notebook { fate_of_apology, known_troubles }
-import ./tale { setting_from, visit_politely }
-import ./troubles { Topic }
 
 // Opens the letters that the check cites, as the page does.
 fn check(edit tale: Tale, setting: Setting) -> List<Offense> {
@@ -12,11 +11,24 @@ fn check(edit tale: Tale, setting: Setting) -> List<Offense> {
   found
 }
 
-data Evening {
-  table_choice: (u8, u8, u8),
-  opens_letter: Bool,
-  question: (u8, Topic)?,
-  apologizes: Bool,
+fn check_and_serve(edit tale: Tale, setting: Setting) {
+  found = check(edit tale, setting)
+  expect check(edit tale, setting) == found.map(it => Offense { ..it, is_unread: false })
+  for offense in found {
+    expect known_troubles(tale, offense.guest).any(it => it.trouble == offense.warning.trouble)
+  }
+
+  expect tale.play(:serve(setting))
+  insulted = tale.dinner(tale.occasion).filter(it => it.is_grievance())
+  expect found.map(it => it.guest) == insulted.map(it => it.place.animal)
+  for i, offense in found {
+    expect insulted[i].reaction == :offended(offense.trouble, offense.warning)
+    expect insulted[i].known.has(offense.trouble)
+    expect offense.breaks_word == tale.helpings.any(
+      it => it.place.animal == offense.guest
+        and fate_of_apology(tale, it) == some(:broken(tale.occasion))
+    )
+  }
 }
 
 test "a check foretells the dinner, and tells of nothing that isn't then in the notes" (
@@ -24,35 +36,13 @@ test "a check foretells the dinner, and tells of nothing that isn't then in the 
   evenings: [Evening; 5],
 ) {
   var tale = Tale(hero)
-  for evening in evenings {
-    setting = setting_from(hero, tale.occasion, evening.table_choice)
-    if evening.opens_letter { _ = tale.play(:open_letter(tale.occasion)) }
-    if evening.question is some((seat, topic)) {
-      expect tale.play(:ask(setting.guests[seat % 3], topic))
+  for move in attempts(hero, evenings.map(it => it.careless())) {
+    match move {
+      :serve(setting) => check_and_serve(edit tale, setting)
+      :ask(_, _) => expect tale.play(move)
+      else => _ = tale.play(move)
     }
-
-    found = check(edit tale, setting)
-    expect check(edit tale, setting) == found.map(it => Offense { ..it, is_unread: false })
-    for offense in found {
-      expect known_troubles(tale, offense.guest).any(it => it.trouble == offense.warning.trouble)
-    }
-
-    expect tale.play(:serve(setting))
-    insulted = tale.dinner(tale.occasion).filter(it => it.is_grievance())
-    expect found.map(it => it.guest) == insulted.map(it => it.place.animal)
-    for i, offense in found {
-      expect insulted[i].reaction == :offended(offense.trouble, offense.warning)
-      expect insulted[i].known.has(offense.trouble)
-      expect offense.breaks_word == tale.helpings.any(
-        it => it.place.animal == offense.guest
-          and fate_of_apology(tale, it) == some(:broken(tale.occasion))
-      )
-    }
-
-    if evening.apologizes {
-      for offense in found { _ = tale.play(:apologize(offense.guest)) }
-    }
-
-    visit_politely(edit tale)
   }
+
+  expect tale.stage == :over
 }

@@ -1,7 +1,6 @@
 import json { Json }
 import random
-import ./occasions { flawless_setting, flawless_settings }
-import ./tale { Answer, any_tale, setting_from }
+import ../years/generated { Evening, draw_table_choice, finished_tale }
 import ./visits { Visit }
 
 test "each moral has its occasion" {
@@ -24,24 +23,12 @@ test "a third insult is spite, unless there's more secret unkindness still" {
 test "any animal can be a perfect host, and spoil it by being a suspicious guest" {
   hero = each(Animal.all)
   accuses = each(false, true)
-  var tale = Tale(hero)
-  for occasion in Occasion.all {
-    expect tale.play(:serve(flawless_setting(hero, occasion) else panic("there's no such table")))
-    expect tale.play(:go_visiting)
-    expect tale.play(:answer(:thanks))
-      or tale.play(:answer(if accuses { :insult } else { :accident }))
-    expect tale.play(:go_home)
-  }
-
+  tale = finished_tale(hero, List.filled(5, Evening { is_careful: true, accuses }))
   expect moral(tally(tale)) == (if accuses { Moral.suspicious } else { Moral.flawless })
 }
 
-test "each helping is counted once" (
-  hero: Animal,
-  choices: [(u8, u8, u8); 5],
-  opens_letters: Bool,
-) {
-  counts = tally(any_tale(hero, choices, opens_letters))
+test "each helping is counted once" (hero: Animal, evenings: [Evening; 5]) {
+  counts = tally(finished_tale(hero, evenings.map(it => it.careless())))
   expect counts.pleased + counts.accidents + counts.sly + counts.oversights + counts.insults == 15
 }
 
@@ -49,17 +36,14 @@ test "each helping is counted once" (
 test "years in which the player says nothing have the verdicts, visits and morals that they had" {
   var rng = random.new(14), checksum = u32(0), morals = List.filled(Moral.all.size, 0)
   for year in 0..900 {
-    var tale = Tale(Animal.all[year % 6])
-    for suitable in flawless_settings[Int(tale.hero)] {
-      choice = (u8(rng.below(256)), u8(rng.below(256)), u8(rng.below(256)))
-      careless = setting_from(tale.hero, tale.occasion, choice)
-      answer: Answer = if rng.below(6) == 0 { :insult } else { :accident }
-      if rng.below(2) == 0 { _ = tale.play(:open_letter(tale.occasion)) }
-      expect tale.play(:serve(if rng.below(5) < year % 5 { suitable } else { careless }))
-      expect tale.play(:go_visiting) and (tale.play(:answer(answer)) or tale.play(:answer(:thanks)))
-      expect tale.play(:go_home)
-    }
+    evenings = List.filled_by(5, _ => Evening {
+      table_choice: draw_table_choice(edit rng),
+      accuses: rng.below(6) == 0,
+      opens_letter: rng.below(2) == 0,
+      is_careful: rng.below(5) < year % 5,
+    })
 
+    tale = finished_tale(Animal.all[year % 6], evenings)
     morals[Int(moral(tally(tale)))] += 1
     for byte in json.encode(Outcome { helpings: tale.helpings, visits: tale.visits }).bytes {
       checksum = checksum *% 31 +% u32(byte)

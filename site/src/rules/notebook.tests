@@ -1,16 +1,16 @@
-import ./apologies { Evening, attempts }
+import ../years/generated { Evening, setting_from, steps }
+import ../years/scripted { polite_visit, serving, sharp_eyed_year }
 import ./judging { judge }
-import ./tale { Move, serving, setting_from, visit_politely }
+import ./tale { Move }
 import ./visits { is_made_up }
 
 // Stork drinks from the jar, and then picks minnows off the plate.
 fn at_midsummer() -> Tale {
-  var tale = Tale(:fox)
-  expect tale.play(serving(:pea_soup, [:stork, :bear, :hare], [:jar, :bowl, :cup]))
-  visit_politely(edit tale)
-  expect tale.play(serving(:minnows, [:crow, :tortoise, :stork], [:jug, :crock, :plate]))
-  visit_politely(edit tale)
-  tale
+  sharp_eyed_year
+    .serving(:housewarming, :pea_soup, [:stork, :bear, :hare], [:jar, :bowl, :cup])
+    .serving(:may_day, :minnows, [:crow, :tortoise, :stork], [:jug, :crock, :plate])
+    .leaving_sealed(Occasion.all)
+    .tale_at(:midsummer, :laying)
 }
 
 test "eating morsels from a vessel doesn't get it noted as good to drink from" {
@@ -41,13 +41,12 @@ fn distinct_tables(hero: Animal, occasion: Occasion) -> List<Move> {
 }
 
 const tables_to_try = Animal.all.map(hero => Occasion.all.map(it => distinct_tables(hero, it)))
-const visiting_moves: List<Move> = [:go_visiting, :answer(:accident), :answer(:thanks), :go_home]
 
 // Plays on in every way, looking for one in which the guest lets this grudge go.
 fn is_ever_let_go(tale: Tale, grudge: Helping) -> Bool {
   if tale.visits.any(it => it.settles(grudge)) { return false }
   if is_made_up(grudge, tale.helpings) { return true }
-  for move in tables_to_try[Int(tale.hero)][Int(tale.occasion)] + visiting_moves {
+  for move in tables_to_try[Int(tale.hero)][Int(tale.occasion)] + polite_visit {
     var next = copy tale
     if next.play(move) and is_ever_let_go(next, grudge) { return true }
   }
@@ -55,30 +54,24 @@ fn is_ever_let_go(tale: Tale, grudge: Helping) -> Bool {
   false
 }
 
-test "after every move, a grudge can be mended just if some way of playing on mends it" (
-  hero: Animal,
-  choices: [(u8, u8, u8); 5],
-) {
-  var tale = Tale(hero)
-  for choice in choices {
-    for move in [Move.serve(setting_from(hero, tale.occasion, choice))] + visiting_moves {
-      if not tale.play(move) { continue }
-      for grudge in Animal.all.flat_map(it => grudges(tale, it)) {
-        expect can_be_mended(tale, grudge) == is_ever_let_go(tale, grudge)
-      }
+fn expect_true_hints(hero: Animal, evenings: [Evening]) {
+  for step in steps(hero, evenings) {
+    for grudge in Animal.all.flat_map(it => grudges(step.after, it)) {
+      expect can_be_mended(step.after, grudge) == is_ever_let_go(step.after, grudge)
     }
   }
 }
 
-test "the same holds once the player has spoken up, if they say no more" (
+test "after every move, a grudge can be mended just if some way of playing on mends it" (
   hero: Animal,
   evenings: [Evening; 5],
 ) {
-  var tale = Tale(hero)
-  for move in attempts(hero, evenings) {
-    if not tale.play(move) { continue }
-    for grudge in Animal.all.flat_map(it => grudges(tale, it)) {
-      expect can_be_mended(tale, grudge) == is_ever_let_go(tale, grudge)
-    }
-  }
+  expect_true_hints(hero, evenings.map(it => it.careless().silent()))
+}
+
+test "once the player has spoken up, a grudge can be mended just if playing on in silence mends it" (
+  hero: Animal,
+  evenings: [Evening; 5],
+) {
+  expect_true_hints(hero, evenings)
 }

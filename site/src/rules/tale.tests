@@ -1,18 +1,6 @@
-import random
-import ./occasions { is_in_cupboard, larder }
-import ./things { Food, Vessel }
+import ../years/generated { Evening, finished_tale, setting_from }
+import ../years/scripted { serving, visit_politely }
 import ./visits { is_owed }
-
-pub fn serving(food: Food, guests: [Animal], vessels: [Vessel]) -> Move {
-  :serve(Setting { food, guests, vessels })
-}
-
-// Calls on the next host, takes whatever happens kindly, and goes home.
-pub fn visit_politely(edit tale: Tale) {
-  expect tale.play(:go_visiting)
-  expect tale.play(:answer(:accident)) or tale.play(:answer(:thanks))
-  expect tale.play(:go_home)
-}
 
 // The fox has given the stork soup on a plate, and it's now May Day.
 fn after_the_plate() -> Tale {
@@ -153,13 +141,15 @@ test "asking opens no letter, and a guest still cites the letter that came befor
   expect helping.reaction is :offended(_, Memory { source: :letter, .. }) and helping.host_knew()
 }
 
-test "later news never repeats an answer" (hero: Animal, evenings: [((u8, u8, u8), u8, Topic); 5]) {
-  var tale = Tale(hero)
-  for (choice, guest, topic) in evenings {
-    expect tale.play(:ask(tale.occasion.guests(hero)[guest % 3], topic))
-    expect tale.play(:serve(setting_from(hero, tale.occasion, choice)))
-    visit_politely(edit tale)
-  }
+test "later news never repeats an answer" (
+  hero: Animal,
+  evenings: [Evening; 5],
+  questions: [(u8, Topic); 5],
+) {
+  tale = finished_tale(hero, List.filled_by(5, i => Evening {
+    ..evenings[i].careless().silent(),
+    question: questions[i],
+  }))
 
   for at, news in tale.memories {
     if news.source is :watched | :asked { continue }
@@ -183,33 +173,8 @@ test "the player tells one need after answering, at any visit but the last" {
   }
 }
 
-// Any three numbers choose an allowed table, so that generated tales get somewhere.
-pub fn setting_from(hero: Animal, occasion: Occasion, choice: (u8, u8, u8)) -> Setting {
-  var guests = occasion.guests(hero)
-  var vessels = Vessel.all.filter(it => is_in_cupboard(occasion, it))
-  var rng = random.new(Int(choice.1) * 256 + Int(choice.2))
-  rng.shuffle(edit guests)
-  rng.shuffle(edit vessels)
-  Setting { food: larder(occasion)[choice.0 % 4], guests, vessels: vessels[..3] }
-}
-
-pub fn any_tale(hero: Animal, choices: [(u8, u8, u8); 5], opens_letters: Bool) -> Tale {
-  var tale = Tale(hero)
-  for choice in choices {
-    if opens_letters { _ = tale.play(:open_letter(tale.occasion)) }
-    expect tale.play(:serve(setting_from(hero, tale.occasion, choice)))
-    visit_politely(edit tale)
-  }
-
-  tale
-}
-
-test "every tale ends after five dinners and five visits" (
-  hero: Animal,
-  choices: [(u8, u8, u8); 5],
-  opens_letters: Bool,
-) {
-  tale = any_tale(hero, choices, opens_letters)
+test "every tale ends after five dinners and five visits" (hero: Animal, evenings: [Evening; 5]) {
+  tale = finished_tale(hero, evenings.map(it => it.careless()))
   expect tale.stage == :over and tale.helpings.size == 15 and tale.visits.size == 5
   expect tale.visits.all(
     it => it.host != hero and it.places().count(place => place.animal == hero) == 1
@@ -218,7 +183,8 @@ test "every tale ends after five dinners and five visits" (
 
 test "a player who reads their letters never gives offense unknowingly" (
   hero: Animal,
-  choices: [(u8, u8, u8); 5],
+  evenings: [Evening; 5],
 ) {
-  expect any_tale(hero, choices, true).helpings.all(it => it.host_knew() or not it.is_grievance())
+  tale = finished_tale(hero, evenings.map(it => Evening { ..it.careless(), opens_letter: true }))
+  expect tale.helpings.all(it => it.host_knew() or not it.is_grievance())
 }

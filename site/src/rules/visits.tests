@@ -1,6 +1,5 @@
-import ./apologies { Evening, attempts }
+import ../years/generated { Evening, steps }
 import ./judging { Memory }
-import ./tale { Tale }
 import ./troubles { need }
 
 fn slight(animal: Animal, occasion: Occasion) -> Helping {
@@ -67,16 +66,15 @@ test "a kind host goes by what they've seen or been told, and by nothing else" (
   hero: Animal,
   evenings: [Evening; 5],
 ) {
-  var tale = Tale(hero), knowledge = List<(Animal, Trouble)>()
-  for move in attempts(hero, evenings) {
-    if not tale.play(move) { continue }
-    visit = tale.visits.last() else continue
-    if move == :go_visiting and visit.repays is none {
+  var knowledge = List<(Animal, Trouble)>()
+  for step in steps(hero, evenings) {
+    visit = step.after.visits.last() else continue
+    if step.move == :go_visiting and visit.repays is none {
       known = knowledge.filter(it => it.0 == visit.host).map(it => it.1)
       expect visit.place == kindly_place(visit.host, hero, known)
     }
 
-    learned: List<Trouble> = match move {
+    learned: List<Trouble> = match step.move {
       :go_visiting => visit.place.troubles()
       :tell(topic) => [need(hero, topic)]
       else => []

@@ -1,6 +1,6 @@
-import ../rules/apologies { Evening, attempts }
 import ../rules/moral { regard }
 import ../rules/occasions { Occasion, neighbors }
+import ../years/generated { Evening, finished_tale }
 
 const regards: List<Regard> = Occasion.all.map(it => Regard.aggrieved(it))
   + [:wronged, :reconciled, :word_kept, :trusting, :even, :deceived, :fond]
@@ -14,7 +14,8 @@ test "last words that speak of getting even, or of an apology, are true of the l
   hero: Animal,
   evenings: [Evening; 5],
 ) {
-  tale = Tale.replay(hero, attempts(hero, evenings))
+  // A host who was wrongly accused would speak of that instead.
+  tale = finished_tale(hero, evenings.map(it => Evening { ..it, accuses: false }))
   for animal in neighbors(hero) {
     words = last_word(animal, regard(tale, animal))
     theirs = tale.helpings.filter(it => it.place.animal == animal)

@@ -1,7 +1,7 @@
 import ../rules/animals { Animal }
 import ../rules/judging { Memory, Source }
 import ../rules/notebook { known_troubles, sealed_letters }
-import ../rules/tale { Tale, setting_from, visit_politely }
+import ../years/generated { Evening, steps }
 
 table key_word(trouble: Trouble) -> Str {
   :out_of_reach(vessel) => vessel.name
@@ -41,19 +41,18 @@ fn expect_the_truth(helping: Helping, notes: [Memory], sealed: [Memory]) {
 
 test "what the storyteller says that the player knew is what their notes said as they served" (
   hero: Animal,
-  evenings: [((u8, u8, u8), Bool); 5],
+  evenings: [Evening; 5],
 ) {
-  var tale = Tale(hero)
-  for (choice, opens_letter) in evenings {
-    if opens_letter { _ = tale.play(:open_letter(tale.occasion)) }
-    before = copy tale
-    expect tale.play(:serve(setting_from(hero, tale.occasion, choice)))
-    for helping in tale.dinner(tale.occasion) {
+  for step in steps(hero, evenings.map(it => it.careless().silent())) {
+    if step.move is not :serve(_) { continue }
+    for helping in step.after.dinner(step.after.occasion) {
       guest = helping.place.animal
-      expect_the_truth(helping, known_troubles(before, guest), sealed_letters(before, guest))
+      expect_the_truth(
+        helping,
+        known_troubles(step.before, guest),
+        sealed_letters(step.before, guest),
+      )
     }
-
-    visit_politely(edit tale)
   }
 }
 

@@ -1,7 +1,7 @@
-import ../rules/apologies { Evening, attempts }
 import ../rules/judging { Memory }
 import ../rules/occasions { Occasion }
 import ../rules/troubles { Place, Topic, Trouble, need }
+import ../years/generated { Evening, finished_tale }
 import ../years/scripted { mixed_year }
 import ./epilogue { last_word, visit_summary }
 import ./speeches { dinner_names }
@@ -53,7 +53,7 @@ test "a kind host names just the told needs that changed the place, whatever the
   hero: Animal,
   evenings: [Evening; 5],
 ) {
-  tale = Tale.replay(hero, attempts(hero, evenings.map(it => Evening { ..it, is_careful: true })))
+  tale = finished_tale(hero, evenings.map(it => Evening { ..it, is_careful: true }))
   for at, visit in tale.visits {
     usual = kindly_place(visit.host, hero, []).troubles()
     var expected = Set<Text>()
@@ -79,7 +79,7 @@ test "whatever a host is said to have seen, been told or found out is true" (
   hero: Animal,
   evenings: [Evening; 5],
 ) {
-  tale = Tale.replay(hero, attempts(hero, evenings))
+  tale = finished_tale(hero, evenings)
   for at, visit in tale.visits {
     var seen = List<Trouble>(), told = List<Trouble>()
     for i, earlier in tale.visits[..at] {

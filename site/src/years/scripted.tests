@@ -38,6 +38,11 @@ pub fn Year.saying(self, occasion: Occasion, word: Move) -> Year {
 
 pub fn Year.setting(self, occasion: Occasion) -> Setting { @settings[Int(occasion)] }
 
+// This and `visit_politely` are for a test that plays a tale a move at a time.
+pub fn serving(food: Food, guests: [Animal], vessels: [Vessel]) -> Move {
+  :serve(Setting { food, guests, vessels })
+}
+
 // Only one of the two answers fits, and the tale refuses the other.
 pub const polite_visit: List<Move> = [:go_visiting, :answer(:accident), :answer(:thanks), :go_home]
 
