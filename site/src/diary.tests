@@ -1,5 +1,7 @@
 // Plays whole years on the page, as a player who writes down all that they're shown. The diary is a
 // plain model of the rules, which knows nothing but the words on the screen and the guest lists.
+// Its `read_` steps take words off the screen, its `compare_` steps check them, and its `note_`
+// steps write them down.
 import random
 import test_tabs { BrowserTab, css, open_blank_tab }
 import ./evidence { reminder }
@@ -7,6 +9,7 @@ import ./playing { at_seat, check_table, go_on, lay_setting }
 import ./rules/animals { Animal }
 import ./rules/judging { Source }
 import ./rules/occasions { Occasion }
+import ./rules/setting { Setting }
 import ./rules/things { Vessel }
 import ./rules/troubles { Topic, Trouble }
 import ./words/narration { said_of }
@@ -47,7 +50,7 @@ fn Diary.hear(edit self, guest: Str, trouble: Trouble?, source: Source) {
   @heard.push(Heard { guest, trouble, source, dinner: @dinner })
 }
 
-fn Diary.read_post(edit self, tab: BrowserTab, opens_letter: Bool) {
+fn Diary.take_post(edit self, tab: BrowserTab, opens_letter: Bool) {
   envelopes = tab.texts(css(".envelope"))
   for label in envelopes {
     sender = label.replace("Open a letter from ", "")
@@ -164,73 +167,163 @@ fn Diary.apologize(edit self, tab: BrowserTab, choice: Int) {
   @partings[at].word = if due is some(dinner) { Word.waiting(dinner) } else { Word.trusted }
 }
 
-fn Diary.watch_guest(edit self, tab: BrowserTab, seat: Int, guest: Str) {
-  troubles = at_seat(tab, seat, ".complaint").map(it => trouble_in(it))
-  (stamp, verdict) = (at_seat(tab, seat, ".stamp")[0], at_seat(tab, seat, ".verdict")[0])
-  theirs = @heard.filter(it => it.guest == guest)
-  warnings =
-    theirs.filter(it => it.trouble is some(known) and troubles.any(now => known.warns_of(now)))
-  host_knew = not warnings.is_empty()
+// All that the screen says of one guest at the player's table.
+data Scene {
+  guest: Text,
+  troubles: List<Trouble>,
+  stamp: Text,
+  verdict: Text,
+  aside: Text,
+  amends: List<Text>,
+  word: Text,
+}
 
-  // Offense rests on something that the player was shown, or on a letter that they left sealed.
-  grounds = warnings.filter(it => it.source != :gossip)
-  mood: Mood = match stamp[..] {
+fn read_scene(tab: BrowserTab, seat: Int, guest: Str) -> Scene {
+  Scene {
+    guest,
+    troubles: at_seat(tab, seat, ".complaint").map(it => trouble_in(it)),
+    stamp: at_seat(tab, seat, ".stamp")[0],
+    verdict: at_seat(tab, seat, ".verdict")[0],
+    aside: at_seat(tab, seat, ".truth").join(""),
+    amends: at_seat(tab, seat, ".amends"),
+    word: at_seat(tab, seat, ".word").join(""),
+  }
+}
+
+fn Scene.mood(self) -> Mood {
+  match @stamp[..] {
     "Insult" => :owed
     "Accident" => :forgiving
     else => :happy
   }
+}
 
-  expect (mood == :happy) == troubles.is_empty()
-  if mood == :owed {
-    expect (grounds + theirs.filter(it => it.trouble is none)).any(it => cites(verdict, it))
+fn Scene.makes_up_for(self, parting: Parting) -> Bool {
+  @stamp == "Delighted" and parting.guest == @guest and parting.mood == :owed
+}
+
+fn Heard.warns_of(self, guest: Str, trouble: Trouble) -> Bool {
+  @guest == guest and @trouble is some(known) and known.warns_of(trouble)
+}
+
+// The guest's troubles that the player had been shown a warning of.
+fn Diary.known_of(self, scene: Scene) -> List<Trouble> {
+  scene.troubles.filter(trouble => @heard.any(it => it.warns_of(scene.guest, trouble)))
+}
+
+// The position of the parting whose apology this guest has come to judge.
+fn Diary.apology_awaited_by(self, guest: Str) -> Int? {
+  @partings.find_where(it => it.guest == guest and it.word is some(:waiting(_)))
+}
+
+fn Diary.watch_dinner(edit self, tab: BrowserTab, setting: Setting) {
+  @compare_dishes(tab, setting)
+  scenes = List.filled_by(3, i => read_scene(tab, i + 1, setting.guests[i].title))
+  @compare_summary(tab, scenes)
+  for scene in scenes { @watch_guest(scene) }
+}
+
+fn Diary.compare_dishes(self, tab: BrowserTab, setting: Setting) {
+  expect tab.texts(css("h1")) == ["Your {dinner_names[@dinner]}"]
+  for i, guest in setting.guests {
+    card = at_seat(tab, i + 1, "h2")[0]
+    expect card.starts_with("{guest.title} {setting.food.label}")
+      and card.ends_with(setting.vessels[i].name)
+  }
+}
+
+// There's a next time only if a guest who forgave is asked again.
+fn Diary.compare_summary(self, tab: BrowserTab, scenes: [Scene]) {
+  asked_again =
+    Occasion.all[@dinner + 1..].flat_map(it => it.guests(@hero)).map(it => Text(it.title))
+  expect tab.has_text(css(".summary"), "Next time")
+    == (scenes.any(it => it.stamp == "Accident" and asked_again.has(it.guest))
+      and not scenes.any(it => it.stamp == "Insult"))
+}
+
+fn Diary.watch_guest(edit self, scene: Scene) {
+  @compare_verdict(scene)
+  @compare_aside(scene)
+  @compare_amends(scene)
+  @compare_word(scene)
+  @note_parting(scene)
+  @note_troubles(scene)
+}
+
+// Offense rests on something that the player was shown, or on a letter that they left sealed.
+fn Diary.compare_verdict(self, scene: Scene) {
+  grounds = @heard.filter(
+    it => it.source != :gossip and scene.troubles.any(now => it.warns_of(scene.guest, now))
+  )
+  sealed = @heard.filter(it => it.guest == scene.guest and it.trouble is none)
+  expect (scene.mood() == :happy) == scene.troubles.is_empty()
+  if scene.mood() == :owed {
+    expect (grounds + sealed).any(it => cites(scene.verdict, it))
   } else {
     expect grounds == []
   }
+}
 
-  truth = at_seat(tab, seat, ".truth").join("")
-  expect truth.starts_with("You did know") == (mood == :forgiving and host_knew)
-  known =
-    troubles.filter(now => warnings.any(it => it.trouble is some(seen) and seen.warns_of(now)))
-  blamed = said_of(verdict.replace("!", "."), "And you knew", troubles)
+// The storyteller speaks up just when the guest is wrong about what the player knew.
+fn Diary.compare_aside(self, scene: Scene) {
+  known = @known_of(scene)
+  blamed = said_of(scene.verdict.replace("!", "."), "And you knew", scene.troubles)
   is_excused = blamed.any(it => not known.has(it))
-  expect truth.starts_with("You didn’t know") == is_excused
-  expect said_of(truth, "did know", troubles)
-    == if mood == :owed and not is_excused { [] } else { known }
+  expect scene.aside.starts_with("You did know")
+    == (scene.mood() == :forgiving and not known.is_empty())
+  expect scene.aside.starts_with("You didn’t know") == is_excused
+  expect said_of(scene.aside, "did know", scene.troubles)
+    == if scene.mood() == :owed and not is_excused { [] } else { known }
+}
 
-  var dropped = List<Text>()
-  for edit parting in @partings {
-    if stamp == "Delighted" and parting.guest == guest and parting.mood == :owed {
-      parting.mood = :made_up
-      dropped.push("After this, let us forget all about your {dinner_names[parting.dinner]}.")
+// A delighted guest names each grudge that they drop.
+fn Diary.compare_amends(self, scene: Scene) {
+  expect scene.amends == @partings
+    .filter(it => scene.makes_up_for(it))
+    .map(it => "After this, let us forget all about your {dinner_names[it.dinner]}.")
+}
+
+// A guest who was waiting on an apology says whether the player has kept their word.
+fn Diary.compare_word(self, scene: Scene) {
+  match @apology_awaited_by(scene.guest) {
+    none => expect scene.word == ""
+    some(at) => {
+      expect scene.word.contains("your {dinner_names[@partings[at].dinner]}")
+      expect scene.word.contains(
+        if scene.mood() == :owed { "broke your word" } else { "kept your word" }
+      )
     }
   }
+}
 
-  expect at_seat(tab, seat, ".amends") == dropped
-  word = at_seat(tab, seat, ".word").join("")
-  match @partings.find_where(it => it.guest == guest and it.word is some(:waiting(_))) {
-    none => expect word == ""
-    some(at) => {
-      expect word.contains("your {dinner_names[@partings[at].dinner]}")
-      expect word.contains(if mood == :owed { "broke your word" } else { "kept your word" })
-      @partings[at].word = if mood == :owed { Word.broken(@dinner) } else { Word.kept(@dinner) }
-      if mood == :owed { @partings[at].mood = :owed }
-    }
+// This comes before `note_troubles`, since it goes by what was known as dinner was served.
+fn Diary.note_parting(edit self, scene: Scene) {
+  for edit parting in @partings {
+    if scene.makes_up_for(parting) { parting.mood = :made_up }
+  }
+
+  if @apology_awaited_by(scene.guest) is some(at) {
+    is_broken = scene.mood() == :owed
+    @partings[at].word = if is_broken { Word.broken(@dinner) } else { Word.kept(@dinner) }
+    if is_broken { @partings[at].mood = :owed }
   }
 
   @partings.push(Parting {
-    guest,
+    guest: scene.guest,
     dinner: @dinner,
-    mood,
-    host_knew,
-    is_delighted: stamp == "Delighted",
+    mood: scene.mood(),
+    host_knew: not @known_of(scene).is_empty(),
+    is_delighted: scene.stamp == "Delighted",
   })
+}
 
-  for trouble in troubles { @hear(guest, trouble, :watched) }
+fn Diary.note_troubles(edit self, scene: Scene) {
+  for trouble in scene.troubles { @hear(scene.guest, trouble, :watched) }
 
   // A guest who cites a sealed letter gives away what's in it.
   for edit heard in @heard {
-    if heard.guest == guest and heard.trouble is none and cites(verdict, heard) {
-      heard.trouble = written_about(verdict)
+    if heard.guest == scene.guest and heard.trouble is none and cites(scene.verdict, heard) {
+      heard.trouble = written_about(scene.verdict)
     }
   }
 }
@@ -255,55 +348,104 @@ fn cites(verdict: Str, warning: Heard) -> Bool {
   }
 }
 
-fn Diary.pay_visit(edit self, tab: BrowserTab, accuses: Bool, tells: Topic?) {
-  host = tab.texts(css("h1"))[0].replace("Dinner at ", "").replace("’s", "")
-  is_awkward = tab.count(css(".complaint")) > 0
-  if is_awkward {
-    expect tab.texts(css(".evidence li")) == @evidence(host) + @knowledge(host) + [reminder]
-  }
+// All that the screen says of a neighbor's table, before the player answers.
+data Call { host: Text, witness: Text, troubles: List<Trouble>, evidence: List<Text> }
 
+fn read_call(tab: BrowserTab) -> Call {
+  Call {
+    host: tab.texts(css("h1"))[0].replace("Dinner at ", "").replace("’s", ""),
+    witness: tab.texts(css(".places .muted"))[0]
+      .replace(" says nothing, and notices everything.", ""),
+    troubles: tab.texts(css(".complaint")).map(it => trouble_in(it)),
+    evidence: tab.texts(css(".evidence li")),
+  }
+}
+
+fn Call.is_awkward(self) -> Bool { not @troubles.is_empty() }
+
+fn Call.answer_button(self, accuses: Bool) -> Text {
+  if not @is_awkward() { return "Thank {@host}" }
+  if accuses { "An insult" } else { "An accident" }
+}
+
+// What the screen adds once they've answered.
+data Reply { stamp: Text, words: Text, confidences: List<Trouble> }
+
+fn read_reply(tab: BrowserTab) -> Reply {
+  [stamp] = tab.texts(css(".stamp")) else panic("there should be just one stamp")
+  Reply {
+    stamp,
+    words: tab.texts(css(".verdict"))[0],
+    confidences: tab.texts(css(".confidence")).map(it => trouble_in(it)),
+  }
+}
+
+fn Diary.pay_visit(edit self, tab: BrowserTab, evening: Evening) {
+  call = read_call(tab)
+  @compare_evidence(call)
   tab.click("Notebook")
   @compare_grudges(tab, next_visit: @dinner)
   tab.click("Close")
 
-  troubles = tab.texts(css(".complaint")).map(it => trouble_in(it))
-  witness =
-    tab.texts(css(".places .muted"))[0].replace(" says nothing, and notices everything.", "")
-  tab.click(
-    if not is_awkward { "Thank {host}" } else if accuses { "An insult" } else { "An accident" }
-  )
+  tab.click(call.answer_button(evening.accuses))
+  reply = read_reply(tab)
+  @compare_repayment(call, reply)
+  @compare_foresight(call, reply)
+  @note_visit(call, reply, evening.accuses)
+  @tell(tab, call, evening.tells)
+}
 
-  oldest = copy @line().first()
-  expect tab.texts(css(".stamp"))
-    == [if oldest is not none { "Insult" } else if is_awkward { "Accident" } else { "Content" }]
-  if oldest is some(at) {
-    expect host == @partings[at].guest and is_awkward
-    expect tab.has_text(css(".verdict"), "That is for your {dinner_names[@partings[at].dinner]},")
-    @partings[at].mood = :repaid
-  } else if is_awkward and accuses {
-    @has_wronged_a_host = true
-  }
-
-  // Only a host who repays goes against a warning, and one who had none credits the Magpie.
-  was_warned =
-    @lessons.any(it => it.neighbor == host and troubles.any(now => it.trouble.warns_of(now)))
-  expect oldest is not none or not was_warned
-  (_, secret) = tab.texts(css(".verdict"))[0].cut_text("The Magpie told me of your trouble with ")
-  expect secret.map(it => trouble_named(it.cut('.').0))
-    == if oldest is none or was_warned { none } else { troubles.first() }
-
-  for trouble in troubles { @teach(host, witness, trouble, "saw") }
-  for confidence in tab.texts(css(".confidence")) { @hear(host, trouble_in(confidence), :confided) }
-  expect tab.count(css(".telling button")) == if @dinner < 4 { 3 } else { 0 }
-  if @dinner < 4 and tells is some(topic) {
-    go_on(tab, "Tell them about {topic.name}")
-    @teach(host, witness, trouble_in(tab.texts(css(".telling q"))[0]), "was told of")
+fn Diary.compare_evidence(self, call: Call) {
+  if call.is_awkward() {
+    expect call.evidence == @evidence(call.host) + @knowledge(call.host) + [reminder]
   }
 }
 
-fn Diary.teach(edit self, host: Str, witness: Str, trouble: Trouble, how: Str) {
-  for neighbor in [host, witness] {
-    lesson = Lesson { neighbor, trouble, how, host }
+// The grievance at the head of the line is repaid by its own guest, who names its dinner.
+fn Diary.compare_repayment(self, call: Call, reply: Reply) {
+  match @line().first() {
+    none => expect reply.stamp == if call.is_awkward() { "Accident" } else { "Content" }
+    some(at) => {
+      expect reply.stamp == "Insult" and call.host == @partings[at].guest and call.is_awkward()
+      expect reply.words.contains("That is for your {dinner_names[@partings[at].dinner]},")
+    }
+  }
+}
+
+// Only a host who repays goes against a warning, and one who had none credits the Magpie.
+fn Diary.compare_foresight(self, call: Call, reply: Reply) {
+  repays = not @line().is_empty()
+  was_warned = @lessons.any(
+    it => it.neighbor == call.host and call.troubles.any(now => it.trouble.warns_of(now))
+  )
+  expect repays or not was_warned
+  (_, secret) = reply.words.cut_text("The Magpie told me of your trouble with ")
+  expect secret.map(it => trouble_named(it.cut('.').0))
+    == if repays and not was_warned { call.troubles.first() } else { none }
+}
+
+fn Diary.note_visit(edit self, call: Call, reply: Reply, accuses: Bool) {
+  if copy @line().first() is some(at) {
+    @partings[at].mood = :repaid
+  } else if call.is_awkward() and accuses {
+    @has_wronged_a_host = true
+  }
+
+  for trouble in call.troubles { @teach(call, trouble, "saw") }
+  for trouble in reply.confidences { @hear(call.host, trouble, :confided) }
+}
+
+fn Diary.tell(edit self, tab: BrowserTab, call: Call, tells: Topic?) {
+  expect tab.count(css(".telling button")) == if @dinner < 4 { 3 } else { 0 }
+  if @dinner < 4 and tells is some(topic) {
+    go_on(tab, "Tell them about {topic.name}")
+    @teach(call, trouble_in(tab.texts(css(".telling q"))[0]), "was told of")
+  }
+}
+
+fn Diary.teach(edit self, call: Call, trouble: Trouble, how: Str) {
+  for neighbor in [call.host, call.witness] {
+    lesson = Lesson { neighbor, trouble, how, host: call.host }
     if not @lessons.has(lesson) { @lessons.push(lesson) }
   }
 }
@@ -507,28 +649,16 @@ fn play_year(hero: Animal, player: Player) {
   for dinner, evening in player.evenings(hero) {
     setting = evening.setting(hero, Occasion.all[dinner])
     diary.dinner = dinner
-    diary.read_post(tab, evening.opens_letter)
+    diary.take_post(tab, evening.opens_letter)
     if evening.question is some((seat, topic)) { diary.ask(tab, setting.guests[seat].title, topic) }
     lay_setting(tab, setting)
     forecasts = if player == :checking { some(diary.check(tab)) } else { none }
     tab.click("Serve dinner")
     if forecasts is some(foretold) { expect foretold == outcome(tab, setting.guests) }
-    expect tab.texts(css("h1")) == ["Your {dinner_names[dinner]}"]
-    for i, guest in setting.guests {
-      card = at_seat(tab, i + 1, "h2")[0]
-      expect card.starts_with("{guest.title} {setting.food.label}")
-        and card.ends_with(setting.vessels[i].name)
-      diary.watch_guest(tab, i + 1, guest.title)
-    }
-
-    stamps = tab.texts(css(".stamp"))
-    asked_again = Occasion.all[dinner + 1..].flat_map(it => it.guests(hero))
-    expect tab.has_text(css(".summary"), "Next time")
-      == ([0, 1, 2].any(i => stamps[i] == "Accident" and asked_again.has(setting.guests[i]))
-        and not stamps.has("Insult"))
+    diary.watch_dinner(tab, setting)
     if evening.apology_choice is some(choice) { diary.apologize(tab, choice) }
     go_on(tab, "See who invites you")
-    diary.pay_visit(tab, evening.accuses, evening.tells)
+    diary.pay_visit(tab, evening)
     diary.compare_notebook(tab)
     tab.click(if dinner < 4 { "Go home" } else { "Hear the moral" })
   }
