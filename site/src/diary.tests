@@ -83,9 +83,9 @@ fn Diary.check(edit self, tab: BrowserTab) -> List<Forecast> {
   expect not lines.is_empty()
   for line in lines {
     (guest, some(rest)) = line.cut_text(" will take offense at ") else panic("it names no guest")
-    (topic, some(reason)) = rest.cut(',') else panic("it gives no reason")
+    (name, some(reason)) = rest.cut(',') else panic("it gives no reason")
     (how, _) = reason.cut('.')
-    blamed = trouble_named(topic)
+    blamed = trouble_named(name)
     warning = match how.cut_text("no better than ") {
       (_, some(milder)) => trouble_named(milder.cut_text(" that ").0)
       (_, none) => blamed
@@ -103,10 +103,8 @@ fn Diary.check(edit self, tab: BrowserTab) -> List<Forecast> {
   forecasts
 }
 
-fn trouble_named(topic: Str) -> Trouble {
-  :out_of_reach(
-    Vessel.all.first_where(it => topic == "the {it.name}") else return trouble_in(topic)
-  )
+fn trouble_named(name: Str) -> Trouble {
+  :out_of_reach(Vessel.all.first_where(it => name == "the {it.name}") else return trouble_in(name))
 }
 
 fn check_cites(how: Str, warning: Heard) -> Bool {
@@ -331,9 +329,9 @@ fn Diary.note_troubles(edit self, scene: Scene) {
 // A vessel that's named with no word about its soup was out of reach.
 fn written_about(verdict: Str) -> Trouble {
   (accusation, some(citation)) = verdict.cut('!') else panic("“{verdict}” has no reminder")
-  topic = if citation.contains("about it before") { accusation } else { citation }
-  vessel = Vessel.all.first_where(it => topic.contains("about the {it.name}"))
-    else return trouble_in(topic)
+  naming = if citation.contains("about it before") { accusation } else { citation }
+  vessel = Vessel.all.first_where(it => naming.contains("about the {it.name}"))
+    else return trouble_in(naming)
   :out_of_reach(vessel)
 }
 
@@ -452,7 +450,7 @@ fn Diary.teach(edit self, call: Call, trouble: Trouble, how: Str) {
 
 fn Diary.knowledge(self, host: Str) -> List<Text> {
   lines = @lessons.filter(it => it.neighbor == host).map(lesson => {
-    cause = match lesson.trouble {
+    name = match lesson.trouble {
       :out_of_reach(vessel) => "the {vessel.name}"
       :too_shallow(vessel) =>
         "the shallow soup {if vessel == :plate { "on" } else { "in" }} the {vessel.name}"
@@ -461,7 +459,7 @@ fn Diary.knowledge(self, host: Str) -> List<Text> {
     }
 
     at = if lesson.host == host { "their own table" } else { "{lesson.host}’s" }
-    "{host} {lesson.how} your trouble with {cause} at {at}."
+    "{host} {lesson.how} your trouble with {name} at {at}."
   })
 
   if not lines.is_empty() { return lines }

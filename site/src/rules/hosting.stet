@@ -14,20 +14,21 @@ pub table own_place(animal: Animal) -> Place {
 }
 
 // A kind host offers what they'd like best themselves, unless they know of a reason not to.
-pub fn kindly_place(host: Animal, guest: Animal, seen: [Trouble]) -> Place {
+// `known` has the guest's troubles that they've seen or been told of.
+pub fn kindly_place(host: Animal, guest: Animal, known: [Trouble]) -> Place {
   claim result.animal == guest
   claim every trouble: Trouble {
-    not result.suffers(trouble) or not seen.any(it => it.warns_of(trouble))
+    not result.suffers(trouble) or not known.any(it => it.warns_of(trouble))
   }
 
   usual = Place { ..own_place(host), animal: guest }
   suited = own_place(guest)
-  is_wrong_vessel = is_foreseen(usual, :out_of_reach(usual.vessel), seen)
-    or is_foreseen(usual, :too_shallow(usual.vessel), seen)
+  is_wrong_vessel = is_foreseen(usual, :out_of_reach(usual.vessel), known)
+    or is_foreseen(usual, :too_shallow(usual.vessel), known)
   Place {
     animal: guest,
-    seat: if is_foreseen(usual, :discomfort(usual.seat), seen) { suited.seat } else { usual.seat },
-    food: if is_foreseen(usual, :distaste(usual.food.flavor), seen) {
+    seat: if is_foreseen(usual, :discomfort(usual.seat), known) { suited.seat } else { usual.seat },
+    food: if is_foreseen(usual, :distaste(usual.food.flavor), known) {
       suited.food
     } else {
       usual.food
@@ -36,8 +37,8 @@ pub fn kindly_place(host: Animal, guest: Animal, seen: [Trouble]) -> Place {
   }
 }
 
-fn is_foreseen(place: Place, trouble: Trouble, seen: [Trouble]) -> Bool {
-  place.suffers(trouble) and seen.any(it => it.warns_of(trouble))
+fn is_foreseen(place: Place, trouble: Trouble, known: [Trouble]) -> Bool {
+  place.suffers(trouble) and known.any(it => it.warns_of(trouble))
 }
 
 // An aggrieved host pays back in kind: a vessel for a vessel, a food for a food, a seat for a seat.

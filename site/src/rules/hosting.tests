@@ -9,7 +9,7 @@ test "the stork means well by the jar, until she has seen the fox with a jug" {
   expect kindly_place(:stork, :fox, [:out_of_reach(:jug)]).vessel == :plate
 }
 
-test "a kind host mends only what they've seen" {
+test "a kind host mends only what they know of" {
   place = kindly_place(:tortoise, :fox, [:discomfort(:fire)])
   expect place.troubles() == [:distaste(:grapes)]
 }

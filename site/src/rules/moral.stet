@@ -157,18 +157,18 @@ pub fn regard(tale: Tale, animal: Animal) -> Regard {
 pub table Moral | epithet: Str | saying: Str {
   spiteful      | "Spiteful"   | "Whoever serves spite had better like the taste of it."
   sly           | "Sly"        | "An unkindness is no smaller for going unnoticed."
-  mended        | "Sorry"      | "It is never too late to change the dish."
+  sorry         | "Sorry"      | "It is never too late to change the dish."
   forgetful     | "Forgetful"  | "It is no use knowing better, unless you do better."
-  unread        | "Hasty"      | "A letter unopened has still been sent."
+  hasty         | "Hasty"      | "A letter unopened has still been sent."
   suspicious    | "Suspicious" | "Look for an insult, and you will find one in every dish."
-  learner       | "Kindly"     | "There is no shame in not knowing, only in not learning."
-  flawless      | "Sharp-Eyed" | "Look at the mouth before you choose the dish."
+  kindly        | "Kindly"     | "There is no shame in not knowing, only in not learning."
+  sharp_eyed    | "Sharp-Eyed" | "Look at the mouth before you choose the dish."
 }
 
 pub fn moral(tally: Tally) -> Moral {
   // Nobody is called unkind for what they didn't know, or praised after giving offense.
-  claim if result is :spiteful | :sly | :mended | :forgetful { tally.insults > 0 or tally.sly > 0 }
-  claim (result is :learner | :flawless)
+  claim if result is :spiteful | :sly | :sorry | :forgetful { tally.insults > 0 or tally.sly > 0 }
+  claim (result is :kindly | :sharp_eyed)
     == (tally.insults <= 0
       and tally.sly <= 0
       and tally.oversights <= 0
@@ -177,12 +177,12 @@ pub fn moral(tally: Tally) -> Moral {
   if tally.sly > 0 and tally.sly > tally.insults { return :sly }
   if tally.insults >= 3 { return :spiteful }
   if tally.insults > 0 {
-    return if tally.amends > 0 { :mended } else { :forgetful }
+    return if tally.amends > 0 { :sorry } else { :forgetful }
   }
 
-  if tally.oversights > 0 { return :unread }
+  if tally.oversights > 0 { return :hasty }
   if tally.false_accusations > 0 { return :suspicious }
-  if tally.accidents > 0 { :learner } else { :flawless }
+  if tally.accidents > 0 { :kindly } else { :sharp_eyed }
 }
 
 // The moral answers to what happened at the tables. These claims don't mention the counts, or
@@ -192,15 +192,15 @@ pub proof fn the_moral_is_deserved(tale: Tale) {
   spec ignored_a_warning =
     tale.helpings.any(helping => tale.memories.any(it => gave_notice(it, helping)))
   spec accused_falsely = any host: Animal { was_wronged(tale, host) }
-  claim (lesson is :learner | :flawless) == (not ignored_a_warning and not accused_falsely)
+  claim (lesson is :kindly | :sharp_eyed) == (not ignored_a_warning and not accused_falsely)
   claim (lesson is :suspicious) == (not ignored_a_warning and accused_falsely)
-  claim if lesson is :learner | :flawless {
-    (lesson is :learner)
+  claim if lesson is :kindly | :sharp_eyed {
+    (lesson is :kindly)
       == tale.helpings.any(it => any trouble: Trouble { it.place.suffers(trouble) })
   }
 
   // Nobody is called unkind for what they had never learned.
-  claim if lesson is :spiteful | :sly | :mended | :forgetful {
+  claim if lesson is :spiteful | :sly | :sorry | :forgetful {
     tale.helpings.any(
       helping => tale.memories.any(
         it => gave_notice(it, helping) and not is_sealed(it, tale.opened_letters)
@@ -209,12 +209,12 @@ pub proof fn the_moral_is_deserved(tale: Tale) {
   }
 
   // Nobody is called sorry who never made amends, or forgetful who did.
-  claim if lesson is :mended | :forgetful { (lesson is :mended) == made_amends(tale) }
+  claim if lesson is :sorry | :forgetful { (lesson is :sorry) == made_amends(tale) }
 
   // Whoever is called sorry followed each dish that they knew was wrong with a dinner that had
   // none, and that was a treat for someone whom they'd knowingly insulted before it.
   claim every lapse in tale.helpings {
-    if lesson is :mended and lapse.host_knew() {
+    if lesson is :sorry and lapse.host_knew() {
       any treat in tale.helpings {
         Int(lapse.occasion) < Int(treat.occasion)
           and is_treat(treat, tale.apologies)
@@ -230,7 +230,7 @@ pub proof fn the_moral_is_deserved(tale: Tale) {
   }
 
   // And only an unread letter can pass for mere haste.
-  claim if lesson is :unread {
+  claim if lesson is :hasty {
     every helping in tale.helpings {
       every memory in tale.memories {
         if gave_notice(memory, helping) { memory.source == :letter }
@@ -243,6 +243,6 @@ pub proof fn the_moral_is_deserved(tale: Tale) {
 // knew as each dinner was served, so a letter can't be held against them after the fact, or excuse
 // them once they'd read it.
 pub proof fn the_moral_goes_by_what_was_known(tale: Tale) {
-  claim (moral(tally(tale)) is :spiteful | :sly | :mended | :forgetful)
+  claim (moral(tally(tale)) is :spiteful | :sly | :sorry | :forgetful)
     == tale.helpings.any(it => it.host_knew())
 }

@@ -4,12 +4,12 @@ import ../years/generated { Evening, draw_table_choice, finished_tale }
 import ./visits { Visit }
 
 test "each moral has its occasion" {
-  expect moral(Tally { pleased: 15 }) == :flawless
-  expect moral(Tally { accidents: 15 }) == :learner
+  expect moral(Tally { pleased: 15 }) == :sharp_eyed
+  expect moral(Tally { accidents: 15 }) == :kindly
   expect moral(Tally { accidents: 2, false_accusations: 1 }) == :suspicious
-  expect moral(Tally { oversights: 1, false_accusations: 1 }) == :unread
+  expect moral(Tally { oversights: 1, false_accusations: 1 }) == :hasty
   expect moral(Tally { insults: 2, oversights: 1 }) == :forgetful
-  expect moral(Tally { insults: 2, amends: 1 }) == :mended
+  expect moral(Tally { insults: 2, amends: 1 }) == :sorry
   expect moral(Tally { insults: 1, sly: 2 }) == :sly
   expect moral(Tally { insults: 3, sly: 2, amends: 1 }) == :spiteful
 }
@@ -24,7 +24,7 @@ test "any animal can be a perfect host, and spoil it by being a suspicious guest
   hero = each(Animal.all)
   accuses = each(false, true)
   tale = finished_tale(hero, List.filled(5, Evening { is_careful: true, accuses }))
-  expect moral(tally(tale)) == (if accuses { Moral.suspicious } else { Moral.flawless })
+  expect moral(tally(tale)) == (if accuses { Moral.suspicious } else { Moral.sharp_eyed })
 }
 
 test "each helping is counted once" (hero: Animal, evenings: [Evening; 5]) {

@@ -17,7 +17,7 @@ pub view Ending(tale: Tale, on.start_over) {
     <hgroup class="moral">
       <Portrait
         animal={tale.hero}
-        mood={if @lesson is :learner | :flawless | :mended { :happy } else { :troubled }}
+        mood={if @lesson is :kindly | :sharp_eyed | :sorry { :happy } else { :troubled }}
       />
       <h1 tabindex="-1" autofocus>"The Tale of the {@lesson.epithet} {tale.hero.title}"</h1>
       <p>"Moral: " <em>{@lesson.saying}</em></p>

@@ -9,8 +9,8 @@ import ../rules/notebook {
 import ../rules/tale { Move, Tale }
 import ../rules/things { Vessel }
 import ../rules/troubles { Trouble }
+import ../words/naming { served_in }
 import ../words/narration { listed }
-import ../words/speeches { served_in }
 
 pub view Notes(tale: Tale, animal: Animal, on.play: Move) {
   live troubles = known_troubles(tale, animal)
@@ -45,7 +45,7 @@ pub view Notes(tale: Tale, animal: Animal, on.play: Move) {
       <li class="need">
         <Icon name={icons.x}/>
         <span>
-          {need(note.trouble)} " " <small>{how_learned(note.source)}</small>
+          {note_about(note.trouble)} " " <small>{how_learned(note.source)}</small>
           if ruled_out(note.trouble) is some(more) { " " <span class="ruled-out">{more}</span> }
         </span>
       </li>
@@ -74,7 +74,7 @@ pub fn standing(tale: Tale, animal: Animal) -> Mood {
   if grudges(tale, animal).is_empty() { :calm } else { :cross }
 }
 
-fn need(trouble: Trouble) -> Text {
+fn note_about(trouble: Trouble) -> Text {
   match trouble {
     :out_of_reach(vessel) => "Can’t reach into the {vessel.name}"
     :too_shallow(vessel) => "Soup is too shallow {served_in(vessel)}"

@@ -8,7 +8,8 @@ import ../rules/animals { Animal }
 import ../rules/judging { Reaction }
 import ../rules/occasions { Occasion }
 import ../rules/troubles { Place }
-import ../words/speeches { complaint, dish }
+import ../words/naming { dish }
+import ../words/speeches { complaint }
 
 // It takes the focus, so that each new screen starts from the top for eyes and screen readers
 // alike.

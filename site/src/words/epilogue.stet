@@ -5,8 +5,8 @@ import ../rules/tale { Answer, Tale }
 import ../rules/judging { Helping }
 import ../rules/notebook { fate_of_apology }
 import ../rules/visits { Visit, is_made_up }
+import ./naming { served_in }
 import ./narration { listed }
-import ./speeches { served_in }
 
 table praise(animal: Animal) -> Str {
   :fox      => "I never once caught you at it. I begin to think you are simply nice."

@@ -3,8 +3,7 @@ import ../rules/animals { Animal }
 import ../rules/checking { Offense }
 import ../rules/judging { Helping }
 import ../rules/occasions { Occasion }
-import ../rules/troubles { Trouble }
-import ./speeches { subject }
+import ./naming { plain_name }
 
 // "Stork", "Stork and Hare", or "Stork, Hare and Bear".
 pub fn listed(names: [Text]) -> Text {
@@ -25,7 +24,7 @@ pub table opening(occasion: Occasion) -> Str {
 // The storyteller speaks up when a guest is wrong about what the player knew.
 pub fn aside(helping: Helping) -> Text? {
   guest = helping.place.animal.title
-  known = listed(helping.known.map(topic))
+  known = listed(helping.known.map(plain_name))
   if helping.is_sly() {
     which = if helping.known == helping.place.troubles() { "" } else { " about {known}" }
     return "You did know{which}, for the Magpie had told you. {guest} has no idea."
@@ -34,15 +33,10 @@ pub fn aside(helping: Helping) -> Text? {
   :offended(blamed, _) = helping.reaction else return none
   if helping.known.has(blamed) { return none }
   if helping.host_knew() {
-    return "You didn’t know about {topic(blamed)}, for you hadn’t opened the letter. But you did know about {known}."
+    return "You didn’t know about {plain_name(blamed)}, for you hadn’t opened the letter. But you did know about {known}."
   }
 
   "You didn’t know, for you hadn’t opened the letter. {guest} thinks you had."
-}
-
-// The storyteller names a trouble as the guest does, but can't call a dislike their own.
-pub fn topic(trouble: Trouble) -> Text {
-  if trouble is :distaste(flavor) { "the {flavor.name}" } else { subject(trouble) }
 }
 
 // What a check of the table says about one guest.
@@ -56,9 +50,9 @@ pub fn forewarning(offense: Offense) -> Text {
     :gossip => panic("a guest never hears the gossip about them")
   }
 
-  var words = "{guest} will take offense at {topic(offense.trouble)}, which "
+  var words = "{guest} will take offense at {plain_name(offense.trouble)}, which "
   if warning.trouble != offense.trouble {
-    words.add("is no better than {topic(warning.trouble)} that ")
+    words.add("is no better than {plain_name(warning.trouble)} that ")
   }
 
   words.add("{how}.")

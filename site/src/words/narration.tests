@@ -1,6 +1,7 @@
 import ../rules/animals { Animal }
 import ../rules/judging { Memory, Source }
 import ../rules/notebook { known_troubles, sealed_letters }
+import ../rules/troubles { Trouble }
 import ../years/generated { Evening, steps }
 
 table key_word(trouble: Trouble) -> Str {

@@ -7,8 +7,8 @@ import ../rules/notebook { fate_of_apology }
 import ../rules/tale { Answer, Tale }
 import ../rules/troubles { Trouble }
 import ../rules/visits { Visit, found_out, is_made_up, seen_by, told_to }
-import ./narration { listed, topic }
-import ./speeches { dish }
+import ./naming { bare_flavor_name, dish, plain_name }
+import ./narration { listed }
 
 // A host says the same whatever they intend.
 pub table welcome(host: Animal) -> Str {
@@ -24,7 +24,7 @@ pub fn reply(tale: Tale, visit: Visit, answer: Answer) -> Text {
   earlier = tale.visits.filter(it => Int(it.occasion) < Int(visit.occasion))
   if visit.repays is some(grievance) {
     opening = if answer == :insult { "Quite so." } else { "It was no accident." }
-    secret = listed(found_out(visit, earlier, tale.tellings).map(topic))
+    secret = listed(found_out(visit, earlier, tale.tellings).map(plain_name))
     source = if secret.is_empty() {
       ""
     } else {
@@ -35,7 +35,7 @@ pub fn reply(tale: Tale, visit: Visit, answer: Answer) -> Text {
   }
 
   has_seen = not heeded(visit, seen_by(visit.host, earlier)).is_empty()
-  told = listed(heeded(visit, told_to(visit.host, earlier, tale.tellings)).map(topic))
+  told = listed(heeded(visit, told_to(visit.host, earlier, tale.tellings)).map(plain_name))
   care = if told.is_empty() { "" } else { " You told me about {told}, so I did take care there." }
   match answer {
     :insult =>
@@ -130,9 +130,9 @@ fn knowledge(tale: Tale, host: Animal, earlier_visits: [Visit]) -> List<Text> {
   var lines = List<Text>()
   for visit in earlier_visits {
     at = if visit.host == host { "their own table" } else { "{visit.host.title}’s" }
-    seen = seen_by(host, [visit]).map(it => "saw your trouble with {cause(it)}")
-    told =
-      told_to(host, [visit], tale.tellings).map(it => "was told of your trouble with {cause(it)}")
+    seen = seen_by(host, [visit]).map(it => "saw your trouble with {bare_flavor_name(it)}")
+    told = told_to(host, [visit], tale.tellings)
+      .map(it => "was told of your trouble with {bare_flavor_name(it)}")
     for fact in seen + told {
       line = "{host.title} {fact} at {at}."
       if not lines.has(line) { lines.push(line) }
@@ -141,8 +141,4 @@ fn knowledge(tale: Tale, host: Animal, earlier_visits: [Visit]) -> List<Text> {
 
   if not lines.is_empty() { return lines }
   ["{host.title} hadn’t seen any of your troubles, or been told of them by you."]
-}
-
-fn cause(trouble: Trouble) -> Text {
-  if trouble is :distaste(flavor) { flavor.name } else { topic(trouble) }
 }

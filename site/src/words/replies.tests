@@ -60,14 +60,14 @@ test "a kind host names just the told needs that changed the place, whatever the
     for i, earlier in tale.visits[..at] {
       told = need(hero, evenings[i].tells else continue)
       if [earlier.host, earlier.witness].has(visit.host) and usual.any(it => told.warns_of(it)) {
-        expected.add(topic(told))
+        expected.add(plain_name(told))
       }
     }
 
     for answer in Answer.all {
       words = reply(tale, visit, answer)
       expect words.contains("ou told me about") == (expected.size > 0)
-      for name in Topic.all.map(it => topic(need(hero, it))) {
+      for name in Topic.all.map(it => plain_name(need(hero, it))) {
         expect words.contains(name) == expected.has(name)
       }
     }
@@ -85,7 +85,7 @@ test "whatever a host is said to have seen, been told or found out is true" (
     for i, earlier in tale.visits[..at] {
       if not [earlier.host, earlier.witness].has(visit.host) { continue }
       seen.append(earlier.place.troubles())
-      if evenings[i].tells is some(subject) { told.push(need(hero, subject)) }
+      if evenings[i].tells is some(topic) { told.push(need(hero, topic)) }
     }
 
     secrets = visit.place.troubles().filter(
@@ -95,13 +95,15 @@ test "whatever a host is said to have seen, been told or found out is true" (
       words = reply(tale, visit, answer)
       expect words.contains("Magpie") == not secrets.is_empty()
       expect secrets.all(
-        it => words.contains("The Magpie told me of your trouble with {topic(it)}.")
+        it => words.contains("The Magpie told me of your trouble with {plain_name(it)}.")
       )
     }
 
     lines = evidence(tale, visit)
-    expect Set.of(named_after(lines, " saw your trouble with ")) == Set.of(seen.map(cause))
-    expect Set.of(named_after(lines, " told of your trouble with ")) == Set.of(told.map(cause))
+    expect Set.of(named_after(lines, " saw your trouble with "))
+      == Set.of(seen.map(bare_flavor_name))
+    expect Set.of(named_after(lines, " told of your trouble with "))
+      == Set.of(told.map(bare_flavor_name))
     expect lines.any(it => it.contains("hadn’t seen")) == (seen + told).is_empty()
 
     // What else the host knows would give them away, so the evidence can't speak of that.

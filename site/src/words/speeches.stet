@@ -2,8 +2,8 @@
 import ../rules/animals { Animal }
 import ../rules/apologies { Apology }
 import ../rules/judging { Helping, Memory }
-import ../rules/things { Vessel }
-import ../rules/troubles { Place, Trouble }
+import ../rules/troubles { Trouble }
+import ./naming { first_person_name, served_in }
 
 table mouth_name(animal: Animal) -> Str {
   :fox               => "snout"
@@ -67,7 +67,7 @@ pub fn verdict(helping: Helping) -> Text {
     :content => contentment(guest)
     :forgiving(_) => pardon(guest)
     :offended(trouble, warning) =>
-      "And you knew about {subject(trouble)}! {reminder(trouble, warning)}"
+      "And you knew about {first_person_name(trouble)}! {reminder(trouble, warning)}"
   }
 }
 
@@ -88,31 +88,15 @@ pub fn word_kept_or_broken(apology: Apology, helping: Helping) -> Text {
   "You have kept your word. Let us forget all about your {dinner}."
 }
 
-pub fn subject(trouble: Trouble) -> Text {
-  match trouble {
-    :out_of_reach(vessel) => "the {vessel.name}"
-    :too_shallow(vessel) => "the shallow soup {served_in(vessel)}"
-    :distaste(flavor) => "my dislike of {flavor.name}"
-    :discomfort(seat) => "the {seat.name}"
-  }
-}
-
 fn reminder(trouble: Trouble, warning: Memory) -> Text {
-  topic = if warning.trouble == trouble { "it" } else { subject(warning.trouble) }
+  named = if warning.trouble == trouble { "it" } else { first_person_name(warning.trouble) }
   how = match warning.source {
-    :watched => "You watched me struggle with {topic} at your {warning.occasion.title}"
-    :confided => "I told you about {topic} at my own table"
-    :letter => "I wrote to you about {topic} before your {warning.occasion.title}"
-    :asked => "I told you about {topic} when you asked, before your {warning.occasion.title}"
+    :watched => "You watched me struggle with {named} at your {warning.occasion.title}"
+    :confided => "I told you about {named} at my own table"
+    :letter => "I wrote to you about {named} before your {warning.occasion.title}"
+    :asked => "I told you about {named} when you asked, before your {warning.occasion.title}"
     :gossip => panic("a guest never hears the gossip about them")
   }
 
   if warning.trouble == trouble { "{how}." } else { "{how}, and this is no better." }
-}
-
-// "pea soup on the plate", or "pea soup in the jar".
-pub fn dish(place: Place) -> Text { "{place.food.label} {served_in(place.vessel)}" }
-
-pub fn served_in(vessel: Vessel) -> Text {
-  "{if vessel == :plate { "on" } else { "in" }} the {vessel.name}"
 }

@@ -1,7 +1,7 @@
 import ../rules/judging { Source }
 import ../rules/occasions { Occasion }
-import ../rules/things { Flavor, Seat }
-import ../rules/troubles { needs }
+import ../rules/things { Flavor, Seat, Vessel }
+import ../rules/troubles { Place, needs }
 
 pub const dinner_names = [
   "Housewarming",
@@ -38,7 +38,7 @@ test "a complaint names the trouble that it's about, and no other" {
 
 test "an offended guest cites the dinner at which the host was warned" {
   (occasion, source) = (each(Occasion.all), each(Source.all.filter(it => it != :gossip)))
-  (seen, topic, ending) =
+  (seen, named, ending) =
     each((Vessel.jar, "it", "."), (Vessel.jug, "the jug", ", and this is no better."))
   helping = Helping {
     occasion: each(Occasion.all),
@@ -54,10 +54,10 @@ test "an offended guest cites the dinner at which the host was warned" {
 
   dinner = dinner_names[Int(occasion)]
   how = match source {
-    :watched => "You watched me struggle with {topic} at your {dinner}"
-    :letter => "I wrote to you about {topic} before your {dinner}"
-    :asked => "I told you about {topic} when you asked, before your {dinner}"
-    else => "I told you about {topic} at my own table"
+    :watched => "You watched me struggle with {named} at your {dinner}"
+    :letter => "I wrote to you about {named} before your {dinner}"
+    :asked => "I told you about {named} when you asked, before your {dinner}"
+    else => "I told you about {named} at my own table"
   }
 
   expect verdict(helping) == "And you knew about the jar! {how}{ending}"
@@ -65,11 +65,11 @@ test "an offended guest cites the dinner at which the host was warned" {
 
 test "an offended guest names the very thing that the host knew about" {
   for vessel in Vessel.all {
-    expect subject(:out_of_reach(vessel)) == "the {vessel.name}"
-    expect subject(:too_shallow(vessel))
+    expect first_person_name(:out_of_reach(vessel)) == "the {vessel.name}"
+    expect first_person_name(:too_shallow(vessel))
       == "the shallow soup {if vessel == :plate { "on" } else { "in" }} the {vessel.name}"
   }
 
-  expect Flavor.all.all(it => trouble_in(subject(:distaste(it))) == :distaste(it))
-  expect Seat.all.all(it => trouble_in(subject(:discomfort(it))) == :discomfort(it))
+  expect Flavor.all.all(it => trouble_in(first_person_name(:distaste(it))) == :distaste(it))
+  expect Seat.all.all(it => trouble_in(first_person_name(:discomfort(it))) == :discomfort(it))
 }
