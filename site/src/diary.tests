@@ -468,7 +468,8 @@ fn Diary.knowledge(self, host: Str) -> List<Text> {
 
 fn Diary.evidence(self, host: Str) -> List<Text> {
   lines = @partings.filter(it => it.guest == host).flat_map(it => @account_of(it))
-  if lines.is_empty() { ["{host} hasn’t dined with you yet."] } else { lines }
+  expect not lines.is_empty()
+  lines
 }
 
 fn Diary.account_of(self, parting: Parting) -> List<Text> {

@@ -41,6 +41,17 @@ fn is_foreseen(place: Place, trouble: Trouble, known: [Trouble]) -> Bool {
   place.suffers(trouble) and known.any(it => it.warns_of(trouble))
 }
 
+// Those of these troubles that make a kind host change their usual place, with none repeated.
+pub fn reasons_to_change(host: Animal, guest: Animal, known: [Trouble]) -> List<Trouble> {
+  var reasons = List<Trouble>()
+  for trouble in known {
+    is_a_change = kindly_place(host, guest, [trouble]) != kindly_place(host, guest, [])
+    if is_a_change and not reasons.has(trouble) { reasons.push(trouble) }
+  }
+
+  reasons
+}
+
 // An aggrieved host pays back in kind: a vessel for a vessel, a food for a food, a seat for a seat.
 pub fn spiteful_place(host: Animal, guest: Animal, suffered: Trouble) -> Place {
   claim result.animal == guest

@@ -444,6 +444,11 @@ pub fn Tale.apology_to(self, animal: Animal) -> Apology? {
 // Until the player has answered a host, they don't know whether that visit repaid anything.
 pub fn Tale.answered_visits(self) -> [Visit] { @visits[..@answers.size] }
 
+// All that a host can go by. What they see or are told at their own visit comes too late for it.
+pub fn Tale.visits_before(self, visit: Visit) -> List<Visit> {
+  @visits.filter(it => Int(it.occasion) < Int(visit.occasion))
+}
+
 pub fn Tale.dinner(self, occasion: Occasion) -> List<Helping> {
   @helpings.filter(it => it.occasion == occasion)
 }

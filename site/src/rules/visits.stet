@@ -1,7 +1,7 @@
 // After each of the player's dinners, a neighbor returns the invitation.
 import ./animals { Animal }
 import ./apologies { Apology, is_behind, joins_line_at }
-import ./hosting { kindly_place, own_place, spiteful_place }
+import ./hosting { kindly_place, own_place, reasons_to_change, spiteful_place }
 import ./judging { Helping }
 import ./occasions { Occasion, neighbors }
 import ./things { Seat }
@@ -134,7 +134,7 @@ pub fn next_visit(
   host = repays?.place.animal else next_in_turn(neighbors(hero), visits)
   place = match repays?.reaction {
     some(:offended(trouble, _)) => spiteful_place(host, hero, trouble)
-    else => kindly_place(host, hero, seen_by(host, visits) + told_to(host, visits, tellings))
+    else => kindly_place(host, hero, knowledge_of(host, visits, tellings).troubles())
   }
 
   // Two who dislike different seats can always share the two seats that are left.
@@ -147,8 +147,17 @@ fn next_in_turn(animals: [Animal], visits: [Visit]) -> Animal {
     else panic("there's nobody to ask")
 }
 
+// What one neighbor knows of the player's troubles, from the visits that they were at.
+pub data Knowledge { seen: List<Trouble>, told: List<Trouble> }
+
+pub fn knowledge_of(animal: Animal, visits: [Visit], tellings: [Telling]) -> Knowledge {
+  Knowledge { seen: seen_by(animal, visits), told: told_to(animal, visits, tellings) }
+}
+
+pub fn Knowledge.troubles(self) -> List<Trouble> { @seen + @told }
+
 // The player's troubles that this neighbor has watched.
-pub fn seen_by(animal: Animal, visits: [Visit]) -> List<Trouble> {
+fn seen_by(animal: Animal, visits: [Visit]) -> List<Trouble> {
   claim every trouble: Trouble {
     result.has(trouble)
       == visits.any(it => (it.host == animal or it.witness == animal) and it.place.suffers(trouble))
@@ -158,7 +167,7 @@ pub fn seen_by(animal: Animal, visits: [Visit]) -> List<Trouble> {
 }
 
 // The player's needs that this neighbor was there to hear.
-pub fn told_to(animal: Animal, visits: [Visit], tellings: [Telling]) -> List<Trouble> {
+fn told_to(animal: Animal, visits: [Visit], tellings: [Telling]) -> List<Trouble> {
   claim every need: Trouble {
     result.has(need) == any telling in tellings {
       telling.need == need
@@ -183,10 +192,18 @@ pub fn found_out(visit: Visit, earlier: [Visit], tellings: [Telling]) -> List<Tr
   }
 
   if visit.repays is none { return [] }
-  (seen, told) = (seen_by(visit.host, earlier), told_to(visit.host, earlier, tellings))
-  visit.place.troubles().filter(
-    trouble => not seen.any(it => it.warns_of(trouble)) and not told.any(it => it.warns_of(trouble))
-  )
+  known = knowledge_of(visit.host, earlier, tellings).troubles()
+  visit.place.troubles().filter(trouble => not known.any(it => it.warns_of(trouble)))
+}
+
+// The part of what a kind host knew that made them change their usual place.
+pub fn heeded(visit: Visit, earlier: [Visit], tellings: [Telling]) -> Knowledge {
+  (host, hero) = (visit.host, visit.place.animal)
+  knowledge = knowledge_of(host, earlier, tellings)
+  Knowledge {
+    seen: reasons_to_change(host, hero, knowledge.seen),
+    told: reasons_to_change(host, hero, knowledge.told),
+  }
 }
 
 // Whether this neighbor was at the visit, and saw or was told something that warns of the trouble.

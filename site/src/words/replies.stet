@@ -1,12 +1,11 @@
 // What's said when the player is the guest.
 import ../rules/animals { Animal }
 import ../rules/apologies { Fate }
-import ../rules/hosting { kindly_place }
 import ../rules/judging { Helping }
 import ../rules/notebook { fate_of_apology }
 import ../rules/tale { Answer, Tale }
 import ../rules/troubles { Trouble }
-import ../rules/visits { Visit, found_out, is_made_up, seen_by, told_to }
+import ../rules/visits { Knowledge, Visit, found_out, heeded, is_made_up, knowledge_of }
 import ./naming { bare_flavor_name, dish, plain_name }
 import ./narration { listed }
 
@@ -20,22 +19,26 @@ pub table welcome(host: Animal) -> Str {
   :tortoise => "I began cooking this last Tuesday, just for you."
 }
 
+// What the host says once the player has answered.
 pub fn reply(tale: Tale, visit: Visit, answer: Answer) -> Text {
-  earlier = tale.visits.filter(it => Int(it.occasion) < Int(visit.occasion))
-  if visit.repays is some(grievance) {
-    opening = if answer == :insult { "Quite so." } else { "It was no accident." }
-    secret = listed(found_out(visit, earlier, tale.tellings).map(plain_name))
-    source = if secret.is_empty() {
-      ""
-    } else {
-      " The Magpie told me of your trouble with {secret}."
-    }
-
-    return "{opening} That is for your {grievance.occasion.title}, where you {wrong_done(grievance)}.{source} I’ll say no more about it."
+  earlier = tale.visits_before(visit)
+  match visit.repays {
+    some(grievance) => repaying_reply(grievance, found_out(visit, earlier, tale.tellings), answer)
+    none => kindly_reply(visit, heeded(visit, earlier, tale.tellings), answer)
   }
+}
 
-  has_seen = not heeded(visit, seen_by(visit.host, earlier)).is_empty()
-  told = listed(heeded(visit, told_to(visit.host, earlier, tale.tellings)).map(plain_name))
+fn repaying_reply(grievance: Helping, from_magpie: [Trouble], answer: Answer) -> Text {
+  opening = if answer == :insult { "Quite so." } else { "It was no accident." }
+  secret = listed(from_magpie.map(plain_name))
+  source = if secret.is_empty() { "" } else { " The Magpie told me of your trouble with {secret}." }
+  "{opening} That is for your {grievance.occasion.title}, where you {wrong_done(grievance)}.{source} I’ll say no more about it."
+}
+
+// `reasons` are those for which the host changed their usual place.
+fn kindly_reply(visit: Visit, reasons: Knowledge, answer: Answer) -> Text {
+  has_seen = not reasons.seen.is_empty()
+  told = listed(reasons.told.map(plain_name))
   care = if told.is_empty() { "" } else { " You told me about {told}, so I did take care there." }
   match answer {
     :insult =>
@@ -50,18 +53,6 @@ pub fn reply(tale: Tale, visit: Visit, answer: Answer) -> Text {
       (false, false) => "I just gave you what I like best myself. How lucky!"
     }
   }
-}
-
-// Those of these troubles that made a kind host change their usual place, each named once.
-fn heeded(visit: Visit, known: [Trouble]) -> List<Trouble> {
-  (host, hero) = (visit.host, visit.place.animal)
-  var troubles = List<Trouble>()
-  for trouble in known {
-    is_a_change = kindly_place(host, hero, [trouble]) != kindly_place(host, hero, [])
-    if is_a_change and not troubles.has(trouble) { troubles.push(trouble) }
-  }
-
-  troubles
 }
 
 // This follows "you".
@@ -88,13 +79,14 @@ pub fn appraisal(visit: Visit, answer: Answer) -> Text {
 
 // The evidence of a host's intentions. It leaves out the present visit, which would give them away.
 pub fn evidence(tale: Tale, visit: Visit) -> List<Text> {
-  earlier_visits = tale.visits[..Int(visit.occasion)]
+  earlier_visits = tale.visits_before(visit)
   history(tale, visit.host, earlier_visits)
-    + knowledge(tale, visit.host, earlier_visits)
+    + lessons(tale, visit.host, earlier_visits)
     + ["Remember: a host with a grudge finds out what won’t suit you."]
 }
 
-// How the host has left each of the player's dinners.
+// How the host has left each of the player's dinners. There's always one, since the first host came
+// to the Housewarming, and every neighbor has come by May Day.
 fn history(tale: Tale, host: Animal, earlier_visits: [Visit]) -> List<Text> {
   var lines = List<Text>()
   for helping in tale.helpings.filter(it => it.place.animal == host) {
@@ -113,7 +105,7 @@ fn history(tale: Tale, host: Animal, earlier_visits: [Visit]) -> List<Text> {
     }
   }
 
-  if lines.is_empty() { ["{host.title} hasn’t dined with you yet."] } else { lines }
+  lines
 }
 
 fn sequel(host: Animal, fate: Fate) -> Text {
@@ -126,13 +118,13 @@ fn sequel(host: Animal, fate: Fate) -> Text {
 }
 
 // Which of the player's troubles the host has seen or been told of, and at whose table.
-fn knowledge(tale: Tale, host: Animal, earlier_visits: [Visit]) -> List<Text> {
+fn lessons(tale: Tale, host: Animal, earlier_visits: [Visit]) -> List<Text> {
   var lines = List<Text>()
   for visit in earlier_visits {
     at = if visit.host == host { "their own table" } else { "{visit.host.title}’s" }
-    seen = seen_by(host, [visit]).map(it => "saw your trouble with {bare_flavor_name(it)}")
-    told = told_to(host, [visit], tale.tellings)
-      .map(it => "was told of your trouble with {bare_flavor_name(it)}")
+    learned = knowledge_of(host, [visit], tale.tellings)
+    seen = learned.seen.map(it => "saw your trouble with {bare_flavor_name(it)}")
+    told = learned.told.map(it => "was told of your trouble with {bare_flavor_name(it)}")
     for fact in seen + told {
       line = "{host.title} {fact} at {at}."
       if not lines.has(line) { lines.push(line) }

@@ -1,3 +1,4 @@
+import ../rules/hosting { kindly_place }
 import ../rules/judging { Memory }
 import ../rules/occasions { Occasion }
 import ../rules/troubles { Place, Topic, Trouble, need }
@@ -47,6 +48,20 @@ test "the evidence tells of a grievance that was made up" {
     "Hare left your Midsummer Dinner offended, but you made up.",
     "Hare left your Harvest Supper happy.",
   ]
+}
+
+test "every host has dined with the player, so the evidence begins with how they left" (
+  hero: Animal,
+  evenings: [Evening; 5],
+) {
+  tale = finished_tale(hero, evenings)
+  for visit in tale.visits {
+    first =
+      tale.helpings.first_where(it => it.place.animal == visit.host) else panic("they never dined")
+    expect Int(first.occasion) <= Int(visit.occasion)
+    expect evidence(tale, visit)[0]
+      .starts_with("{visit.host.title} left your {first.occasion.title} ")
+  }
 }
 
 test "a kind host names just the told needs that changed the place, whatever the answer" (
