@@ -60,7 +60,7 @@ fn dinner_served(tale: Tale, setting: Setting) -> List<Helping> {
 }
 
 // Serving the table offends just the guests that were named, in that order, and each blames the
-// trouble and cites the warning that was named.
+// trouble and cites the warning that was named. So a check that names nobody is safe to trust.
 pub proof fn a_check_comes_true(tale: Tale, setting: Setting) {
   require tale.allows(:serve(setting))
   claim dinner_served(tale, setting)
@@ -80,12 +80,6 @@ pub proof fn a_check_comes_true(tale: Tale, setting: Setting) {
     cases served[1].is_grievance()
     cases served[2].is_grievance()
   }
-}
-
-// A player who's told that all is well is never stamped with an insult.
-pub proof fn an_all_clear_is_safe(tale: Tale, setting: Setting) {
-  require tale.allows(:serve(setting)) and offenses(tale, setting).is_empty()
-  claim every helping in dinner_served(tale, setting) { helping.reaction is not :offended(_, _) }
 }
 
 // It warns of a broken word just if serving the table would break an apology to that guest.

@@ -1,4 +1,5 @@
-// Whether a mouth can eat from a vessel. This goes by their measurements alone.
+// The brief's rule on eating: whether an animal can eat depends on the same mouth and vessel that
+// are drawn. This goes by their measurements alone, and the pictures read those too.
 import ./animals { Animal, Mouth }
 import ./things { Food, Vessel }
 

@@ -55,7 +55,8 @@ pub fn known_favorite(tale: Tale, animal: Animal) -> Flavor? {
   if is_known { animal.loves } else { none }
 }
 
-// The grievances that this animal has in the line, as far as the player can tell.
+// The grievances that this animal has in the line, as far as the player can tell. It goes by the
+// visits that they've answered, since a grudge that went any sooner would give its host away.
 pub fn grudges(tale: Tale, animal: Animal) -> List<Helping> {
   // A grudge that's being repaid stays until the player has answered, and no longer.
   claim every i, visit in tale.visits {
@@ -73,7 +74,12 @@ pub fn grudges(tale: Tale, animal: Animal) -> List<Helping> {
 // Whether the guest is asked to a dinner that's yet to be served, before their turn to repay this.
 // Each visit repays one grievance and others only join the end of the line, so no turn is ever put
 // off, except by an apology.
+//
+// This goes by all the visits, while `grudges` goes by the answered ones. So a grudge that's being
+// repaid is still listed but has left this line, and that's what makes its note say "too late".
 pub fn can_be_mended(tale: Tale, grudge: Helping) -> Bool {
+  claim if tale.visits.any(it => it.settles(grudge)) { not result }
+
   ahead = line(tale.helpings, tale.visits, tale.apologies).find(grudge) else return false
   Occasion.all.any(
     it => tale.dinner(it).is_empty()

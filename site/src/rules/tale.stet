@@ -1,4 +1,7 @@
-// The whole tale so far. The claims on `Tale` are the brief's rules, and no move can break them.
+// The whole tale so far, and the moves that carry it on. No move can break a claim on `Tale`.
+//
+// Those claims are in groups. The first two are the brief's rules on offense and on repayment, and
+// the others fill them out. The brief's other rule, on who can eat, is claimed in eating.stet.
 import ./animals { Animal }
 import ./apologies { Apology, is_behind }
 import ./judging { Helping, Memory, Source, is_grounds, judge }
@@ -36,8 +39,10 @@ pub type Tale {
   pub readonly apologies: List<Apology> = [],
   pub readonly tellings: List<Telling> = [],
 }
-  // A guest takes offense only at a real difficulty, and only if they remember that the player was
-  // warned of it before that dinner was served.
+  // --- The brief's rule on offense ---
+  //
+  // A guest takes offense only at a difficulty that they believe you knew about. So it's a real
+  // one, and they remember that the player was warned of it before that dinner was served.
   claim every helping in @helpings {
     if helping.reaction is :offended(trouble, warning) {
       @memories.has(warning)
@@ -45,6 +50,7 @@ pub type Tale {
         and came_before(warning, helping.occasion)
     }
   }
+
   // A guest who has such grounds always takes offense.
   claim every helping in @helpings {
     every memory in @memories {
@@ -53,6 +59,29 @@ pub type Tale {
       }
     }
   }
+
+  // --- The brief's rule on repayment ---
+  //
+  // Each grievance is repaid at most once, so no guest gets even twice for the same dinner.
+  claim every later in 0..@visits.size {
+    every earlier in 0..later {
+      if (@visits[earlier].repays, @visits[later].repays) is (some(first), some(second)) {
+        first.occasion != second.occasion or first.place.animal != second.place.animal
+      }
+    }
+  }
+
+  // Each repayment names the dinner behind it, at which that very host really took offense.
+  claim every visit in @visits {
+    if visit.repays is some(grievance) {
+      @helpings.has(grievance)
+        and grievance.reaction is :offended(_, _)
+        and grievance.place.animal == visit.host
+    }
+  }
+
+  // --- What guests feel and remember ---
+  //
   // A guest is pleased just if nothing is wrong, and delighted just if it's their favorite too.
   claim every helping in @helpings {
     match helping.reaction {
@@ -62,39 +91,13 @@ pub type Tale {
           == (helping.place.food.flavor == helping.place.animal.loves)
     }
   }
-  // The player is held to have known only what had reached them before that dinner.
-  claim every helping in @helpings {
-    if helping.host_knew() {
-      @memories.any(it => gave_notice(it, helping) and not is_sealed(it, @opened_letters))
-    }
-  }
-  // However long ago they saw or heard it, they still knew. Only a letter can have been missed.
-  claim every helping in @helpings {
-    every memory in @memories {
-      if gave_notice(memory, helping) and memory.source != :letter { helping.host_knew() }
-    }
-  }
-  // A guest blames the player for what they didn't know only over a letter.
-  claim every helping in @helpings {
-    if helping.reaction is :offended(trouble, warning) {
-      helping.known.has(trouble) or warning.source == :letter
-    }
-  }
-  // An offended guest tells the player the warning that they missed, so from then on it's known.
-  claim every scolding in @helpings {
-    if scolding.reaction is :offended(_, warning) {
-      not is_sealed(warning, @opened_letters) and every later in @helpings {
-        if Int(scolding.occasion) < Int(later.occasion) and warns_against(warning, later.place) {
-          later.host_knew()
-        }
-      }
-    }
-  }
+
   // A guest remembers being watched only in a struggle that really happened at that dinner.
   claim every memory in @memories {
     if memory.source == :watched { @helpings.any(it => was_seen_at(memory, it)) }
   }
-  // And no struggle is forgotten.
+
+  // No struggle is forgotten.
   claim every helping in @helpings {
     every trouble: Trouble {
       if helping.place.suffers(trouble) {
@@ -107,10 +110,12 @@ pub type Tale {
       }
     }
   }
+
   // Whatever the player is told about an animal is true, even by the Magpie.
   claim every memory in @memories {
     memory.source == :watched or is_true_of(memory.trouble, memory.animal)
   }
+
   // A guest remembers confiding only at their own table, as a host who meant well and wasn't
   // accused.
   claim every memory in @memories {
@@ -123,6 +128,7 @@ pub type Tale {
         and @answers[at] != :insult
     }
   }
+
   // An occasion has at most one letter, one rumor, one question and one confidence.
   claim every later in 0..@memories.size {
     every earlier in 0..later {
@@ -131,20 +137,44 @@ pub type Tale {
         or @memories[earlier].occasion != @memories[later].occasion
     }
   }
-  // Each dinner is followed by one visit and one answer, so its position in the year finds them.
-  claim @visits.size == Int(@occasion) + (if @stage is :laying | :dining { 0 } else { 1 })
-  claim @answers.size == Int(@occasion) + (if @stage is :parting | :over { 1 } else { 0 })
-  claim every i, visit in @visits { Int(visit.occasion) == i and visit.place.animal == @hero }
-  claim @stage != :over or @occasion == :midwinter
-  // A repayment is for the host's own grievance, and names a dinner at which it really arose.
-  claim every visit in @visits {
-    if visit.repays is some(grievance) {
-      @helpings.has(grievance)
-        and grievance.reaction is :offended(_, _)
-        and grievance.place.animal == visit.host
+
+  // --- What the player really knew, which the moral goes by ---
+  //
+  // The player is held to have known only what had reached them before that dinner.
+  claim every helping in @helpings {
+    if helping.host_knew() {
+      @memories.any(it => gave_notice(it, helping) and not is_sealed(it, @opened_letters))
     }
   }
-  // It was still owed, and it's repaid in kind.
+
+  // However long ago they saw or heard it, they still knew. Only a letter can have been missed.
+  claim every helping in @helpings {
+    every memory in @memories {
+      if gave_notice(memory, helping) and memory.source != :letter { helping.host_knew() }
+    }
+  }
+
+  // A guest blames the player for what they didn't know only over a letter.
+  claim every helping in @helpings {
+    if helping.reaction is :offended(trouble, warning) {
+      helping.known.has(trouble) or warning.source == :letter
+    }
+  }
+
+  // An offended guest tells the player the warning that they missed, so from then on it's known.
+  claim every scolding in @helpings {
+    if scolding.reaction is :offended(_, warning) {
+      not is_sealed(warning, @opened_letters) and every later in @helpings {
+        if Int(scolding.occasion) < Int(later.occasion) and warns_against(warning, later.place) {
+          later.host_knew()
+        }
+      }
+    }
+  }
+
+  // --- The line of grievances, and apologies ---
+  //
+  // A grievance that's repaid was still owed, and it's repaid in kind.
   claim every i, visit in @visits {
     if visit.repays is some(grievance) {
       was_owed(grievance, i, @helpings, @visits, @apologies)
@@ -152,6 +182,7 @@ pub type Tale {
         and is_in_kind(visit.place, trouble)
     }
   }
+
   // While anything is owed, every visit is a repayment, and none passes over a grievance that's
   // ahead in the line.
   claim every i, visit in @visits {
@@ -161,18 +192,21 @@ pub type Tale {
       }
     }
   }
+
   // An apology is for offense that was really taken, and waits for that guest's next dinner.
   claim every apology in @apologies {
     @helpings.any(it => apology.covers(it) and it.reaction is :offended(_, _))
       and apology.due == apology.occasion.next_with(apology.guest, @hero)
   }
-  // There's at most one after each dinner, and each neighbor hears at most one.
+
+  // There's at most one apology after each dinner, and each neighbor hears at most one.
   claim every later in 0..@apologies.size {
     every earlier in 0..later {
       @apologies[earlier].occasion != @apologies[later].occasion
         and @apologies[earlier].guest != @apologies[later].guest
     }
   }
+
   // Nobody is repaid for what they've said sorry for, unless they had broken their word by then.
   claim every visit in @visits {
     every apology in @apologies {
@@ -182,12 +216,16 @@ pub type Tale {
       }
     }
   }
+
+  // --- Hosts who mean well, and what they're told ---
+  //
   // A host with nothing to repay never causes a trouble that they could have foreseen.
   claim every later in 0..@visits.size {
     every earlier in 0..later {
       @visits[later].repays is not none or not repeats_a_mistake(@visits[earlier], @visits[later])
     }
   }
+
   // Nor one that they were told of, as the host or the witness of an earlier visit.
   claim every later in 0..@visits.size {
     every earlier in 0..later {
@@ -197,16 +235,27 @@ pub type Tale {
       }
     }
   }
+
   // The player tells only the truth, after answering, and at any visit but the last.
   claim every telling in @tellings {
     is_true_of(telling.need, @hero)
       and Int(telling.occasion) < @answers.size
       and telling.occasion != :midwinter
   }
-  // They tell of at most one need at each.
+
+  // The player tells of at most one need at each visit.
   claim every later in 0..@tellings.size {
     every earlier in 0..later { @tellings[earlier].occasion != @tellings[later].occasion }
   }
+
+  // --- The order of events, which the proofs of the other claims lean on ---
+  //
+  // Each dinner is followed by one visit and one answer, so its position in the year finds them.
+  claim @visits.size == Int(@occasion) + (if @stage is :laying | :dining { 0 } else { 1 })
+  claim @answers.size == Int(@occasion) + (if @stage is :parting | :over { 1 } else { 0 })
+  claim every i, visit in @visits { Int(visit.occasion) == i and visit.place.animal == @hero }
+  claim @stage != :over or @occasion == :midwinter
+
   // The helpings are in the order of their dinners, and nobody has two at one dinner.
   claim every later in 0..@helpings.size {
     every earlier in 0..later {
@@ -215,14 +264,15 @@ pub type Tale {
           and @helpings[earlier].place.animal != @helpings[later].place.animal)
     }
   }
-  // No guest ever gets even twice for the same dinner.
-  claim every later in 0..@visits.size {
-    every earlier in 0..later {
-      if (@visits[earlier].repays, @visits[later].repays) is (some(first), some(second)) {
-        first.occasion != second.occasion or first.place.animal != second.place.animal
-      }
-    }
+
+  // Nobody remembers the future, or has dined in it.
+  claim every helping in @helpings {
+    Int(helping.occasion) < Int(@occasion) or (helping.occasion == @occasion and @stage != :laying)
   }
+  claim every memory in @memories {
+    Int(memory.occasion) <= Int(@occasion) and (@stage != :laying or came_before(memory, @occasion))
+  }
+
   // What has happened is never rewritten.
   claim every method {
     @hero == old @hero
@@ -232,13 +282,6 @@ pub type Tale {
       and extends(@answers, old @answers)
       and extends(@apologies, old @apologies)
       and extends(@tellings, old @tellings)
-  }
-  // Nobody remembers the future, or has dined in it.
-  claim every helping in @helpings {
-    Int(helping.occasion) < Int(@occasion) or (helping.occasion == @occasion and @stage != :laying)
-  }
-  claim every memory in @memories {
-    Int(memory.occasion) <= Int(@occasion) and (@stage != :laying or came_before(memory, @occasion))
   }
 
 spec fn extends<T: Equal>(now: [T], before: [T]) -> Bool {

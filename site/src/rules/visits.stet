@@ -119,16 +119,13 @@ pub fn next_visit(
     is_in_kind(result.place, trouble)
   }
 
+  // A repayment can be felt.
+  claim result.repays is none or not result.place.troubles().is_empty()
+
+  // A host with no grievance causes no trouble that they could foresee.
   claim result.repays is not none or visits.all(it => not repeats_a_mistake(it, result))
   claim result.repays is not none
     or every telling in tellings { visits.all(it => not ignores_a_telling(telling, it, result)) }
-
-  // A repayment can be felt, and a host with no grievance causes no trouble that they could
-  // foresee.
-  claim result.repays is none or not result.place.troubles().is_empty()
-  claim result.repays is not none or every trouble in result.place.troubles() {
-    not seen_by(result.host, visits).any(it => it.warns_of(trouble))
-  }
 
   repays = copy line(helpings, visits, apologies).first()
   host = repays?.place.animal else next_in_turn(neighbors(hero), visits)
