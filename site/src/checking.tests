@@ -1,7 +1,9 @@
 // Checking the table, from the button to the moral.
 import test_tabs { BrowserTab, css, open_tab }
 import ./game { open_at, open_ending }
-import ./playing { answer_politely, at_seat, begin_as_fox, check_table, go_on, lay, lay_setting }
+import ./playing {
+  answer_politely, at_seat, begin_as_fox, carry_to_the_window, check_table, go_on, lay, lay_setting,
+}
 import ./rules/occasions { Occasion }
 import ./years/scripted { cup_for_tortoise, sharp_eyed_year, sorry_for_the_cup }
 
@@ -163,7 +165,7 @@ test "a check says that the player would break their word, in time to keep it" {
   expect ending_after(tab, :harvest) == "The Tale of the Sorry Fox"
 }
 
-test "the answer goes when the table changes, and doesn't come back with the old table" {
+test "a check's answer goes when the table changes, and doesn't come back with the old table" {
   (change, undo) = each(
     ("pea soup", "grape juice"),
     ("plate for Hare", "cup for Hare"),
@@ -180,19 +182,16 @@ test "the answer goes when the table changes, and doesn't come back with the old
   }
 }
 
-test "the answer goes when a guest is dragged to another seat" {
+test "a check's answer goes when a guest is dragged to another seat" {
   tab = begin_as_fox()
   lay(tab, "grape juice", [("Stork", "jar"), ("Bear", "bowl"), ("Hare", "cup")])
   expect check_table(tab) == all_clear
-  tab.point_at(css(".places > li:nth-of-type(1) .room"), 100.0, 100.0)
-  tab.pointer_down()
-  tab.point_at(css(".places"), 200.0, 100.0)
-  tab.point_at(css(".places"), tab.bounding_box(css(".places")).width - 40.0, 100.0)
+  carry_to_the_window(tab)
   tab.pointer_up()
   expect at_seat(tab, 3, "h2") == ["Stork by the window"] and not has_answer(tab)
 }
 
-test "the answer goes when a question is asked in another tab" {
+test "a check's answer goes when a question is asked in another tab" {
   first = begin_as_fox()
   lay(first, "grape juice", [("Stork", "jar"), ("Hare", "cup"), ("Bear", "bowl")])
   expect check_table(first) == all_clear
@@ -252,7 +251,7 @@ test "of a guest's two sealed letters, a check opens just the one that they'd qu
   expect tab.texts(css(".sealed")) == ["Open Tortoise’s Harvest letter"]
 }
 
-test "on a phone, the whole answer comes into view, and a second press doesn't serve dinner" {
+test "on a phone, the whole answer to a check comes into view, and stays there after a second press" {
   set_time_limit(120s)
   (width, height) = each((390, 800), (320, 568))
   (food, places, lines) = each(

@@ -30,7 +30,7 @@ test "a host who has seen none of the player's troubles can still repay, and say
   expect open_ending(cup_for_tortoise).texts(css("h1")) == ["The Tale of the Forgetful Fox"]
 }
 
-test "a host who means well has the same reminder, and doesn't mention the Magpie" {
+test "the evidence on a kind host ends with the reminder, and they don't mention the Magpie" {
   tab = open_at(sharp_eyed_year, :housewarming, :visiting)
   expect tab.texts(css("h1, .yours h2")) == ["Dinner at Stork’s", "You fish broth in the jar"]
   expect tab.texts(css(".evidence li")).last() == reminder
@@ -56,7 +56,7 @@ test "a host who has seen one trouble, and repays with another, had that from th
     .contains("The Magpie told me of your trouble with the grapes.")
 }
 
-test "Manners has the reminder too" {
+test "Manners says that a host with a grudge finds out what won't suit the player" {
   tab = open_saved(:fox, [])
   tab.click("Manners")
   expect tab.has_text(css(".manners"), "A host with a grudge finds out what won’t suit you")

@@ -26,6 +26,14 @@ pub fn lay_setting(tab: BrowserTab, setting: Setting) {
   lay(tab, setting.food.label, setting.places().map(it => (it.animal.title, it.vessel.name)))
 }
 
+// Drags whoever is by the fire to the window, by this part of their place, and doesn't let go.
+pub fn carry_to_the_window(tab: BrowserTab, part: Str = ".room") {
+  tab.hover(css(".places > li:nth-of-type(1) {part}"))
+  tab.pointer_down()
+  tab.point_at(css(".places"), 400.0, 100.0)
+  tab.point_at(css(".places"), tab.bounding_box(css(".places")).width - 40.0, 100.0)
+}
+
 // The text of one part of a guest's place, counting seats from the fire.
 pub fn at_seat(tab: BrowserTab, seat: Int, part: Str) -> List<Text> {
   tab.texts(css(".places > li:nth-of-type({seat}) {part}"))
@@ -38,6 +46,7 @@ pub fn check_table(tab: BrowserTab) -> List<Text> {
 }
 
 // This button may have come just where the last one was, so it's pressed after a moment's reading.
+// Any sooner, and presses.stet would take it for a second press.
 pub fn go_on(tab: BrowserTab, button: Str) {
   wait(1s)
   tab.click(button)

@@ -1,4 +1,5 @@
-// A press works the button that it was aimed at, and no other.
+// A press works the button that it was aimed at, and no other. This covers every button on the
+// page, so no screen has to guard against a second press, or lay out its buttons to dodge one.
 import browser
 
 // A second press is one that begins this soon after the first, and this near to it.

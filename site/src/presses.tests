@@ -1,9 +1,12 @@
 // A press works the button that it was aimed at, and no other.
 import test_tabs { BrowserTab, css, wait }
-import ./game { open_saved }
-import ./playing { at_seat, lay_setting }
+import ./game { open_at, open_saved }
+import ./playing { at_seat, begin_as_fox, carry_to_the_window, lay_setting }
 import ./rules/tale { Move }
-import ./years/scripted { cup_for_tortoise, sharp_eyed_year, stork_then_tortoise_offended }
+import ./years/scripted {
+  clumsy_housewarming, cup_for_tortoise, flawless_year, sharp_eyed_year,
+  stork_then_tortoise_offended,
+}
 
 with test_tabs
 
@@ -80,7 +83,7 @@ test "while the table is laid, a click that slips right across any button does w
   }
 }
 
-test "a finger that rests on a guest's button, and then slips, works it too" {
+test "a finger that rests on a guest's button, and then slips, still works it" {
   tab = open_saved(:fox, [], has_touch_screen: true)
   tab.finger_down("jar for Stork", 10.0, 10.0)
   wait(1s)
@@ -91,10 +94,7 @@ test "a finger that rests on a guest's button, and then slips, works it too" {
 
 test "a guest can be dragged by their picture, their handle or their name" {
   tab = open_saved(:fox, [])
-  tab.hover(css(".places > li:nth-of-type(1) {each(".room", ".sortable-handle", "h2")}"))
-  tab.pointer_down()
-  tab.point_at(css(".places"), 400.0, 100.0)
-  tab.point_at(css(".places"), tab.bounding_box(css(".places")).width - 40.0, 100.0)
+  carry_to_the_window(tab, part: each(".room", ".sortable-handle", "h2"))
   tab.pointer_up()
   expect at_seat(tab, 3, "h2") == ["Stork by the window"]
 }
@@ -141,6 +141,25 @@ test "a second press on a check that opens a letter keeps the food, and the answ
   expect tab.has_text(css(".check p"), "Tortoise will take offense at the cup")
 }
 
+test "a double click on Serve dinner doesn't skip the dinner" {
+  tab = begin_as_fox()
+  for choice in ["pea soup", "jar for Stork", "cup for Hare", "bowl for Bear"] { tab.click(choice) }
+  tab.double_click("Serve dinner")
+  expect tab.count(css(".stamp")) == 3
+}
+
+test "a double click on an answer doesn't skip the host's reply" {
+  tab = open_at(clumsy_housewarming, :housewarming, :visiting)
+  tab.double_click("An accident")
+  expect tab.is_visible("Go home")
+}
+
+test "a double click on the thanks doesn't go home too, or tell anything" {
+  tab = open_at(flawless_year(:bear), :housewarming, :visiting)
+  tab.double_click("Thank Fox")
+  expect tab.is_visible("Go home") and tab.is_visible("Tell them about food")
+}
+
 // Near the top left of the button and near its bottom right, since what comes may cover just one.
 fn expect_one_effect(tab: BrowserTab, button: Str, prepare: fn()) {
   for part in [0.2, 0.8] {
@@ -184,7 +203,7 @@ test "on every kind of screen, at any width, two presses on any button do just w
   }
 }
 
-test "and so do two presses on the buttons that check and serve" {
+test "at any width, two presses on the buttons that check and serve do just what one does" {
   set_time_limit(240s)
   tab = open_saved(:fox, at_may_day_with_a_sealed_letter())
   tab.resize(each(1280, 800, 390, 320), 800)
@@ -221,7 +240,7 @@ test "a second press counts if it begins a second later, or somewhere else" {
   expect has_ended(tab) == counts
 }
 
-test "a third press doesn't count either, but the keyboard works at once" {
+test "a third quick press in the same spot is ignored, but the keyboard works at once" {
   tab = open_saved(:fox, at_the_last_visit())
   _ = thank_bear(tab)
   press(tab)
@@ -238,7 +257,7 @@ test "an answer by the keyboard holds up no press" {
   expect has_ended(tab)
 }
 
-test "a finger's second press is ignored too" {
+test "a finger's second press is ignored until a second has passed" {
   tab = open_saved(:fox, at_the_last_visit(), has_touch_screen: true)
   box = tab.bounding_box("Thank Bear")
   for ends in [false, false, true] {

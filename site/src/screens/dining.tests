@@ -46,13 +46,6 @@ test "an offended guest says how the player knew, and the storyteller says if th
   expect tab.is_visible("Stork and Tortoise went home without saying good night.")
 }
 
-test "a double click on Serve dinner doesn't skip the dinner" {
-  tab = begin_as_fox()
-  for choice in ["pea soup", "jar for Stork", "cup for Hare", "bowl for Bear"] { tab.click(choice) }
-  tab.double_click("Serve dinner")
-  expect tab.count(css(".stamp")) == 3
-}
-
 test "what a host has confided counts as knowing" {
   tab = open_at(clumsy_housewarming, :may_day, :laying)
   serve(tab, "corn chowder", [("Stork", "jar"), ("Tortoise", "plate"), ("Crow", "jug")])

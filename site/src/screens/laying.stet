@@ -108,8 +108,7 @@ pub view Laying(tale: Tale, on.play: Move) {
   </main>
 }
 
-// The answer comes just below its button, so that scrolling to it can't bring "Serve dinner" under
-// a finger that presses twice.
+// The storyteller's answer comes just below its button, and is scrolled into view.
 view Check(tale: Tale, setting: Setting?, on.play: Move) {
   var answer: List<Offense>? = none
 

@@ -1,7 +1,7 @@
 import test_tabs { BrowserTab, css }
 import ../game { open_at, open_saved }
 import ../measuring { scale_of_dish }
-import ../playing { begin_as_fox }
+import ../playing { begin_as_fox, carry_to_the_window }
 import ../rules/occasions { Occasion }
 import ../years/scripted { flawless_year }
 
@@ -42,10 +42,7 @@ test "two guests change seats, and keep their vessels" {
 test "a guest can be dragged to another seat, and Escape puts them back" {
   keeps = each(true, false)
   tab = begin_as_fox()
-  tab.point_at(css(".places > li:nth-of-type(1) .room"), 100.0, 100.0)
-  tab.pointer_down()
-  tab.point_at(css(".places"), 200.0, 100.0)
-  tab.point_at(css(".places"), tab.bounding_box(css(".places")).width - 40.0, 100.0)
+  carry_to_the_window(tab)
   if not keeps { tab.press("escape") }
   tab.pointer_up()
   expect seating(tab)

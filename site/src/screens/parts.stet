@@ -21,7 +21,7 @@ pub view Heading(title: Str, narration: Str) {
 }
 
 // What the player does next. It isn't drawn until the diners have leaned in, since a button that's
-// only transparent could still be pressed.
+// only transparent could be pressed unseen, even by a first press.
 pub view Footer(children: view()) {
   var is_time = Window.matches_media("(prefers-reduced-motion: reduce)")
 

@@ -1,7 +1,7 @@
 import test_tabs { BrowserTab, css, wait }
 import ../evidence { reminder }
 import ../game { open_at }
-import ../playing { at_seat, begin_as_fox, serve }
+import ../playing { at_seat, begin_as_fox, go_on, serve }
 import ../rules/animals { Animal }
 import ../rules/occasions { Occasion }
 import ../years/scripted { clumsy_housewarming, flawless_year, mixed_year, sample_visits }
@@ -100,17 +100,10 @@ test "a host who's thanked confides too, and later holds the player to it" {
   tab.click("Thank Fox")
   expect tab.texts(css(".confidence"))
     == ["And since we’re friends, you should know this. Grapes are sour. I have always said so."]
-  wait(1s)
-  tab.click("Go home")
+  go_on(tab, "Go home")
   serve(tab, "grape juice", [("Crow", "jug"), ("Fox", "cup"), ("Tortoise", "plate")])
   expect at_seat(tab, 2, ".verdict")
     == ["And you knew about my dislike of grapes! I told you about it at my own table."]
-}
-
-test "a double click on an answer doesn't skip the host's reply" {
-  tab = open_at(clumsy_housewarming, :housewarming, :visiting)
-  tab.double_click("An accident")
-  expect tab.is_visible("Go home")
 }
 
 test "the evidence tells a grievance that's still owed from one that's repaid" {
@@ -133,15 +126,8 @@ test "the evidence tells a grievance that's still owed from one that's repaid" {
   expect tab.has_text(css(".verdict"), "your Midwinter Feast, where you sat me by the fire.")
 }
 
-// Other buttons appear where the thanks were.
-test "a double click on the thanks doesn't go home too, or tell anything" {
-  tab = open_at(flawless_year(:bear), :housewarming, :visiting)
-  tab.double_click("Thank Fox")
-  expect tab.is_visible("Go home") and tab.is_visible("Tell them about food")
-}
-
-// The second click lands just where an accident is about to be offered.
-test "an impatient second click, while the diners lean in, gives no answer" {
+// The click lands just where an accident is about to be offered.
+test "no answer can be given while the diners are still leaning in" {
   spot = open_at(clumsy_housewarming, :housewarming, :visiting).bounding_box("An accident")
   tab = open_at(clumsy_housewarming, :housewarming, :dining)
   tab.set_reduced_motion(false)
