@@ -90,6 +90,7 @@ pub proof fn a_broken_word_is_foretold(tale: Tale, setting: Setting, served: [He
       == tale.apologies.any(it => it.guest == offense.guest and it.is_broken(served))
   }
 
+  // The prover needs each guest who was named to be found among the three seats.
   prove every offense in offenses(tale, setting) {
     [served[0], served[1], served[2]].any(
       it => it.place.animal == offense.guest and it.is_grievance()

@@ -503,7 +503,7 @@ fn Tale.serve(edit self, places: [Place]) {
   }
 
   // Every guest is judged by what they remembered as they sat down, and every struggle is
-  // remembered.
+  // remembered. `play` and `Tale` say so too, but their proofs are much slower without these.
   claim every place in places {
     @helpings.any(
       it => it.occasion == @occasion
@@ -525,6 +525,7 @@ fn Tale.serve(edit self, places: [Place]) {
     known: @foreseen(place),
   })
 
+  // The two `prove` steps add no rule. The proofs of the claims on `Tale` need them.
   prove every helping in served {
     if helping.reaction is :offended(trouble, warning) {
       helping.known.has(trouble) or is_sealed(warning, @opened_letters)
@@ -541,6 +542,7 @@ fn Tale.serve(edit self, places: [Place]) {
 
 // What the player has learned is wrong with this place.
 fn Tale.foreseen(self, place: Place) -> List<Trouble> {
+  // The first claim follows from the second, but the proof of `serve` needs it spelled out.
   claim result.is_empty()
     != @memories.any(it => warns_against(it, place) and not is_sealed(it, @opened_letters))
   claim every trouble: Trouble {
