@@ -1,6 +1,6 @@
 import test_tabs { BrowserTab, css, open_tab }
 import ./game { open_at }
-import ./playing { answer_politely, begin_as_fox, go_on, serve }
+import ./playing { answer_politely, at_seat, begin_as_fox, go_on, serve }
 import ./rules/occasions { Occasion }
 import ./rules/tale { Stage }
 import ./years/scripted { clumsy_housewarming, flawless_year, mixed_year, moments }
@@ -14,6 +14,42 @@ test "the player chooses who to be, and is still that animal after a reload" {
   tab.reload()
   expect tab.texts(css("h1")) == ["Your Housewarming"]
   expect tab.count(css(".room.home-tortoise")) == 3
+}
+
+test "the first dinner in README.md runs as it's shown" {
+  tab = begin_as_fox()
+  for choice in [
+    "grape juice",
+    "Seat Bear under the lantern",
+    "plate for Stork",
+    "bowl for Bear",
+    "cup for Hare",
+  ] {
+    tab.click(choice)
+  }
+
+  tab.click("Serve dinner")
+  expect tab.texts(css(".stamp")) == ["Accident", "Delighted", "Content"]
+  expect at_seat(tab, 1, ".speech p") == [
+    "The soup on the plate is too shallow for my bill to drink.",
+    "Still, you couldn’t have known, my dear.",
+  ]
+
+  go_on(tab, "See who invites you")
+  expect tab.texts(css("h1, .yours h2")) == ["Dinner at Stork’s", "You fish broth in the jar"]
+  go_on(tab, "An accident")
+  expect tab.is_visible("You judged rightly. Stork meant well, and is glad that you saw it.")
+
+  go_on(tab, "Go home")
+  for choice in ["pea soup", "plate for Stork", "cup for Crow", "crock for Tortoise"] {
+    go_on(tab, choice)
+  }
+
+  go_on(tab, "Serve dinner")
+  expect at_seat(tab, 3, ".stamp") == ["Insult"]
+  expect at_seat(tab, 3, ".verdict") == [
+    "And you knew about the shallow soup on the plate! You watched me struggle with it at your Housewarming.",
+  ]
 }
 
 test "a whole year can be played by hand, on a phone, and never runs off the screen" {
